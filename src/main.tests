@@ -1,0 +1,59 @@
+// These tests run the real main on a simulated network and clock.
+import tasks
+import server/scenarios { checkpoint, send_sigterm, write_bytes }
+
+fn with_server(scenario: fn()) {
+  scenarios.run(main, settings: ["--listen", "127.0.0.1:8090"], scenario)
+}
+
+// Sends text on the named connection, which stays open, and returns what arrives within a second.
+fn send(connection: Str, text: Str) -> Text {
+  write_bytes(connection, text, 1s).bytes().utf8_lossy()
+}
+
+test "commands are answered in order, and blank lines are skipped" with scenarios {
+  with_server(() => {
+    expect send("a", "PUMPS 4\r\n\nHEATERS 35\n") == "OK\nOK\n"
+    expect send("a", "STATUS\n").contains("heaters=35 pumps=4 flow=760 supply=82.5")
+  })
+}
+
+test "a bad argument keeps the connection, and an unknown command closes it" with scenarios {
+  with_server(() => {
+    expect send("a", "PUMPS 9\nPUMPS 1\n") == "ERR usage PUMPS count(0..4)\nOK\n"
+
+    reply = write_bytes("a", "DIG\nSTATUS\n", 1s)
+    expect reply.bytes() == "ERR unknown_command\n"
+    expect reply.is_closed()
+  })
+}
+
+test "a line that's too long closes the connection" with scenarios {
+  with_server(() => {
+    reply = write_bytes("a", "PUMPS {"0".repeat(300)}\n", 1s)
+    expect reply.bytes() == "ERR line_too_long\n"
+    expect reply.is_closed()
+  })
+}
+
+test "clients that act at once each have their own drill" with scenarios {
+  with_server(() => {
+    replies = simulate(only: [], () => tasks.map_index(3, i => {
+      _ = send("client-{i}", "PUMPS {i}\n")
+      send("client-{i}", "STATUS\n")
+    }))
+
+    for i, reply in replies { expect reply.contains("pumps={i} ") }
+  })
+}
+
+test "a shutdown doesn't wait for an idle client" with scenarios {
+  with_server(() => {
+    expect send("a", "PUMPS 1\n") == "OK\n"
+    since = checkpoint()
+    send_sigterm()
+    expect since.exit_codes() == [0]
+    elapsed_ms = checkpoint().at - since.at
+    expect elapsed_ms < 1000
+  })
+}
