@@ -11,3 +11,14 @@ pub const tower: Depth = -millimeters_per_meter
 
 // Millimeters below the surface of the ice.
 pub type Depth = Int where -millimeters_per_meter <= it <= max_meters * millimeters_per_meter
+
+// Sections of the hole are one meter long, and section n begins n meters down.
+pub type SectionIndex = Int where 0 <= it < max_meters
+
+// Simulated seconds since the hole was begun. Any hole has frozen shut long before the limit.
+pub const end_of_time = 1 << 36
+pub type Seconds = Int where 0 <= it <= end_of_time
+
+// Widths are diameters. They're kept in micrometers, since a second only changes one by a few.
+pub const micrometers_per_millimeter = 1000
+pub type Micrometers = Int where 0 <= it <= 1_000_000_000
