@@ -1,5 +1,5 @@
 // One meter of the hole: how heat widens it, and how the cold closes it again.
-import ./units { Micrometers, Seconds, SectionIndex, max_meters }
+import ./units { Micrometers, SeasonTime, Seconds, SectionIndex, max_meters }
 
 // Tenths of a degree below freezing.
 pub type Cold = Int where 90 <= it <= 510
@@ -24,7 +24,7 @@ fn melt_per_joule(cold: Cold) -> Size { 1_388_483_691 / (334_000 + 200 * cold) }
 // Freezing is worked out from the time, so only the sections that are being heated ever change.
 pub type Section {
   pub readonly cold: Cold,
-  opened: Seconds = 0,
+  opened: SeasonTime = 0,
   melted: Micrometers = 0,  // its width, plus all that has frozen since it opened
 }
 
@@ -37,7 +37,7 @@ fn Section.frozen_by(self, time: Seconds) -> Size {
 // The width at a time from the last melting on, if no more heat arrives.
 pub fn Section.width(self, time: Seconds) -> Micrometers { max(@melted - @frozen_by(time), 0) }
 
-pub fn Section.melt(edit self, joules: Size, now: Seconds) {
+pub fn Section.melt(edit self, joules: Size, now: SeasonTime) {
   if joules == 0 { return }
   width = @width(now)
   if width == 0 { @opened = now }

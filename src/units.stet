@@ -19,6 +19,10 @@ pub type SectionIndex = Int where 0 <= it < max_meters
 pub const end_of_time = 1 << 36
 pub type Seconds = Int where 0 <= it <= end_of_time
 
+// A drill runs for one polar summer at most, though predictions may look further.
+pub const season = 100 * 24 * 3600
+pub type SeasonTime = Seconds where it <= season
+
 // Widths are diameters. They're kept in micrometers, since a second only changes one by a few.
 pub const micrometers_per_millimeter = 1000
 pub type Micrometers = Int where 0 <= it <= 1_000_000_000
