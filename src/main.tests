@@ -39,11 +39,13 @@ test "a line that's too long closes the connection" with scenarios {
 test "clients that act at once each have their own drill" with scenarios {
   with_server(() => {
     replies = simulate(only: [], () => tasks.map_index(3, i => {
-      _ = send("client-{i}", "PUMPS {i}\n")
+      _ = send("client-{i}", "PUMPS {i}\nWAIT {1000 + i}\n")
       send("client-{i}", "STATUS\n")
     }))
 
-    for i, reply in replies { expect reply.contains("pumps={i} ") }
+    for i, reply in replies {
+      expect reply.contains("time={1000 + i} ") and reply.contains("pumps={i} ")
+    }
   })
 }
 

@@ -1,13 +1,36 @@
 // Parses a line into a command. Every number's range is checked here.
+import ./hoist { Motion, Speed }
+import ./hole { Meters }
 import ./plant { Heaters, Pumps }
+import ./rig { Job }
+import ./units { Depth, SeasonTime, max_meters, micrometers_per_millimeter }
 
-pub type Command = heaters(Heaters) | pumps(Pumps) | status
+const max_width_millimeters = 2000
+const max_deployment_hours = 240
+
+// A depth as it's written: in meters, to the millimeter.
+pub type WrittenDepth = Decimal(3)
+
+pub type Command =
+  | hole(Job)
+  | heaters(Heaters)
+  | pumps(Pumps)
+  | reel(Motion)
+  | stop
+  | wait(SeasonTime)
+  | status
+
+pub fn Command.may_take_long(self) -> Bool { self is :wait(seconds) and seconds > 600 }
 
 pub type ParseError = unknown_command | usage(Verb)
 
 pub table Verb | usage: Str {
+  hole         | "HOLE meters(1..{max_meters}) mm(1..{max_width_millimeters}) hours(1..{max_deployment_hours})"
   heaters      | "HEATERS count(0..{plant.max_heaters})"
   pumps        | "PUMPS count(0..{plant.max_pumps})"
+  reel         | "REEL meters(-1..{max_meters}) mm/s(1..{hoist.max_speed})"
+  stop         | "STOP"
+  wait         | "WAIT seconds(0..{units.season})"
   status       | "STATUS"
 }
 
@@ -29,9 +52,32 @@ pub fn parse(line: [u8]) -> Command fails ParseError {
 
 fn parse_arguments(verb: Verb, arguments: [Str]) -> Command? {
   match (verb, arguments) {
+    (:hole, [meters, millimeters, hours]) => :hole(try parse_job(meters, millimeters, hours))
     (:heaters, [count]) => :heaters(try Heaters.of(try count.to_int()))
     (:pumps, [count]) => :pumps(try Pumps.of(try count.to_int()))
+    (:reel, [depth, speed]) => :reel(try parse_motion(depth, speed))
+    (:stop, []) => :stop
+    (:wait, [seconds]) => :wait(try SeasonTime.of(try seconds.to_int()))
     (:status, []) => :status
     else => none
   }
+}
+
+fn parse_job(meters: Str, millimeters: Str, hours: Str) -> Job? {
+  width = try millimeters.to_int()
+  deployment = try hours.to_int()
+  if not (1 <= width <= max_width_millimeters and 1 <= deployment <= max_deployment_hours) {
+    return none
+  }
+
+  Job {
+    meters: try Meters.of(try meters.to_int()),
+    width: width * micrometers_per_millimeter,
+    deployment: deployment * 3600,
+  }
+}
+
+fn parse_motion(depth: Str, speed: Str) -> Motion? {
+  meters = try WrittenDepth.read(depth)
+  Motion { to: try Depth.of(meters.units), speed: try Speed.of(try speed.to_int()) }
 }

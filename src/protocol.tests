@@ -1,10 +1,19 @@
 expect parse("HEATERS 35") == :heaters(35)
 expect parse("  pumps\t0 ") == :pumps(0)
 expect parse("STATUS") == :status
+expect parse("HOLE 2450 450 24") == :hole(rig.default_job)
+expect parse("REEL -1 200") == :reel(Motion { to: -1000, speed: 200 })
+expect parse("REEL 12.345 1") == :reel(Motion { to: 12_345, speed: 1 })
 
 test "a known command with bad arguments gets its usage" {
   expect parse(each("HEATERS", "HEATERS 36", "HEATERS -1", "HEATERS x")) fails :usage(:heaters)
   expect parse(each("PUMPS 5", "PUMPS 1 1", "PUMPS 99999999999999999999")) fails :usage(:pumps)
+  expect parse(each("HOLE 0 1 1", "HOLE 2801 1 1", "HOLE 1 0 1", "HOLE 1 1 241")) fails :usage(
+    :hole
+  )
+  expect parse(each("REEL -1.001 1", "REEL 0.0001 1", "REEL 1e99 1")) fails :usage(:reel)
+  expect parse(each("REEL 5 0", "REEL 5 201", "REEL 5")) fails :usage(:reel)
+  expect parse(each("WAIT -1", "WAIT 8640001")) fails :usage(:wait)
   expect parse("STATUS now") fails :usage(:status)
 }
 

@@ -1,8 +1,9 @@
 // Handles one connection: it reads each line, and sends the reply.
+import cores
 import net
 import tasks
 import server/listener
-import ./protocol
+import ./protocol { Command }
 import ./session { Session }
 
 const max_line_size = 256
@@ -14,6 +15,7 @@ pub const options: listener.Options = listener.Options {
   shutdown_timeout: 4s,
   limits: tasks.Limits { cpu: :per_slice(10s), memory: 8 << 20 },
   files_per_connection: 0,
+  memory_per_connection: 256 << 10,
 }
 
 pub fn handle_connection(edit connection: listener.Connection) {
@@ -31,8 +33,23 @@ pub fn handle_connection(edit connection: listener.Connection) {
       continue
     }
 
-    connection.send("{session.answer(command)}\n")
+    connection.send("{answer(edit connection, edit session, command)}\n")
   }
+}
+
+// Long work runs on a helper thread, so that other clients are still served.
+fn answer(edit connection: listener.Connection, edit session: Session, command: Command) -> Text {
+  if not command.may_take_long() { return session.answer(command) }
+
+  connection.flush()
+  (changed, reply) = cores.compute(() => {
+    var draft = copy session
+    reply = draft.answer(command)
+    (draft, reply)
+  }) else return "ERR busy"
+
+  session = changed
+  reply
 }
 
 // The listener calls this whenever a connection ends, unless handle_connection returned normally.
