@@ -35,6 +35,9 @@ pub type Hoist {
   // Whatever the tension shows, loose hose never piles up on the head.
   claim 0 <= @hose - @head < 250
 
+  // In the air there's nothing to rest on.
+  claim @head == @hose or @head >= 0
+
 pub fn Hoist.parked() -> Hoist { Hoist {} }
 
 pub fn Hoist.is_parked(self) -> Bool { @hose == tower and @motion is none }

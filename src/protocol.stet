@@ -19,6 +19,8 @@ pub type Command =
   | stop
   | wait(SeasonTime)
   | status
+  | profile(Meters)
+  | ready
 
 pub fn Command.may_take_long(self) -> Bool { self is :wait(seconds) and seconds > 600 }
 
@@ -32,6 +34,8 @@ pub table Verb | usage: Str {
   stop         | "STOP"
   wait         | "WAIT seconds(0..{units.season})"
   status       | "STATUS"
+  profile      | "PROFILE meters(1..{max_meters})"
+  ready        | "READY"
 }
 
 // What follows ERR in the reply.
@@ -59,6 +63,8 @@ fn parse_arguments(verb: Verb, arguments: [Str]) -> Command? {
     (:stop, []) => :stop
     (:wait, [seconds]) => :wait(try SeasonTime.of(try seconds.to_int()))
     (:status, []) => :status
+    (:profile, [step]) => :profile(try Meters.of(try step.to_int()))
+    (:ready, []) => :ready
     else => none
   }
 }

@@ -14,6 +14,7 @@ test "a known command with bad arguments gets its usage" {
   expect parse(each("REEL -1.001 1", "REEL 0.0001 1", "REEL 1e99 1")) fails :usage(:reel)
   expect parse(each("REEL 5 0", "REEL 5 201", "REEL 5")) fails :usage(:reel)
   expect parse(each("WAIT -1", "WAIT 8640001")) fails :usage(:wait)
+  expect parse(each("PROFILE", "PROFILE 0")) fails :usage(:profile)
   expect parse("STATUS now") fails :usage(:status)
 }
 

@@ -1,10 +1,20 @@
 // The text of the replies that report on a drill.
 import ./hoist { Halt }
+import ./hole { Meters }
 import ./protocol { WrittenDepth }
 import ./rig { Rig }
-import ./units { Depth }
+import ./units { Depth, Micrometers }
 
 fn meters(depth: Depth) -> Text { WrittenDepth.units(depth).text().without_trailing_zeros() }
+
+// This rounds down, so that a hole is never reported to be wider than it is.
+fn millimeters(width: Micrometers) -> Int { width / units.micrometers_per_millimeter }
+
+fn listing(header: Str, lines: [Text]) -> Text {
+  var text = "OK lines={lines.size}{header}"
+  for line in lines { text.add("\n{line}") }
+  text
+}
 
 pub fn waited(rig: Rig, halt: Halt?) -> Text {
   "OK time={rig.now} depth={meters(rig.hoist.head)} halt={halt?.name else "none"}"
@@ -12,13 +22,14 @@ pub fn waited(rig: Rig, halt: Halt?) -> Text {
 
 pub fn status(rig: Rig) -> Text {
   head = rig.hoist.head
+  deadline = rig.deadline().map(time => "{time}") else "none"
   [
     "OK time={rig.now} depth={meters(head)} hose={meters(rig.hoist.hose)} speed={velocity(rig)}",
     "tension={rig.hoist.tension()} hanging={hoist.hanging_newtons(rig.hoist.hose)}",
     "heaters={rig.plant.heaters} pumps={rig.plant.pumps} flow={rig.plant.liters_per_minute()}",
     "supply={rig.plant.supply_celsius().to_fixed(1)}",
     "nozzle={rig.plant.nozzle_celsius(head).to_fixed(1)}",
-    "fuel={rig.fuel_liters.to_fixed(1)}",
+    "fuel={rig.fuel_liters.to_fixed(1)} deadline={deadline}",
   ].join(" ")
 }
 
@@ -26,4 +37,29 @@ pub fn status(rig: Rig) -> Text {
 fn velocity(rig: Rig) -> Int {
   motion = rig.hoist.motion else return 0
   motion.speed * (motion.to - rig.hoist.hose).sign()
+}
+
+// A line for each `step` meters, with its narrowest width and its coldest ice.
+pub fn profile(rig: Rig, step: Meters) -> Text {
+  var lines = List<Text>()
+  for top in 0..rig.job.meters by step {
+    bottom = min(top + step, rig.job.meters)
+    sections = rig.hole.sections[top..bottom]
+    width = sections.map(section => section.width(rig.now)).min() else panic("a step isn't empty")
+    ice = (F64(-sections[0].cold) / 10.0).to_fixed(1)
+    lines.push("from={top} to={bottom} width={millimeters(width)} ice={ice}")
+  }
+
+  listing("", lines)
+}
+
+pub fn readiness(rig: Rig) -> Text {
+  deadline = rig.declare_ready() catch reason {
+    return match reason {
+      :drill_not_parked => "ERR drill_not_parked"
+      :too_narrow(index, width) => "ERR too_narrow depth={index} width={millimeters(width)}"
+    }
+  }
+
+  "OK time={rig.now} deadline={deadline} fuel={rig.fuel_liters.to_fixed(1)}"
 }

@@ -1,8 +1,8 @@
 // The whole simulation: the plant, the hoist and the hole, on one clock.
 import ./hoist { Halt, Hoist, Motion, is_clear }
-import ./hole { Hole, Meters, RequiredWidth }
+import ./hole { Hole, Meters, RequiredWidth, is_wide }
 import ./plant { Plant }
-import ./units { SeasonTime, season }
+import ./units { SeasonTime, Seconds, season }
 
 // What the hole is for: how deep it goes, and how wide it has to stay while the sensors are
 // lowered.
@@ -11,6 +11,9 @@ pub data Job { meters: Meters, width: RequiredWidth, deployment: SeasonTime }
 pub const default_job = Job { meters: 2450, width: 450_000, deployment: 24 * 3600 }
 
 pub type ReelRefusal = resting | below_bottom
+
+// `too_narrow` has the first section that wouldn't last, and its width as the deployment ended.
+pub type NotReady = drill_not_parked | too_narrow(index: Size, width: units.Micrometers)
 
 pub type Rig {
   pub readonly job: Job,
@@ -40,11 +43,52 @@ pub fn Rig.stop_reel(edit self) { @hoist.stop() }
 
 pub fn Rig.seconds_left(self) -> SeasonTime { season - @now }
 
+// Every depth stays wide enough at every second from now until then, if no more heat arrives.
+spec fn stays_wide(rig: Rig, until: Int) -> Bool {
+  every time: Seconds {
+    if rig.now <= time <= until { is_wide(rig.hole, rig.job.width, time) }
+  }
+}
+
+// The last second at which lowering the sensors can begin. It's none if even now is too late.
+pub fn Rig.deadline(self) -> Seconds? {
+  claim (result is not none) == stays_wide(self, @now + @job.deployment)
+  claim if result is some(deadline) {
+    deadline >= @now
+      and stays_wide(self, deadline + @job.deployment)
+      and not stays_wide(self, deadline + @job.deployment + 1)
+  }
+
+  last = try @hole.wide_until(@job.width, @now + @job.deployment)
+  last - @job.deployment
+}
+
+// Declares the hole ready, and returns the deadline.
+pub fn Rig.declare_ready(self) -> Seconds fails NotReady {
+  // **Ready.** That's exactly when the drill is out, and a deployment that began now would be safe.
+  claim succeeds
+    == (@hoist.head == units.tower
+      and @hoist.motion is none
+      and stays_wide(self, @now + @job.deployment))
+  claim if succeeds { result == @deadline() }
+
+  if not @hoist.is_parked() { fail NotReady.drill_not_parked }
+
+  end = @now + @job.deployment
+  if @hole.first_narrow(@job.width, end) is some(index) {
+    fail NotReady.too_narrow(index, @hole.sections[index].width(end))
+  }
+
+  @deadline() else panic("no section is too narrow")
+}
+
 // Simulates one second.
 pub fn Rig.tick(edit self) -> Halt? {
   require @now < season
 
   claim @now == old @now + 1
+  claim identical(@job, old @job)
+  claim if old @hoist.is_parked() { @hoist.is_parked() and identical(@hole, old @hole) }
 
   @hole.heat(@hoist.head, @plant.nozzle_watts(@hoist.head), @now)
   @fuel_liters += @plant.fuel_liters_per_second()
@@ -54,6 +98,12 @@ pub fn Rig.tick(edit self) -> Halt? {
 
 // Simulates up to this many seconds, and ends early if the reel halts.
 pub fn run(edit rig: Rig, seconds: SeasonTime) -> Halt? {
+  // **The deadline holds.** With the drill parked, the simulation itself keeps every depth wide
+  // enough until a deployment that began at the deadline has ended.
+  claim if old rig.hoist.is_parked() and (old rig).deadline() is some(deadline) {
+    if rig.now <= deadline + rig.job.deployment { is_wide(rig.hole, rig.job.width, rig.now) }
+  }
+
   for _ in 0..seconds {
     if rig.tick() is some(halt) { return halt }
   }

@@ -56,3 +56,48 @@ test "the reel can't be sent below the bottom" {
   var rig = running_rig(20)
   expect rig.reel(Motion { to: 20_001, speed: 1 }) fails :below_bottom
 }
+
+// A hole of 20 m that has been drilled and reamed slowly, with the drill parked again.
+fn finished_rig() -> Rig {
+  var rig = running_rig(20)
+  expect reel_to(edit rig, 20_000, 15) == :arrived
+  _ = run(edit rig, 120)
+  expect reel_to(edit rig, tower, 30) == :arrived
+  rig
+}
+
+fn narrowest(rig: Rig) -> Int? {
+  rig.hole.sections.map(section => section.width(rig.now)).min()
+}
+
+test "a hole is ready until its deadline, and just lasts a deployment that begins then" {
+  var rig = finished_rig()
+  deadline = rig.declare_ready()
+  _ = run(edit rig, deadline - rig.now)
+  expect rig.declare_ready() == deadline
+
+  _ = run(edit rig, 1)
+  expect rig.declare_ready() fails :too_narrow(_, _)
+  expect rig.deadline() is none
+
+  _ = run(edit rig, 24 * hour - 1)
+  expect narrowest(rig) is some(width) and width >= 450_000
+  _ = run(edit rig, 1)
+  expect narrowest(rig) is some(width) and width < 450_000
+}
+
+test "a wide hole isn't ready while the drill is in it, or on its way in" {
+  var rig = finished_rig()
+  rig.reel(Motion { to: 5000, speed: 100 })
+  expect rig.declare_ready() fails :drill_not_parked
+  _ = run(edit rig, hour)
+  expect rig.declare_ready() fails :drill_not_parked
+  expect rig.deadline() is not none
+}
+
+test "a hole that stops short of its depth isn't ready" {
+  var rig = running_rig(20)
+  _ = reel_to(edit rig, 18_000, 2)
+  _ = reel_to(edit rig, tower, 2)
+  expect rig.declare_ready() fails :too_narrow(19, 0)
+}

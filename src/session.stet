@@ -18,6 +18,8 @@ pub fn Session.answer(edit self, command: Command) -> Text {
     :stop => @rig.stop_reel()
     :wait(seconds) => return @wait(seconds)
     :status => return report.status(@rig)
+    :profile(step) => return report.profile(@rig, step)
+    :ready => return report.readiness(@rig)
   }
 
   "OK"

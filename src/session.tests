@@ -21,7 +21,7 @@ test "the status shows every gauge" {
   expect session.say("REEL 100 25\nWAIT 2500") == "OK time=2500 depth=61.5 halt=none"
   expect session.say("STATUS")
     == "OK time=2500 depth=61.5 hose=61.5 speed=25 tension=5500 hanging=5500 "
-      + "heaters=35 pumps=4 flow=760 supply=82.5 nozzle=82.0 fuel=380.6"
+      + "heaters=35 pumps=4 flow=760 supply=82.5 nozzle=82.0 fuel=380.6 deadline=none"
   expect session.say("REEL 0 70\nSTATUS").contains(" speed=-70 ")
   expect session.say("STOP\nWAIT 10") == "OK time=2510 depth=61.5 halt=none"
 }
@@ -46,4 +46,24 @@ test "a new hole starts everything again" {
   var session = started(), fresh = Session.new()
   expect session.say("REEL 50 25\nWAIT 100\nHOLE 2450 450 24") == "OK"
   expect session == fresh
+}
+
+test "the profile has the narrowest width of each step" {
+  var session = started()
+  expect session.say("REEL 70 25\nWAIT 9999\nPROFILE 40") == """
+    OK lines=3
+    from=0 to=40 width=705 ice=-51.0
+    from=40 to=80 width=0 ice=-51.0
+    from=80 to=100 width=0 ice=-51.0
+    """
+}
+
+test "READY says what's in the way, and then gives the deadline and the fuel" {
+  var session = started()
+  expect session.say("READY") == "ERR too_narrow depth=0 width=0"
+  expect session.say("REEL 100 25\nWAIT 9999\nREADY") == "ERR drill_not_parked"
+  expect session.say("WAIT 30\nREEL -1 200\nWAIT 9999\nREADY")
+    == "OK time=4575 deadline=43469 fuel=696.4"
+  expect session.say("STATUS").ends_with(" deadline=43469")
+  expect session.say("WAIT 86400\nREADY") == "ERR too_narrow depth=0 width=388"
 }
