@@ -1,0 +1,51 @@
+import ./pilot { Pilot }
+import ./rig { Job }
+
+const goal = Goal { width: 500_000, time: 10 * 3600 }
+
+fn running_rig(heaters: plant.Heaters) -> Rig {
+  var drill = Rig.new(Job { ..rig.default_job, meters: 30 })
+  drill.plant = Plant { heaters, pumps: 4 }
+  drill
+}
+
+expect [0, 3, 9, 10].map(enough => least(9, n => n >= enough)) == [0, 3, 9, none]
+
+test "the simulation bears out the forecast" {
+  var drill = running_rig(each(4, 15, 35))
+  var forecast = Forecast.new(drill)
+  for to in [12_000, 30_000, units.tower] {
+    expect forecast.add_leg(to, Goal {
+      ..goal,
+      width: if to > 0 { head_width } else { goal.width },
+    })
+  }
+
+  var pilot = Pilot.take_over(edit drill, forecast.legs)
+  expect pilot.run(edit drill, units.season) == :arrived
+  expect drill.now == forecast.now
+  for index, section in drill.hole.sections {
+    width = section.width(goal.time)
+    expect width >= goal.width
+    expect 0 <= width - forecast.sections[index].width(goal.time) < 40_000
+  }
+}
+
+test "the nozzle waits at the surface, to open the first meter" {
+  var drill = running_rig(35)
+  drill.plant.heaters = 0
+  drill.reel(Motion { to: 5000, speed: 100 })
+  expect rig.run(edit drill, 60) == :resting
+  drill.plant.heaters = 35
+
+  var forecast = Forecast.new(drill)
+  expect forecast.add_leg(30_000, goal)
+  [slack, down] = forecast.legs else panic("two legs")
+  expect slack.motion.to == 0 and down.wait > 20
+}
+
+test "no leg melts ice without heat" {
+  var forecast = Forecast.new(running_rig(0))
+  expect not forecast.add_leg(30_000, goal)
+  expect forecast.legs.is_empty()
+}
