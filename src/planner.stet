@@ -1,0 +1,73 @@
+// Recommends the speeds that finish a hole from wherever the drill is, with the plant as it's set.
+// The forecast only proposes them. They're offered once a rehearsal has ended with a ready hole.
+import ./forecast { Forecast, Goal }
+import ./hole { section_at }
+import ./pilot { Leg, Pilot }
+import ./rig { Rig }
+import ./units { Depth, Micrometers, SeasonTime, Seconds, millimeters_per_meter }
+import ./hoist
+
+// The speed changes at every 100 m.
+const leg_length = 100 * millimeters_per_meter
+
+// The figures are exactly what the drill will report once it has followed the legs.
+pub data Plan { legs: List<Leg>, parked: SeasonTime, deadline: Seconds, fuel_liters: F64 }
+
+// A wide hole loses more heat, so the way down does best to keep just the way back open. It only
+// makes the full width if the slowest reaming couldn't make up the rest.
+pub fn plan(drill: Rig) -> Plan? {
+  legs =
+    propose(drill, hoist.head_width) else try propose(drill, max(drill.job.width, hoist.head_width))
+  rehearse(drill, legs)
+}
+
+// Follows the legs on a copy of the drill, with its real interlocks.
+fn rehearse(take drill: Rig, take legs: List<Leg>) -> Plan? {
+  var pilot = Pilot.take_over(edit drill, legs)
+  if not legs.is_empty() and pilot.run(edit drill, drill.seconds_left()) != :arrived { return none }
+
+  deadline = drill.declare_ready() catch _ { return none }
+  Plan { legs, parked: drill.now, deadline, fuel_liters: drill.fuel_liters }
+}
+
+// The hole has to be wider if the drill is parked later, and a wider hole takes longer. So allow
+// more and more time until the work fits in it. With too little heat it never does.
+fn propose(drill: Rig, return_width: Micrometers) -> List<Leg>? {
+  var parked = drill.now
+  loop {
+    trip = try forecast_trip(drill, return_width, parked)
+    if trip.now <= parked { return trip.legs }
+
+    // Without a little extra, the guesses would creep up on the answer for a long time.
+    parked = try SeasonTime.of(trip.now + (trip.now - drill.now) / 100)
+  }
+}
+
+// The way down leaves the hole at least `return_width` wide until the drill is parked. The way up
+// reams it to last through the deployment.
+fn forecast_trip(drill: Rig, return_width: Micrometers, parked: SeasonTime) -> Forecast? {
+  escape = Goal { width: return_width, time: parked }
+  deployment = Goal { width: drill.job.width, time: parked + drill.job.deployment }
+
+  var trip = Forecast.new(drill)
+  turn = turning_depth(drill, deployment)
+  while trip.head < turn {
+    next = (trip.head.floor_div(leg_length) + 1) * leg_length
+    if not trip.add_leg(min(max(next, leg_length), turn), escape) { return none }
+  }
+
+  while trip.head > units.tower {
+    next = (trip.head.ceil_div(leg_length) - 1) * leg_length
+    if not trip.add_leg(if next > 0 { next } else { units.tower }, deployment) { return none }
+  }
+
+  trip
+}
+
+// The bottom of the deepest section that needs more heat, unless the nozzle can reach it already.
+fn turning_depth(drill: Rig, goal: Goal) -> Depth {
+  head = drill.hoist.head
+  deepest = drill.hole.sections.find_last_where(section => section.width(goal.time) < goal.width)
+    else return head
+  if deepest > section_at(head) + 1 { (deepest + 1) * millimeters_per_meter } else { head }
+}

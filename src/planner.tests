@@ -1,0 +1,123 @@
+import ./hoist { Motion, Speed }
+import ./plant { Heaters, Plant, Pumps }
+import ./rig { Job }
+
+const hour = 3600
+const full_power = Plant { heaters: 35, pumps: 4 }
+
+fn running_rig(job: Job, plant: Plant = full_power) -> Rig {
+  var drill = Rig.new(job)
+  drill.plant = plant
+  drill
+}
+
+fn some_plan(drill: Rig) -> Plan { plan(drill) else panic("there should be a plan") }
+
+// Follows a plan as a client would, without the pilot, and expects what it promised.
+fn expect_to_work(take drill: Rig, plan: Plan) {
+  drill.stop_reel()
+  for leg in plan.legs {
+    expect rig.run(edit drill, leg.wait) is none
+    drill.reel(leg.motion)
+    expect rig.run(edit drill, drill.seconds_left()) == :arrived
+  }
+
+  expect drill.declare_ready() == plan.deadline
+  expect drill.now == plan.parked and drill.fuel_liters == plan.fuel_liters
+}
+
+test "a full-size hole takes about as long and as much fuel as a real one, with little to spare" {
+  drill = running_rig(rig.default_job)
+  plan = some_plan(drill)
+  expect_to_work(drill, plan)
+  expect 24 * hour < plan.parked < 40 * hour
+  expect 13_000.0 < plan.fuel_liters < 22_000.0
+  expect hour < plan.deadline - plan.parked < 3 * hour
+}
+
+test "the cold ice near the top is reamed more slowly than the warm ice at the bottom" {
+  legs = some_plan(running_rig(rig.default_job)).legs
+  expect legs.size == 50 and legs[24].motion.to == 2_450_000
+  expect 2 * legs[49].motion.speed < legs[25].motion.speed
+}
+
+test "there's no plan if the ice closes faster than the plant can melt it" {
+  plant = each(
+    Plant { heaters: 0, pumps: 4 },
+    Plant { heaters: 35, pumps: 0 },
+    Plant { heaters: 2, pumps: 1 },
+  )
+  expect plan(running_rig(rig.default_job, plant)) is none
+}
+
+test "a hole that's ready needs no legs, and one that has missed its deadline is reamed again" {
+  var drill = running_rig(Job { ..rig.default_job, meters: 120 })
+  var pilot = Pilot.take_over(edit drill, some_plan(drill).legs)
+  _ = pilot.run(edit drill, 99 * hour)
+  expect some_plan(drill).legs.is_empty()
+
+  _ = rig.run(edit drill, 10 * hour)
+  expect drill.deadline() is none
+  expect_to_work(drill, some_plan(drill))
+}
+
+test "a client that asks again and again finishes about as soon as one that asks once" {
+  var drill = running_rig(Job { ..rig.default_job, meters: 150 })
+  first = some_plan(drill)
+  interval = each(7, 60, 1000)
+  loop {
+    var pilot = Pilot.take_over(edit drill, some_plan(drill).legs)
+    if pilot.run(edit drill, interval) is not none { break }
+    expect drill.now < first.parked * 11 / 10
+  }
+
+  _ = drill.declare_ready()
+}
+
+test "a hole that's too wide to ream in one pass is widened on the way down too" {
+  drill = running_rig(Job { meters: 122, width: 2_000_000, deployment: 240 * hour })
+  expect propose(drill, hoist.head_width) is none
+  expect_to_work(drill, some_plan(drill))
+}
+
+type Shallow = Int where 1 <= it <= 130
+type Hours = Int where 1 <= it <= 240
+type Millimeters = Int where 1 <= it <= 2000
+
+test "any shallow hole has a plan at full power" (
+  meters: Shallow,
+  width: Millimeters,
+  hours: Hours,
+) {
+  drill = running_rig(Job { meters, width: width * 1000, deployment: hours * hour })
+  expect_to_work(drill, some_plan(drill))
+}
+
+type Mishap = set(Heaters, Pumps) | reel(u16, Speed) | pass(u16) | pass_briefly(u8)
+
+test "whatever a client has done, full power can finish the hole" (mishaps: List<Mishap>) {
+  var drill = running_rig(Job { ..rig.default_job, meters: 20 })
+  for mishap in mishaps.first_items(20) {
+    match mishap {
+      :set(heaters, pumps) => drill.plant = Plant { heaters, pumps }
+      :reel(to, speed) => drill.reel(Motion { to: Int(to) % 21_001 - 1000, speed }) catch _ {}
+      :pass(seconds) => _ = rig.run(edit drill, seconds)
+      :pass_briefly(seconds) => _ = rig.run(edit drill, seconds)
+    }
+  }
+
+  drill.plant = full_power
+  expect_to_work(drill, some_plan(drill))
+}
+
+test "the rehearsal passes whatever is proposed, with any plant" (plant: Plant, meters: Shallow) {
+  drill = running_rig(Job { ..rig.default_job, meters }, plant)
+  if propose(drill, hoist.head_width) is some(legs) { expect rehearse(drill, legs) is not none }
+}
+
+test "the rehearsal refuses legs that land on the ice, or leave the hole too narrow" {
+  drill = running_rig(Job { ..rig.default_job, meters: 20 })
+  down = Leg { wait: 0, motion: Motion { to: 20_000, speed: each(200, 40) } }
+  up = Leg { wait: 0, motion: Motion { to: units.tower, speed: 200 } }
+  expect rehearse(drill, [down, up]) is none
+}
