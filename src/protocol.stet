@@ -21,8 +21,16 @@ pub type Command =
   | status
   | profile(Meters)
   | ready
+  | plan
+  | auto
 
-pub fn Command.may_take_long(self) -> Bool { self is :wait(seconds) and seconds > 600 }
+pub fn Command.may_take_long(self) -> Bool {
+  match self {
+    :wait(seconds) => seconds > 600
+    :plan | :auto => true
+    :hole(_) | :heaters(_) | :pumps(_) | :reel(_) | :stop | :status | :profile(_) | :ready => false
+  }
+}
 
 pub type ParseError = unknown_command | usage(Verb)
 
@@ -36,6 +44,8 @@ pub table Verb | usage: Str {
   status       | "STATUS"
   profile      | "PROFILE meters(1..{max_meters})"
   ready        | "READY"
+  plan         | "PLAN"
+  auto         | "AUTO"
 }
 
 // What follows ERR in the reply.
@@ -65,6 +75,8 @@ fn parse_arguments(verb: Verb, arguments: [Str]) -> Command? {
     (:status, []) => :status
     (:profile, [step]) => :profile(try Meters.of(try step.to_int()))
     (:ready, []) => :ready
+    (:plan, []) => :plan
+    (:auto, []) => :auto
     else => none
   }
 }

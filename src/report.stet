@@ -1,6 +1,7 @@
 // The text of the replies that report on a drill.
 import ./hoist { Halt }
 import ./hole { Meters }
+import ./planner { Plan }
 import ./protocol { WrittenDepth }
 import ./rig { Rig }
 import ./units { Depth, Micrometers }
@@ -10,17 +11,11 @@ fn meters(depth: Depth) -> Text { WrittenDepth.units(depth).text().without_trail
 // This rounds down, so that a hole is never reported to be wider than it is.
 fn millimeters(width: Micrometers) -> Int { width / units.micrometers_per_millimeter }
 
-fn listing(header: Str, lines: [Text]) -> Text {
-  var text = "OK lines={lines.size}{header}"
-  for line in lines { text.add("\n{line}") }
-  text
-}
-
 pub fn waited(rig: Rig, halt: Halt?) -> Text {
   "OK time={rig.now} depth={meters(rig.hoist.head)} halt={halt?.name else "none"}"
 }
 
-pub fn status(rig: Rig) -> Text {
+pub fn status(rig: Rig, legs_left: Size) -> Text {
   head = rig.hoist.head
   deadline = rig.deadline().map(time => "{time}") else "none"
   [
@@ -29,7 +24,7 @@ pub fn status(rig: Rig) -> Text {
     "heaters={rig.plant.heaters} pumps={rig.plant.pumps} flow={rig.plant.liters_per_minute()}",
     "supply={rig.plant.supply_celsius().to_fixed(1)}",
     "nozzle={rig.plant.nozzle_celsius(head).to_fixed(1)}",
-    "fuel={rig.fuel_liters.to_fixed(1)} deadline={deadline}",
+    "fuel={rig.fuel_liters.to_fixed(1)} deadline={deadline} legs={legs_left}",
   ].join(" ")
 }
 
@@ -50,7 +45,7 @@ pub fn profile(rig: Rig, step: Meters) -> Text {
     lines.push("from={top} to={bottom} width={millimeters(width)} ice={ice}")
   }
 
-  listing("", lines)
+  "OK lines={lines.size}\n{lines.join("\n")}"
 }
 
 pub fn readiness(rig: Rig) -> Text {
@@ -62,4 +57,19 @@ pub fn readiness(rig: Rig) -> Text {
   }
 
   "OK time={rig.now} deadline={deadline} fuel={rig.fuel_liters.to_fixed(1)}"
+}
+
+fn outcome(plan: Plan) -> Text {
+  "parked={plan.parked} deadline={plan.deadline} fuel={plan.fuel_liters.to_fixed(1)}"
+}
+
+pub fn plan_started(plan: Plan) -> Text { "OK legs={plan.legs.size} {outcome(plan)}" }
+
+pub fn plan(plan: Plan) -> Text {
+  var text = "OK lines={plan.legs.size} {outcome(plan)}"
+  for leg in plan.legs {
+    text.add("\nwait={leg.wait} to={meters(leg.motion.to)} speed={leg.motion.speed}")
+  }
+
+  text
 }

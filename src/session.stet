@@ -1,32 +1,55 @@
 // One client's drill, and the reply to each of its commands. Nothing here waits.
+import ./pilot { Pilot }
+import ./planner
+import ./plant { Plant }
 import ./protocol { Command }
 import ./report
 import ./rig { Rig }
 import ./units { SeasonTime }
 
-pub type Session { rig: Rig }
+pub type Session { rig: Rig, pilot: Pilot = Pilot.idle() }
 
 pub fn Session.new() -> Session { Session { rig: Rig.new(rig.default_job) } }
 
 // Carries out a command, and returns the reply without its last newline.
 pub fn Session.answer(edit self, command: Command) -> Text {
   match command {
-    :hole(job) => @rig = Rig.new(job)
-    :heaters(count) => @rig.plant.heaters = count
-    :pumps(count) => @rig.plant.pumps = count
-    :reel(motion) => @rig.reel(motion) catch refusal { return "ERR {refusal.name}" }
-    :stop => @rig.stop_reel()
+    :hole(job) => self = Session { rig: Rig.new(job) }
+    :heaters(count) => @set_plant(Plant { ..@rig.plant, heaters: count })
+    :pumps(count) => @set_plant(Plant { ..@rig.plant, pumps: count })
+    :reel(motion) => {
+      @rig.reel(motion) catch refusal { return "ERR {refusal.name}" }
+      @pilot = Pilot.idle()
+    }
+    :stop => @stop()
     :wait(seconds) => return @wait(seconds)
-    :status => return report.status(@rig)
+    :status => return report.status(@rig, @pilot.legs_left())
     :profile(step) => return report.profile(@rig, step)
     :ready => return report.readiness(@rig)
+    :plan => return report.plan(planner.plan(@rig) else return "ERR no_plan")
+    :auto => {
+      plan = planner.plan(@rig) else return "ERR no_plan"
+      @pilot = Pilot.take_over(edit @rig, plan.legs)
+      return report.plan_started(plan)
+    }
   }
 
   "OK"
 }
 
+fn Session.stop(edit self) {
+  @rig.stop_reel()
+  @pilot = Pilot.idle()
+}
+
+// The pilot's speeds are only right for the plant that they were planned with.
+fn Session.set_plant(edit self, plant: Plant) {
+  if plant != @rig.plant and @pilot.legs_left() > 0 { @stop() }
+  @rig.plant = plant
+}
+
 fn Session.wait(edit self, seconds: SeasonTime) -> Text {
   if seconds > @rig.seconds_left() { return "ERR season_over left={@rig.seconds_left()}" }
-  halt = rig.run(edit @rig, seconds)
+  halt = @pilot.run(edit @rig, seconds)
   report.waited(@rig, halt)
 }

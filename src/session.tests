@@ -21,7 +21,7 @@ test "the status shows every gauge" {
   expect session.say("REEL 100 25\nWAIT 2500") == "OK time=2500 depth=61.5 halt=none"
   expect session.say("STATUS")
     == "OK time=2500 depth=61.5 hose=61.5 speed=25 tension=5500 hanging=5500 "
-      + "heaters=35 pumps=4 flow=760 supply=82.5 nozzle=82.0 fuel=380.6 deadline=none"
+      + "heaters=35 pumps=4 flow=760 supply=82.5 nozzle=82.0 fuel=380.6 deadline=none legs=0"
   expect session.say("REEL 0 70\nSTATUS").contains(" speed=-70 ")
   expect session.say("STOP\nWAIT 10") == "OK time=2510 depth=61.5 halt=none"
 }
@@ -64,6 +64,62 @@ test "READY says what's in the way, and then gives the deadline and the fuel" {
   expect session.say("REEL 100 25\nWAIT 9999\nREADY") == "ERR drill_not_parked"
   expect session.say("WAIT 30\nREEL -1 200\nWAIT 9999\nREADY")
     == "OK time=4575 deadline=43469 fuel=696.4"
-  expect session.say("STATUS").ends_with(" deadline=43469")
+  expect session.say("STATUS").contains(" deadline=43469 ")
   expect session.say("WAIT 86400\nREADY") == "ERR too_narrow depth=0 width=388"
+}
+
+// The value after `name=` in a reply.
+fn field(reply: Str, name: Str) -> Text {
+  word = reply.words().first_where(word => word.starts_with("{name}=")) else panic("no {name}")
+  word.trim_prefix("{name}=")
+}
+
+test "sending a plan's legs by hand does just what AUTO does, and what both promised" {
+  var by_hand = started(), automatic = started()
+  plan = by_hand.say("PLAN")
+  expect by_hand == started()
+  expect field(plan, "lines") == "2"
+
+  for leg in plan.lines()[1..] {
+    reel = "REEL {field(leg, "to")} {field(leg, "speed")}"
+    expect by_hand.say("WAIT {field(leg, "wait")}\n{reel}\nWAIT 99999").ends_with("halt=arrived")
+  }
+
+  outcome = "{field(plan, "parked")} deadline={field(plan, "deadline")} fuel={field(plan, "fuel")}"
+  expect by_hand.say("READY") == "OK time={outcome}"
+  expect automatic.say("AUTO") == "OK legs=2 parked={outcome}"
+  expect automatic.say("WAIT 99999").ends_with("depth=-1 halt=arrived")
+  expect automatic == by_hand
+}
+
+test "there's no plan while the plant is off" {
+  var session = Session.new()
+  expect session.say(each("PLAN", "AUTO")) == "ERR no_plan"
+}
+
+test "STOP, or a change to the plant, ends AUTO and stops the reel" {
+  var session = started()
+  status = session.say("AUTO\nWAIT 100\n{each("STOP", "HEATERS 30", "PUMPS 3")}\nWAIT 100\nSTATUS")
+  expect field(status, "legs") == "0" and field(status, "speed") == "0"
+}
+
+test "REEL takes over from AUTO" {
+  var session = started()
+  expect session.say("AUTO\nWAIT 100\nREEL 0 10\nWAIT 99999").ends_with("depth=0 halt=arrived")
+}
+
+test "AUTO carries on through a command that changes nothing" {
+  var session = started()
+  _ = session.say("AUTO\nWAIT 100\n{each("HEATERS 35", "REEL 101 5", "PLAN", "READY")}")
+  expect session.say("WAIT 99999\nREADY").starts_with("OK")
+}
+
+test "no commands make a session panic, and a refused one changes nothing" (
+  commands: List<Command>,
+) {
+  var session = started()
+  for command in commands.first_items(12) {
+    before = copy session
+    if session.answer(command).starts_with("ERR") { expect session == before }
+  }
 }
