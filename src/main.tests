@@ -59,3 +59,23 @@ test "a shutdown doesn't wait for an idle client" with scenarios {
     expect elapsed_ms < 1000
   })
 }
+
+test "a client lands on the ice, and then follows a plan to a ready hole" with scenarios {
+  with_server(() => {
+    expect send("a", "HOLE 200 450 24\nPUMPS 4\nHEATERS 35\n") == "OK\nOK\nOK\n"
+    expect send("a", "REEL 200 100\nWAIT 600\n") == "OK\nOK time=11 depth=0 halt=resting\n"
+    expect send("a", "PLAN\n").lines() == [
+      "OK lines=5 parked=9139 deadline=15145 fuel=1391.2",
+      "wait=0 to=0 speed=200",
+      "wait=11 to=100 speed=45",
+      "wait=0 to=200 speed=45",
+      "wait=44 to=100 speed=42",
+      "wait=0 to=-1 speed=45",
+    ]
+    expect send("a", "AUTO\nWAIT 86400\nREADY\n").lines() == [
+      "OK legs=5 parked=9139 deadline=15145 fuel=1391.2",
+      "OK time=9139 depth=-1 halt=arrived",
+      "OK time=9139 deadline=15145 fuel=1391.2",
+    ]
+  })
+}

@@ -5,6 +5,50 @@ import net
 import settings
 import unix
 
+// Sends commands, and reads this many lines in reply.
+fn ask(client: net.Conn, commands: [Str], lines: Int) -> List<Text> {
+  client.add("{commands.join("\n")}\n".bytes)
+  receive(client, lines)
+}
+
+fn receive(client: net.Conn, lines: Int) -> List<Text> {
+  var received = List<u8>()
+  while received.count(byte => byte == '\n') < lines {
+    received.extend(client.next() else panic("the server closed the connection"))
+  }
+
+  received.utf8_lossy().lines().map(line => "{line}")
+}
+
+fn check(reply: Str, expected: Str) {
+  if reply != expected { panic("got `{reply}`, and not `{expected}`") }
+}
+
+fn drill_deepest_holes_at_once(port: net.Port) {
+  var clients = List<net.Conn>()
+  for _ in 0..50 { clients.push(net.connect("127.0.0.1", port)) }
+  for client in clients {
+    client.add("HOLE 2800 450 24\nPUMPS 4\nHEATERS 35\nAUTO\nWAIT 8640000\nREADY\n".bytes)
+  }
+
+  for client in clients {
+    replies = receive(client, 6)
+    check(replies[3], "OK legs=56 parked=136226 deadline=143555 fuel=20736.6")
+    check(replies[5], "OK time=136226 deadline=143555 fuel=20736.6")
+  }
+
+  check(ask(clients[0], ["PROFILE 1"], 2801)[0], "OK lines=2800")
+}
+
+// This is the longest wait, and it melts the widest hole that a client can.
+fn heat_one_spot_all_season(port: net.Port) {
+  client = net.connect("127.0.0.1", port)
+  replies =
+    ask(client, ["PUMPS 4", "HEATERS 35", "REEL 0 200", "WAIT 5", "WAIT 8639995", "WAIT 1"], 6)
+  check(replies[4], "OK time=8640000 depth=0 halt=none")
+  check(replies[5], "ERR season_over left=0")
+}
+
 fn main() {
   program = Env.get("PROGRAM") else panic("PROGRAM isn't set")
   port = settings.port("PORT") else panic("PORT isn't set")
@@ -13,12 +57,8 @@ fn main() {
     else panic("the server didn't start")
   if Exec.stream(server, :output)?.next() is none { panic("the server didn't start") }
 
-  var clients = List<net.Conn>()
-  for _ in 0..100 { clients.push(net.connect("127.0.0.1", port)) }
-  for client in clients { client.add("PUMPS 1\n".bytes) }
-  for client in clients {
-    if (client.next() else []).utf8_lossy() != "OK\n" { panic("a client wasn't answered") }
-  }
+  drill_deepest_holes_at_once(port)
+  heat_one_spot_all_season(port)
 
   // On Windows, :term is a kill.
   stopped = exec.stop(server, :term, 10s)
