@@ -20,3 +20,20 @@ SPEC.md is a short brief, so these were decided here. The owner may want them ot
 4. If I begin lowering the sensors by the deadline, the hole doesn't close in on them.
 5. If I follow the recommended speeds, the drill comes back without a stop and the hole is ready.
 6. Nothing that another client does changes my drill.
+
+## Other rules
+- Commands may be in either case, and a blank line gets no reply.
+- A halted reel stays stopped until it's commanded again. A resting head still sinks by its slack
+  when the ice under it melts.
+- A head whose own meter has frozen narrower than it is moves neither way until it's melted free.
+- Heaters burn nothing without a pump, and each pump burns 12 liters an hour. The plant keeps running
+  until it's turned off, even after AUTO has parked the drill.
+- STOP, an accepted REEL, HOLE or an interlock ends AUTO. So does a change to the heaters or pumps,
+  which then stops the reel too. A WAIT under AUTO runs on through every leg but the last.
+- A plan is at most one trip down and back, and only goes as deep as more heat is needed. It has no
+  legs for a hole that's ready. `no_plan` means that no such trip was found, and not that the hole is
+  impossible.
+- A plan aims for 10 mm more than the required width, which leaves an hour or two before the deadline
+  on a typical hole.
+- READY changes nothing, and is judged afresh each time, so it's refused once the deadline has passed.
+- Reported widths are rounded down.

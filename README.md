@@ -1,3 +1,98 @@
 # Polar hot water drill
 
-A TCP server that simulates a hot water drill, for control software to practice on.
+A TCP server that simulates a hot water drill, for control software to practice on. A client runs
+the heaters, the pumps and the hose reel. The server tracks the width of each meter of the hole as
+it melts and refreezes, recommends speeds, and reports the fuel used and the deadline for lowering
+the sensors.
+
+    stet build
+    tmp/main --listen 127.0.0.1:9000
+
+Each connection gets a drill of its own, with no sign-in. Time only passes when the client sends
+`WAIT`, so a hole that takes 34 hours is simulated in milliseconds. In this session, `>` marks what
+the client sends. It reels too fast, lands on the ice, and then takes the server's advice.
+
+    > HOLE 200 450 24
+    OK
+    > PUMPS 4
+    OK
+    > HEATERS 35
+    OK
+    > REEL 200 100
+    OK
+    > WAIT 600
+    OK time=11 depth=0 halt=resting
+    > PLAN
+    OK lines=5 parked=9139 deadline=15145 fuel=1391.2
+    wait=0 to=0 speed=200
+    wait=11 to=100 speed=45
+    wait=0 to=200 speed=45
+    wait=44 to=100 speed=42
+    wait=0 to=-1 speed=45
+    > AUTO
+    OK legs=5 parked=9139 deadline=15145 fuel=1391.2
+    > WAIT 86400
+    OK time=9139 depth=-1 halt=arrived
+    > READY
+    OK time=9139 deadline=15145 fuel=1391.2
+
+## The protocol
+A command is one line. The reply is `OK` with `name=value` fields, or `ERR` with a word, and
+`OK lines=n` is followed by n more lines. A refused command changes nothing.
+
+Depths are in meters, to the millimeter, and the head is parked at -1, in its tower. Widths are
+diameters in mm, speeds are in mm/s, and times are in seconds since the hole was begun. Fuel is in
+liters, flow in liters a minute, tension in newtons and temperatures in °C.
+
+| Command | What it does | Refusals |
+|-|-|-|
+| `HOLE depth width hours` | Starts again, with the plant off, on a hole of 1 to 2800 m that has to stay `width` (1 to 2000) wide for a deployment of 1 to 240 hours. A connection begins with `HOLE 2450 450 24` | |
+| `HEATERS n` | Runs 0 to 35 heaters of 125 kW | |
+| `PUMPS n` | Runs 0 to 4 pumps of 190 liters a minute | |
+| `REEL depth speed` | Starts the reel toward a depth, at 1 to 200 mm/s | `resting`, `below_bottom` |
+| `STOP` | Stops the reel | |
+| `WAIT seconds` | Passes time, and ends early if the reel halts. `halt` is `none`, `arrived`, `resting` (on ice) or `narrow` (the head can't be lifted further) | `season_over`, if it would pass day 100 |
+| `STATUS` | Reads the gauges, which are listed below | |
+| `PROFILE step` | Lists each `step` meters, with the narrowest `width` and the coldest `ice` | |
+| `PLAN` | Recommends the legs that finish the hole from here, with the plant as it's set. To follow one, `WAIT` with the reel stopped, `REEL`, and `WAIT` until it arrives | `no_plan` |
+| `AUTO` | Makes that plan, and follows it as time passes | `no_plan` |
+| `READY` | Declares the hole ready, with the `deadline`, which is the last second at which lowering can begin | `drill_not_parked`, or `too_narrow` with the first `depth` that wouldn't last and the `width` that it would end at |
+
+`STATUS` has the `time`, the head's `depth`, the `hose` that's paid out (as a depth), the reel's
+`speed` (negative going up), the `tension`, the tension of a freely `hanging` head, the `heaters`,
+`pumps` and `flow`, the water's temperature at the `supply` and the `nozzle`, the `fuel` used, the
+`deadline` if no more heat arrived (or `none`), and the `legs` that AUTO has left.
+
+Bad arguments get `ERR usage`, and a plan or a long wait may get `ERR busy` under overload. The
+server closes the connection after `ERR unknown_command`, `ERR line_too_long` (256 bytes),
+`ERR full` (too many clients), or an hour of silence.
+
+## The model
+- The water leaves the heaters at up to 88 °C, and cools along the hose, faster at a low flow.
+- The nozzle's heat melts the meter that the head is in, and the meters above and below, equally.
+- The ice is -51 °C at the surface and -9 °C at 2800 m. The hole closes in proportion to that cold,
+  quickly at first and then more slowly.
+- The head is 300 mm wide. If it can't sink, the hose goes slack and loses 10 N for each millimeter.
+
+It leaves out the porous snow near the surface, the hose's stretch, the hose freezing to the wall,
+and the warmth that the hose and the rising water give the rest of the hole. It's for practice, and
+not for planning a real hole.
+
+## What's proved
+These hold for the simulated hole, whatever a client sends.
+- The head never moves, up or down, into or through a meter that's narrower than it is.
+- The reel is never paying out while the tension is 500 N or more below the hanging weight, and the
+  hose is never as much as 250 mm slack.
+- A hole is declared ready exactly when the drill is parked, and every meter is predicted to stay
+  wide enough at every second of a deployment that begins now.
+- The deadline is the last second for which that prediction holds. With the drill parked, running
+  the simulation does keep every meter wide enough until that deployment's end.
+- Without heat a section never widens, and of two that are otherwise alike, the one in colder ice is
+  never the wider.
+
+**Checked on every call:** a plan is only offered after it has been followed on a copy of the drill,
+with no interlock tripping and a ready hole at the end. Its figures come from that rehearsal.
+
+**Only tested:** the physical formulas and the fuel, that a plan is found and isn't wasteful, the
+parsing of commands and the text of replies (including READY's), and that clients don't affect each
+other.
