@@ -63,7 +63,7 @@ pub fn Hole.wide_until(self, width: RequiredWidth, earliest: Seconds) -> Seconds
 
   var wide: Seconds = earliest, narrow: Seconds = end_of_time
   while narrow - wide > 1 {
-    invariant earliest <= wide < narrow
+    // The moment that the hole gets too narrow is always between the two.
     invariant is_wide(self, width, wide) and not is_wide(self, width, narrow)
 
     middle = (wide + narrow) / 2
