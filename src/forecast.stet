@@ -38,8 +38,13 @@ pub fn Forecast.new(rig: Rig) -> Forecast {
 }
 
 // Adds the quickest leg to this depth that meets the goal. Returns false if none does.
-pub fn Forecast.add_leg(edit self, to: Depth, goal: Goal) -> Bool {
-  leg = @quickest_leg(to, goal) else return false
+pub fn Forecast.add_leg(
+  edit self,
+  to: Depth,
+  goal: Goal,
+  top_speed: Speed = hoist.max_speed,
+) -> Bool {
+  leg = @quickest_leg(to, goal, top_speed) else return false
   distance = (to - @head).abs()
   arrival = SeasonTime.of(@now + leg.wait + distance.ceil_div(leg.motion.speed)) else return false
 
@@ -55,16 +60,16 @@ pub fn Forecast.add_leg(edit self, to: Depth, goal: Goal) -> Bool {
 
 // The speed is chosen for the sections that the nozzle has yet to reach. Those beside it may need
 // more heat than they'd get in passing, as they do when it turns around, and the wait is for them.
-fn Forecast.quickest_leg(self, to: Depth, goal: Goal) -> Leg? {
+fn Forecast.quickest_leg(self, to: Depth, goal: Goal, top_speed: Speed) -> Leg? {
   near = @heated_by(to).filter(index => @is_near(index))
   far = @heated_by(to).filter(index => not @is_near(index))
 
-  slowdown = try least(hoist.max_speed - 1, slowdown => {
-    leg = Leg { wait: 0, motion: Motion { to, speed: hoist.max_speed - slowdown } }
+  slowdown = try least(top_speed - 1, slowdown => {
+    leg = Leg { wait: 0, motion: Motion { to, speed: top_speed - slowdown } }
     far.all(index => @serves(index, leg, goal, margin))
   })
 
-  motion = Motion { to, speed: hoist.max_speed - slowdown }
+  motion = Motion { to, speed: top_speed - slowdown }
 
   // With the whole margin, rounding would put a short wait before most legs.
   wait = try least(max_wait, wait => {

@@ -1,11 +1,11 @@
 // Recommends the speeds that finish a hole from wherever the drill is, with the plant as it's set.
 // The forecast only proposes them. They're offered once a rehearsal has ended with a ready hole.
 import ./forecast { Forecast, Goal }
+import ./hoist { Speed }
 import ./hole { section_at }
 import ./pilot { Leg, Pilot }
 import ./rig { Rig }
 import ./units { Depth, Micrometers, SeasonTime, Seconds, millimeters_per_meter }
-import ./hoist
 
 // The speed changes at every 100 m.
 const leg_length = 100 * millimeters_per_meter
@@ -13,12 +13,25 @@ const leg_length = 100 * millimeters_per_meter
 // The figures are exactly what the drill will report once it has followed the legs.
 pub data Plan { legs: List<Leg>, parked: SeasonTime, deadline: Seconds, fuel_liters: F64 }
 
-// A wide hole loses more heat, so the way down does best to keep just the way back open. It only
-// makes the full width if the slowest reaming couldn't make up the rest.
+// The way down leaves the hole at least `width` wide until the drill is parked.
+data Descent { width: Micrometers, top_speed: Speed = hoist.max_speed }
+
+// A wide hole loses more heat, so the way down does best to keep just the way back open.
+const narrow_descent = Descent { width: hoist.head_width }
+
 pub fn plan(drill: Rig) -> Plan? {
-  legs =
-    propose(drill, hoist.head_width) else try propose(drill, max(drill.job.width, hoist.head_width))
-  rehearse(drill, legs)
+  // If the slowest reaming couldn't make up the rest, the way down makes the full width. Even that
+  // can leave too much for the way up, so the last resort gives the way down all the heat it can.
+  wide_descent = Descent { width: max(drill.job.width, hoist.head_width) }
+  slowest_descent = Descent { ..narrow_descent, top_speed: 1 }
+
+  for descent in [narrow_descent, wide_descent, slowest_descent] {
+    if propose(drill, descent) is some(legs) and rehearse(copy drill, legs) is some(plan) {
+      return plan
+    }
+  }
+
+  none
 }
 
 // Follows the legs on a copy of the drill, with its real interlocks.
@@ -32,10 +45,10 @@ fn rehearse(take drill: Rig, take legs: List<Leg>) -> Plan? {
 
 // The hole has to be wider if the drill is parked later, and a wider hole takes longer. So allow
 // more and more time until the work fits in it. With too little heat it never does.
-fn propose(drill: Rig, return_width: Micrometers) -> List<Leg>? {
+fn propose(drill: Rig, descent: Descent) -> List<Leg>? {
   var parked = drill.now
   loop {
-    trip = try forecast_trip(drill, return_width, parked)
+    trip = try forecast_trip(drill, descent, parked)
     if trip.now <= parked { return trip.legs }
 
     // Without a little extra, the guesses would creep up on the answer for a long time.
@@ -43,17 +56,16 @@ fn propose(drill: Rig, return_width: Micrometers) -> List<Leg>? {
   }
 }
 
-// The way down leaves the hole at least `return_width` wide until the drill is parked. The way up
-// reams it to last through the deployment.
-fn forecast_trip(drill: Rig, return_width: Micrometers, parked: SeasonTime) -> Forecast? {
-  escape = Goal { width: return_width, time: parked }
+// After the descent, the way up reams the hole to last through the deployment.
+fn forecast_trip(drill: Rig, descent: Descent, parked: SeasonTime) -> Forecast? {
+  escape = Goal { width: descent.width, time: parked }
   deployment = Goal { width: drill.job.width, time: parked + drill.job.deployment }
 
   var trip = Forecast.new(drill)
   turn = turning_depth(drill, deployment)
   while trip.head < turn {
     next = (trip.head.floor_div(leg_length) + 1) * leg_length
-    if not trip.add_leg(min(max(next, leg_length), turn), escape) { return none }
+    if not trip.add_leg(min(max(next, leg_length), turn), escape, descent.top_speed) { return none }
   }
 
   while trip.head > units.tower {

@@ -76,7 +76,7 @@ test "a client that asks again and again finishes about as soon as one that asks
 
 test "a hole that's too wide to ream in one pass is widened on the way down too" {
   drill = running_rig(Job { meters: 122, width: 2_000_000, deployment: 240 * hour })
-  expect propose(drill, hoist.head_width) is none
+  expect propose(drill, narrow_descent) is none
   expect_to_work(drill, some_plan(drill))
 }
 
@@ -90,6 +90,62 @@ test "any shallow hole has a plan at full power" (
   hours: Hours,
 ) {
   drill = running_rig(Job { meters, width: width * 1000, deployment: hours * hour })
+  expect_to_work(drill, some_plan(drill))
+}
+
+// With 18 or 19 heaters, the way down could go at 2 mm/s, which left too much for the way up.
+test "a hole that needs the slowest speed both ways has a plan" {
+  job = Job { meters: 124, width: 1_866_000, deployment: 233 * hour }
+  drill = running_rig(job, Plant { heaters: each(17, 18, 19, 20), pumps: 3 })
+  expect_to_work(drill, some_plan(drill))
+}
+
+type FewMeters = Int where 1 <= it <= 6
+
+fn expect_more_heaters_to_keep_a_plan(job: Job, pumps: Pumps) {
+  has_plan =
+    List.filled_by(36, heaters => plan(running_rig(job, Plant { heaters, pumps })) is not none)
+  expect has_plan.is_sorted()
+}
+
+test "another heater never takes a plan away, on holes where it once did" {
+  (meters, width, hours, pumps) = each((3, 1112, 136, 3), (5, 1289, 191, 4), (6, 1432, 162, 2))
+  expect_more_heaters_to_keep_a_plan(
+    Job { meters, width: width * 1000, deployment: hours * hour },
+    pumps,
+  )
+}
+
+test "another heater never takes a plan away" (
+  meters: FewMeters,
+  width: Millimeters,
+  hours: Hours,
+  pumps: Pumps,
+) {
+  expect_more_heaters_to_keep_a_plan(
+    Job { meters, width: width * 1000, deployment: hours * hour },
+    pumps,
+  )
+}
+
+test "any plant has a plan for a hole that it could finish at 1 mm/s with 10 cm to spare" (
+  meters: FewMeters,
+  hours: Hours,
+  plant: Plant,
+) {
+  job = Job { meters, width: 1, deployment: hours * hour }
+  var crawler = running_rig(job, plant)
+  for to in [crawler.hole.bottom(), units.tower] {
+    crawler.reel(Motion { to, speed: 1 })
+    if rig.run(edit crawler, crawler.seconds_left()) != :arrived { return }
+  }
+
+  end = crawler.now + job.deployment
+  narrowest =
+    crawler.hole.sections.map(section => section.width(end)).min() else panic("no sections")
+  if narrowest <= 100_000 { return }
+
+  drill = running_rig(Job { ..job, width: narrowest - 100_000 }, plant)
   expect_to_work(drill, some_plan(drill))
 }
 
@@ -112,7 +168,7 @@ test "whatever a client has done, full power can finish the hole" (mishaps: List
 
 test "the rehearsal passes whatever is proposed, with any plant" (plant: Plant, meters: Shallow) {
   drill = running_rig(Job { ..rig.default_job, meters }, plant)
-  if propose(drill, hoist.head_width) is some(legs) { expect rehearse(drill, legs) is not none }
+  if propose(drill, narrow_descent) is some(legs) { expect rehearse(drill, legs) is not none }
 }
 
 test "the rehearsal refuses legs that land on the ice, or leave the hole too narrow" {

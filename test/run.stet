@@ -40,6 +40,23 @@ fn drill_deepest_holes_at_once(port: net.Port) {
   check(ask(clients[0], ["PROFILE 1"], 2801)[0], "OK lines=2800")
 }
 
+// A deep hole needs some least number of heaters, and has a plan with any number above that.
+fn plan_deepest_hole_with_each_plant(port: net.Port) {
+  client = net.connect("127.0.0.1", port)
+  var fewest_heaters = List<Text>()
+  for pumps in 1..=4 {
+    has_plan = List.filled_by(36, heaters => {
+      commands = ["HOLE 2800 450 24", "PUMPS {pumps}", "HEATERS {heaters}", "AUTO"]
+      ask(client, commands, 4)[3].starts_with("OK")
+    })
+
+    if not has_plan.is_sorted() { panic("with {pumps} pumps, another heater took a plan away") }
+    fewest_heaters.push(has_plan.find(true).map(heaters => "{heaters}") else "none")
+  }
+
+  check(fewest_heaters.join(" "), "none 14 13 13")
+}
+
 // This is the longest wait, and it melts the widest hole that a client can.
 fn heat_one_spot_all_season(port: net.Port) {
   client = net.connect("127.0.0.1", port)
@@ -58,6 +75,7 @@ fn main() {
   if Exec.stream(server, :output)?.next() is none { panic("the server didn't start") }
 
   drill_deepest_holes_at_once(port)
+  plan_deepest_hole_with_each_plant(port)
   heat_one_spot_all_season(port)
 
   // On Windows, :term is a kill.
