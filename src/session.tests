@@ -1,3 +1,5 @@
+import ./hole { Meters }
+
 // Sends each line, and returns the last reply. Those before it have to be OK.
 fn Session.say(edit self, lines: Str) -> Text {
   var reply = "OK"
@@ -36,6 +38,14 @@ test "a wait ends as soon as the reel halts" {
   expect session.say("REEL -1 100\nWAIT 60").ends_with("depth=5 halt=narrow")
 }
 
+test "the gauges of a resting head are the head's, and only `hose` and `hanging` are the hose's" {
+  var session = started()
+  _ = session.say("REEL 4 25\nWAIT 9999\nHEATERS 0\nREEL 100 100\nWAIT 9999\nHEATERS 10\nPUMPS 2")
+  expect session.say("STATUS")
+    == "OK time=211 depth=5 hose=5.1 speed=0 tension=4048 hanging=5048 "
+      + "heaters=10 pumps=2 flow=380 supply=47.1 nozzle=47.1 fuel=30.6 deadline=none legs=0"
+}
+
 test "the hole's bottom and the season's end are limits" {
   var session = started()
   expect session.say("REEL 100.001 10") == "ERR below_bottom"
@@ -56,6 +66,41 @@ test "the profile has the narrowest width of each step" {
     from=40 to=80 width=0 ice=-51.0
     from=80 to=100 width=0 ice=-51.0
     """
+}
+
+// In the top 100 m, all the ice reads the same.
+test "the profile has the coldest ice of each step" {
+  var session = Session.new()
+  expect session.say("PROFILE 1000") == """
+    OK lines=3
+    from=0 to=1000 width=0 ice=-51.0
+    from=1000 to=2000 width=0 ice=-45.7
+    from=2000 to=2450 width=0 ice=-29.6
+    """
+}
+
+test "each line of a profile sums up its own meters" (step: Meters, seconds: u16) {
+  var session = started()
+  profile =
+    session.say("HOLE 600 450 10\nPUMPS 4\nHEATERS 35\nAUTO\nWAIT {seconds}\nPROFILE {step}")
+  expect field(profile, "lines") == "{profile.lines().size - 1}"
+
+  var top = 0
+  for line in profile.lines()[1..] {
+    var bottom = top, narrowest = Int.max_value(), coldest = 0
+    while bottom < top + step and bottom < 600 {
+      section = session.rig.hole.sections[bottom]
+      narrowest = min(narrowest, section.width(session.rig.now))
+      coldest = max(coldest, section.cold)
+      bottom += 1
+    }
+
+    expect line
+      == "from={top} to={bottom} width={narrowest / 1000} ice=-{coldest / 10}.{coldest % 10}"
+    top = bottom
+  }
+
+  expect top == 600
 }
 
 test "READY says what's in the way, and then gives the deadline and the fuel" {
@@ -101,6 +146,34 @@ test "STOP, or a change to the plant, ends AUTO and stops the reel" {
   var session = started()
   status = session.say("AUTO\nWAIT 100\n{each("STOP", "HEATERS 30", "PUMPS 3")}\nWAIT 100\nSTATUS")
   expect field(status, "legs") == "0" and field(status, "speed") == "0"
+}
+
+test "a change to the plant leaves a reel that the client started turning" {
+  var session = started()
+  _ = session.say(each("STOP", "AUTO\nWAIT 100"))
+  _ = session.say("REEL 20 10\nWAIT 100\n{each("HEATERS 30", "PUMPS 3")}")
+  expect field(session.say("STATUS"), "speed") == "10"
+  expect session.say("WAIT 99999").ends_with("depth=20 halt=arrived")
+}
+
+test "STATUS counts down the legs of AUTO" {
+  var session = started()
+  expect field(session.say("AUTO\nSTATUS"), "legs") == "2"
+  expect field(session.say("WAIT 3000\nSTATUS"), "legs") == "1"
+  expect field(session.say("WAIT 99999\nSTATUS"), "legs") == "0"
+}
+
+test "the plant keeps burning fuel after AUTO has parked the drill" {
+  var session = started()
+  parked = field(session.say("AUTO\nWAIT 99999\nSTATUS"), "fuel").to_float() else panic("no number")
+  later = field(session.say("WAIT 3600\nSTATUS"), "fuel").to_float() else panic("no number")
+  expect (later - parked - 548.0).abs() < 0.11
+}
+
+test "HOLE ends AUTO" {
+  var session = started(), fresh = Session.new()
+  expect session.say("AUTO\nWAIT 100\nHOLE 2450 450 24") == "OK"
+  expect session == fresh
 }
 
 test "REEL takes over from AUTO" {
