@@ -63,9 +63,10 @@ liters, flow in liters a minute, tension in newtons and temperatures in °C.
 `pumps` and `flow`, the water's temperature at the `supply` and the `nozzle`, the `fuel` used, the
 `deadline` if no more heat arrived (or `none`), and the `legs` that AUTO has left.
 
-Bad arguments get `ERR usage`, and a plan or a long wait may get `ERR busy` under overload. The
-server closes the connection after `ERR unknown_command`, `ERR line_too_long` (256 bytes),
-`ERR full` (too many clients), or an hour of silence.
+Bad arguments get `ERR usage`. Under overload, plans and long waits take turns, and one that the
+server drops gets `ERR busy`. The server closes the connection after `ERR unknown_command`,
+`ERR line_too_long` (over 256 bytes), `ERR full` (too many clients), an hour of silence, or a minute
+of silence in the middle of a line.
 
 ## The model
 - The water leaves the heaters at up to 88 °C, and cools along the hose, faster at a low flow.

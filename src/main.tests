@@ -1,6 +1,8 @@
 // These tests run the real main on a simulated network and clock.
 import tasks
-import server/scenarios { checkpoint, send_sigterm, write_bytes }
+import server/scenarios { checkpoint, close, send_sigterm, wait, write_bytes }
+import ./protocol
+import ./session { Session }
 
 fn with_server(scenario: fn()) {
   scenarios.run(main, settings: ["--listen", "127.0.0.1:8090"], scenario)
@@ -30,7 +32,9 @@ test "a bad argument keeps the connection, and an unknown command closes it" wit
 
 test "a line that's too long closes the connection" with scenarios {
   with_server(() => {
-    reply = write_bytes("a", "PUMPS {"0".repeat(300)}\n", 1s)
+    expect send("a", "PUMPS {"0".repeat(250)}\n") == "OK\n"
+
+    reply = write_bytes("a", "PUMPS {"0".repeat(each(251, 300))}\n", 1s)
     expect reply.bytes() == "ERR line_too_long\n"
     expect reply.is_closed()
   })
@@ -46,6 +50,76 @@ test "clients that act at once each have their own drill" with scenarios {
     for i, reply in replies {
       expect reply.contains("time={1000 + i} ") and reply.contains("pumps={i} ")
     }
+  })
+}
+
+test "clients that drill, plan and hang up at once each get the replies they'd get alone"
+    with scenarios {
+  scripts = [
+    "HOLE 20 450 10\nPUMPS 4\nHEATERS 35\nAUTO\nWAIT 9999\nREADY",
+    "HOLE 10 600 24\nPUMPS 2\nHEATERS 9\nREEL 10 200\nWAIT 700\nPLAN\nSTATUS",
+    "HOLE 5 300 1\nREEL 6 1\nWAIT 800\nAUTO\nSTOP\nPROFILE 2",
+  ]
+
+  with_server(() => simulate(only: [], () => {
+    _ = tasks.map_index(scripts.size, i => {
+      var alone = Session.new()
+      for line in scripts[i].lines() {
+        expect send("client-{i}", "{line}\n") == "{alone.answer(protocol.parse(line))}\n"
+      }
+
+      close("client-{i}")
+    })
+
+    var fresh = Session.new()
+    expect send("newcomer", "STATUS\n") == "{fresh.answer(:status)}\n"
+  }))
+}
+
+test "a silent client keeps its drill for an hour, and no longer" with scenarios {
+  with_server(() => {
+    expect send("a", "PUMPS 3\n") == "OK\n"
+    for _ in 0..2 {  // Each command starts the hour again.
+      wait(59m)
+      expect send("a", "STATUS\n").contains(" pumps=3 ")
+    }
+
+    wait(61m)
+    expect write_bytes("a", "", 1s).is_closed()
+  })
+}
+
+test "a client may pause for a minute in the middle of a line, and no longer" with scenarios {
+  with_server(() => {
+    expect send("a", "PUM") == ""
+    wait(55s)
+    expect send("a", "PS 3\nPUM") == "OK\n"
+    wait(65s)
+    expect write_bytes("a", "", 1s).is_closed()
+  })
+}
+
+fn serve_two_clients() -> u8 {
+  has_listened = listener.serve(
+    "127.0.0.1",
+    8090,
+    listener.Options { ..talk.options, max_connections: 2 },
+    _ => {},
+    connection => talk.handle_connection(edit connection),
+    talk.send_goodbye,
+  )
+  if has_listened { 0 } else { 1 }
+}
+
+test "a full server turns a newcomer away, and takes no idle client's drill" with scenarios {
+  scenarios.run(serve_two_clients, () => {
+    for name in ["a", "b"] { expect send(name, "PUMPS 3\n") == "OK\n" }
+    wait(5m)
+
+    reply = write_bytes("c", "STATUS\n", 10s)
+    expect reply.bytes() == "ERR full\n"
+    expect reply.is_closed()
+    for name in ["a", "b"] { expect send(name, "STATUS\n").contains(" pumps=3 ") }
   })
 }
 

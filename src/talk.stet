@@ -37,11 +37,15 @@ pub fn handle_connection(edit connection: listener.Connection) {
   }
 }
 
-// Long work runs on a helper thread, so that other clients are still served.
 fn answer(edit connection: listener.Connection, edit session: Session, command: Command) -> Text {
   if not command.may_take_long() { return session.answer(command) }
 
   connection.flush()
+  answer_on_helper(edit session, command)
+}
+
+// Long work runs on a helper thread, so that other clients are still served.
+fn answer_on_helper(edit session: Session, command: Command) -> Text {
   (changed, reply) = cores.compute(() => {
     var draft = copy session
     reply = draft.answer(command)

@@ -1,0 +1,28 @@
+fn drilling() -> Session {
+  var session = Session.new()
+  for line in ["HOLE 20 450 10", "PUMPS 4", "HEATERS 35", "REEL 20 10"] {
+    expect session.answer(protocol.parse(line)) == "OK"
+  }
+
+  session
+}
+
+test "plans and long waits are kept off the thread that serves the other clients" {
+  expect protocol.parse(each("PLAN", "AUTO", "WAIT 601", "WAIT 8640000")).may_take_long()
+}
+
+test "a command does just the same on a helper thread" {
+  command = protocol.parse(each("PLAN", "AUTO", "WAIT 1000"))
+  var here = drilling(), there = drilling()
+  expect answer_on_helper(edit there, command) == here.answer(command)
+  expect there == here
+}
+
+test "a command that's dropped is refused, and changes nothing" {
+  command = protocol.parse(each("PLAN", "AUTO", "WAIT 1000"))
+  var session = drilling()
+
+  // A helper thread drops the work of a caller that's out of time.
+  expect tasks.limit_waits(0s, () => answer_on_helper(edit session, command)) == "ERR busy"
+  expect session == drilling()
+}
