@@ -35,6 +35,8 @@ pub type Rig {
 pub fn Rig.new(job: Job) -> Rig { Rig { job, hole: Hole.new(job.meters) } }
 
 pub fn Rig.reel(edit self, motion: Motion) fails ReelRefusal {
+  claim if fails { identical(self, old self) } else { @hoist.motion == motion }
+
   if motion.to > @hole.bottom() { fail ReelRefusal.below_bottom }
   @hoist.start(motion) catch _ { fail ReelRefusal.resting }
 }
@@ -48,6 +50,13 @@ spec fn stays_wide(rig: Rig, until: Int) -> Bool {
   every time: Seconds {
     if rig.now <= time <= until { is_wide(rig.hole, rig.job.width, time) }
   }
+}
+
+// The drill is out, and a deployment that began now would be safe.
+pub spec fn is_ready(rig: Rig) -> Bool {
+  rig.hoist.head == units.tower
+    and rig.hoist.motion is none
+    and stays_wide(rig, rig.now + rig.job.deployment)
 }
 
 // The last second at which lowering the sensors can begin. It's none if even now is too late.
@@ -66,10 +75,7 @@ pub fn Rig.deadline(self) -> Seconds? {
 // Declares the hole ready, and returns the deadline.
 pub fn Rig.declare_ready(self) -> Seconds fails NotReady {
   // **Ready.** That's exactly when the drill is out, and a deployment that began now would be safe.
-  claim succeeds
-    == (@hoist.head == units.tower
-      and @hoist.motion is none
-      and stays_wide(self, @now + @job.deployment))
+  claim succeeds == is_ready(self)
   claim if succeeds { result == @deadline() }
 
   if not @hoist.is_parked() { fail NotReady.drill_not_parked }

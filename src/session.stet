@@ -4,15 +4,41 @@ import ./planner
 import ./plant { Plant }
 import ./protocol { Command }
 import ./report
-import ./rig { Rig }
+import ./rig { Rig, is_ready }
 import ./units { SeasonTime }
 
 pub type Session { rig: Rig, pilot: Pilot = Pilot.idle() }
 
 pub fn Session.new() -> Session { Session { rig: Rig.new(rig.default_job) } }
 
-// Carries out a command, and returns the reply without its last newline.
-pub fn Session.answer(edit self, command: Command) -> Text {
+// Carries out a command, and returns the reply without its last newline. It uses no port, so no
+// other client can have a say in either.
+pub fn Session.answer(edit self, command: Command) -> Text uses nothing {
+  // **Refusals.** A command that isn't answered OK changes nothing, and nor does a question.
+  claim result.starts_with("OK") or result.starts_with("ERR ") and identical(self, old self)
+  claim if command is :status | :profile(_) | :ready | :plan { identical(self, old self) }
+
+  // **Ready.** READY is answered OK exactly when the hole is ready, and gives the true deadline.
+  claim if command is :ready { result.starts_with("OK") == is_ready(@rig) }
+  claim if command is :ready and is_ready(@rig) {
+    @rig.deadline() is some(deadline)
+      and result.starts_with("OK time={@rig.now} deadline={deadline} ")
+  }
+
+  // The head, the ice and the clock stand still between waits.
+  claim if command is not :wait(_) | :hole(_) {
+    @rig.hoist.head == old @rig.hoist.head
+      and @rig.hole == old @rig.hole
+      and @rig.now == old @rig.now
+  }
+
+  // The heaters and pumps are set as asked, and that only stops the reel under AUTO.
+  claim if command is :heaters(count) { @rig.plant == Plant { ..old @rig.plant, heaters: count } }
+  claim if command is :pumps(count) { @rig.plant == Plant { ..old @rig.plant, pumps: count } }
+  claim if command is :heaters(_) | :pumps(_) and old @pilot.legs_left() == 0 {
+    @rig.hoist == old @rig.hoist
+  }
+
   match command {
     :hole(job) => self = Session { rig: Rig.new(job) }
     :heaters(count) => @set_plant(Plant { ..@rig.plant, heaters: count })

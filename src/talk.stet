@@ -38,6 +38,12 @@ pub fn handle_connection(edit connection: listener.Connection) {
 }
 
 fn answer(edit connection: listener.Connection, edit session: Session, command: Command) -> Text {
+  // The client gets the session's own reply, or else is told that nothing was done.
+  claim if succeeds {
+    identical((session, result), answered(old session, command))
+      or command.may_take_long() and result == "ERR busy" and identical(session, old session)
+  }
+
   if not command.may_take_long() { return session.answer(command) }
 
   connection.flush()
@@ -46,14 +52,17 @@ fn answer(edit connection: listener.Connection, edit session: Session, command: 
 
 // Long work runs on a helper thread, so that other clients are still served.
 fn answer_on_helper(edit session: Session, command: Command) -> Text {
-  (changed, reply) = cores.compute(() => {
-    var draft = copy session
-    reply = draft.answer(command)
-    (draft, reply)
-  }) else return "ERR busy"
+  (changed, reply) = cores.compute(() => answered(session, command)) else return "ERR busy"
 
   session = changed
   reply
+}
+
+// The session as a command would leave it, and the reply.
+fn answered(session: Session, command: Command) -> (Session, Text) {
+  var draft = copy session
+  reply = draft.answer(command)
+  (draft, reply)
 }
 
 // The listener calls this whenever a connection ends, unless handle_connection returned normally.
