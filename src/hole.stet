@@ -30,6 +30,9 @@ pub fn Hole.bottom(self) -> Depth { @sections.size * millimeters_per_meter }
 pub fn Hole.heat(edit self, depth: Depth, joules: Size, now: SeasonTime) {
   claim @sections.size == old @sections.size
   claim if depth == units.tower { identical(self, old self) }
+  claim every index in 0..@sections.size {
+    ice.is_no_narrower(@sections[index], (old @sections)[index], now)
+  }
 
   center = section_at(depth)
   for index in max(center - 1, 0)..min(center + 2, @sections.size) {

@@ -37,11 +37,22 @@ fn Section.frozen_by(self, time: Seconds) -> Size {
 // The width at a time from the last melting on, if no more heat arrives.
 pub fn Section.width(self, time: Seconds) -> Micrometers { max(@melted - @frozen_by(time), 0) }
 
+// At no time from `now` on will the section be narrower than `before` would have been.
+pub spec fn is_no_narrower(section: Section, before: Section, now: Seconds) -> Bool {
+  every time: Seconds {
+    if time >= now { section.width(time) >= before.width(time) }
+  }
+}
+
 pub fn Section.melt(edit self, joules: Size, now: SeasonTime) {
+  claim is_no_narrower(self, old self, now)
+
   if joules == 0 { return }
   width = @width(now)
   if width == 0 { @opened = now }
-  @melted = (width * width + joules * melt_per_joule(@cold)).isqrt() + @frozen_by(now)
+  widened = (width * width + joules * melt_per_joule(@cold)).isqrt()
+  prove widened >= width  // Rounding the root down never takes back more than the heat added.
+  @melted = widened + @frozen_by(now)
 }
 
 // Without heat, a section never gets wider.

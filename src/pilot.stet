@@ -21,8 +21,12 @@ pub fn Pilot.legs_left(self) -> Size { @legs.size }
 // Simulates up to this many seconds. It ends early when the last leg arrives, or when an interlock
 // stops the reel, and either way no legs are left.
 pub fn Pilot.run(edit self, edit drill: Rig, seconds: SeasonTime) -> Halt? {
+  claim rig.keeps_prediction(drill, old drill)
+
   end = drill.now + seconds
   while not @legs.is_empty() {
+    invariant rig.keeps_prediction(drill, old drill)
+
     halt = try run_leg(edit @legs[0], edit drill, end)
     if halt is :arrived { _ = @legs.remove(0) } else { @legs.clear() }
     if @legs.is_empty() { return halt }

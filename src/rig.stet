@@ -52,6 +52,15 @@ spec fn stays_wide(rig: Rig, until: Int) -> Bool {
   }
 }
 
+// The hole is still for the same job, and will be wide enough whenever it was going to be.
+pub spec fn keeps_prediction(rig: Rig, before: Rig) -> Bool {
+  rig.job == before.job and rig.now >= before.now and every time: Seconds {
+    if time >= rig.now and is_wide(before.hole, rig.job.width, time) {
+      is_wide(rig.hole, rig.job.width, time)
+    }
+  }
+}
+
 // The drill is out, and a deployment that began now would be safe.
 pub spec fn is_ready(rig: Rig) -> Bool {
   rig.hoist.head == units.tower
@@ -94,6 +103,7 @@ pub fn Rig.tick(edit self) -> Halt? {
 
   claim @now == old @now + 1
   claim identical(@job, old @job)
+  claim keeps_prediction(self, old self)
   claim if old @hoist.is_parked() { @hoist.is_parked() and identical(@hole, old @hole) }
 
   @hole.heat(@hoist.head, @plant.nozzle_watts(@hoist.head), @now)
@@ -110,9 +120,25 @@ pub fn run(edit rig: Rig, seconds: SeasonTime) -> Halt? {
     if rig.now <= deadline + rig.job.deployment { is_wide(rig.hole, rig.job.width, rig.now) }
   }
 
+  claim keeps_prediction(rig, old rig)
+
   for _ in 0..seconds {
+    invariant keeps_prediction(rig, old rig)
+
     if rig.tick() is some(halt) { return halt }
   }
 
   none
+}
+
+// **The deadline holds, whatever the drill does.** If every step since a deadline was given has
+// kept the prediction, the hole is wide enough until a deployment that began at the deadline has
+// ended.
+pub proof fn deadline_holds(first: Rig, before: Rig, rig: Rig) {
+  require keeps_prediction(before, first), keeps_prediction(rig, before)
+
+  claim keeps_prediction(rig, first)
+  claim if first.deadline() is some(deadline) and rig.now <= deadline + first.job.deployment {
+    is_wide(rig.hole, first.job.width, rig.now)
+  }
 }

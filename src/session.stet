@@ -25,6 +25,9 @@ pub fn Session.answer(edit self, command: Command) -> Text uses nothing {
       and result.starts_with("OK time={@rig.now} deadline={deadline} ")
   }
 
+  // **Deadline.** Short of starting a new hole, no command makes a deadline untrue.
+  claim if command is not :hole(_) { rig.keeps_prediction(@rig, old @rig) }
+
   // The head, the ice and the clock stand still between waits.
   claim if command is not :wait(_) | :hole(_) {
     @rig.hoist.head == old @rig.hoist.head
