@@ -1,4 +1,5 @@
 // The whole simulation: the plant, the hoist and the hole, on one clock.
+import ./by_hand { waited, waits_add_up }
 import ./hoist { Halt, Hoist, Motion, is_clear }
 import ./hole { Hole, Meters, RequiredWidth, is_wide }
 import ./plant { Plant }
@@ -114,6 +115,16 @@ pub fn Rig.tick(edit self) -> Halt? {
 
 // Simulates up to this many seconds, and ends early if the reel halts.
 pub fn run(edit rig: Rig, seconds: SeasonTime) -> Halt? {
+  // It does just what that many ticks would, and the reel keeps turning unless it halts.
+  claim waited(old rig, seconds) is some((after, halt)) and identical(rig, after) and result == halt
+  claim rig.now <= old rig.now + seconds
+    and (result is not none or rig.now == old rig.now + seconds)
+  claim if result is none {
+    rig.hoist.motion == old rig.hoist.motion
+  } else {
+    old rig.hoist.motion is not none and rig.hoist.motion is none
+  }
+
   // **The deadline holds.** With the drill parked, the simulation itself keeps every depth wide
   // enough until a deployment that began at the deadline has ended.
   claim if old rig.hoist.is_parked() and (old rig).deadline() is some(deadline) {
@@ -122,10 +133,14 @@ pub fn run(edit rig: Rig, seconds: SeasonTime) -> Halt? {
 
   claim keeps_prediction(rig, old rig)
 
-  for _ in 0..seconds {
+  for elapsed in 0..seconds {
     invariant keeps_prediction(rig, old rig)
+    invariant waited(old rig, elapsed) is some((after, none)) and identical(rig, after)
 
-    if rig.tick() is some(halt) { return halt }
+    if rig.tick() is some(halt) {
+      proof waits_add_up(old rig, elapsed + 1, seconds - elapsed - 1)
+      return halt
+    }
   }
 
   none

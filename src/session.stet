@@ -8,6 +8,7 @@ import ./rig { Rig, is_ready }
 import ./units { SeasonTime }
 
 pub type Session { rig: Rig, pilot: Pilot = Pilot.idle() }
+  claim @pilot.has_control(@rig)
 
 pub fn Session.new() -> Session { Session { rig: Rig.new(rig.default_job) } }
 

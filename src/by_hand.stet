@@ -1,0 +1,63 @@
+// What a client gets by working the drill with STOP, WAIT and REEL, one second at a time. This is
+// what claims mean by following a plan. The server runs none of it, and it knows nothing of the
+// pilot, which is proved against it.
+import ./hoist { Halt, Motion }
+import ./pilot { Leg }
+import ./rig { Rig }
+import ./units { season }
+
+pub fn stopped(drill: Rig) -> Rig {
+  var next = copy drill
+  next.stop_reel()
+  next
+}
+
+// It's none if the motion is refused.
+fn reeling(drill: Rig, motion: Motion) -> Rig? {
+  var next = copy drill
+  next.reel(motion) catch _ { return none }
+  next
+}
+
+// It's none when the season is over.
+fn ticked(drill: Rig) -> (Rig, Halt?)? {
+  if drill.now == season { return none }
+  var next = copy drill
+  halt = next.tick()
+  (next, halt)
+}
+
+// The drill after a wait, which ends early if the reel halts, and why it halted.
+pub spec fn waited(drill: Rig, seconds: Int) -> (Rig, Halt?)? {
+  if seconds <= 0 { return (drill, none) }
+  (earlier, halt) = try waited(drill, seconds - 1)
+  if halt is none { ticked(earlier) } else { (earlier, halt) }
+}
+
+// Waits, reels, and waits to arrive. It's none if anything is refused, or an interlock trips.
+pub spec fn after_leg(drill: Rig, leg: Leg) -> Rig? {
+  (paused, none) = try waited(drill, leg.wait) else return none
+  started = try reeling(paused, leg.motion)
+  (moved, halt) = try waited(started, season - started.now)
+  if halt == :arrived { moved } else { none }
+}
+
+// The drill once it has made every leg without a stop, or none if it wouldn't.
+pub spec fn followed(drill: Rig, legs: [Leg]) -> Rig? {
+  leg = legs.first() else return drill
+  followed(try after_leg(drill, leg), legs[1..])
+}
+
+// How the time is cut into waits makes no difference.
+pub proof fn waits_add_up(drill: Rig, first: Int, second: Int) {
+  require first >= 0, second >= 0
+
+  claim if waited(drill, first) is some((middle, halt)) {
+    identical(
+      waited(drill, first + second),
+      if halt is none { waited(middle, second) } else { waited(drill, first) },
+    )
+  }
+
+  if second > 0 { waits_add_up(drill, first, second - 1) }
+}
