@@ -54,7 +54,7 @@ liters, flow in liters a minute, tension in newtons and temperatures in °C.
 | `WAIT seconds` | Passes time, and ends early if the reel halts. `halt` is `none`, `arrived`, `resting` (on ice) or `narrow` (the head can't be lifted further) | `season_over`, if it would pass day 100 |
 | `STATUS` | Reads the gauges, which are listed below | |
 | `PROFILE step` | Lists each `step` meters, with the narrowest `width` and the coldest `ice` | |
-| `PLAN` | Recommends the legs that finish the hole from here, with the plant as it's set. To follow one, `WAIT` with the reel stopped, `REEL`, and `WAIT` until it arrives | `no_plan` |
+| `PLAN` | Recommends the legs that finish the hole from here, with the plant as it's set. To follow them, `STOP`, and then for each `WAIT`, `REEL`, and `WAIT` until it arrives | `no_plan` |
 | `AUTO` | Makes that plan, and follows it as time passes | `no_plan` |
 | `READY` | Declares the hole ready, with the `deadline`, which is the last second at which lowering can begin | `drill_not_parked`, or `too_narrow` with the first `depth` that wouldn't last and the `width` that it would end at |
 

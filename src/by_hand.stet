@@ -29,6 +29,10 @@ fn ticked(drill: Rig) -> (Rig, Halt?)? {
 
 // The drill after a wait, which ends early if the reel halts, and why it halted.
 pub spec fn waited(drill: Rig, seconds: Int) -> (Rig, Halt?)? {
+  claim if result is some((end, halt)) {
+    end.now >= drill.now and (halt is none or end.now > drill.now)
+  }
+
   if seconds <= 0 { return (drill, none) }
   (earlier, halt) = try waited(drill, seconds - 1)
   if halt is none { ticked(earlier) } else { (earlier, halt) }
@@ -44,6 +48,8 @@ pub spec fn after_leg(drill: Rig, leg: Leg) -> Rig? {
 
 // The drill once it has made every leg without a stop, or none if it wouldn't.
 pub spec fn followed(drill: Rig, legs: [Leg]) -> Rig? {
+  claim if result is some(end) and not legs.is_empty() { end.now > drill.now }
+
   leg = legs.first() else return drill
   followed(try after_leg(drill, leg), legs[1..])
 }

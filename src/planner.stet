@@ -1,10 +1,11 @@
 // Recommends the speeds that finish a hole from wherever the drill is, with the plant as it's set.
 // The forecast only proposes them. They're offered once a rehearsal has ended with a ready hole.
+import ./by_hand { followed, stopped }
 import ./forecast { Forecast, Goal }
 import ./hoist { Speed }
 import ./hole { section_at }
 import ./pilot { Leg, Pilot }
-import ./rig { Rig }
+import ./rig { Rig, is_ready }
 import ./units { Depth, Micrometers, SeasonTime, Seconds, millimeters_per_meter }
 
 // The speed changes at every 100 m.
@@ -13,6 +14,16 @@ const leg_length = 100 * millimeters_per_meter
 // The figures are exactly what the drill will report once it has followed the legs.
 pub data Plan { legs: List<Leg>, parked: SeasonTime, deadline: Seconds, fuel_liters: F64 }
 
+// A client that stops the reel and makes the legs is never refused or halted, and ends with a ready
+// hole and the plan's figures.
+pub spec fn works(plan: Plan, drill: Rig) -> Bool {
+  followed(stopped(drill), plan.legs) is some(end)
+    and is_ready(end)
+    and end.now == plan.parked
+    and end.deadline() == plan.deadline
+    and identical(end.fuel_liters, plan.fuel_liters)
+}
+
 // The way down leaves the hole at least `width` wide until the drill is parked.
 data Descent { width: Micrometers, top_speed: Speed = hoist.max_speed }
 
@@ -20,6 +31,9 @@ data Descent { width: Micrometers, top_speed: Speed = hoist.max_speed }
 const narrow_descent = Descent { width: hoist.head_width }
 
 pub fn plan(drill: Rig) -> Plan? {
+  // **Plans.** Whatever is recommended works.
+  claim if result is some(plan) { works(plan, drill) }
+
   // If the slowest reaming couldn't make up the rest, the way down makes the full width. Even that
   // can leave too much for the way up, so the last resort gives the way down all the heat it can.
   wide_descent = Descent { width: max(drill.job.width, hoist.head_width) }
@@ -36,6 +50,11 @@ pub fn plan(drill: Rig) -> Plan? {
 
 // Follows the legs on a copy of the drill, with its real interlocks.
 fn rehearse(take drill: Rig, take legs: List<Leg>) -> Plan? {
+  // It passes exactly the legs that would work.
+  claim (result is not none)
+    == (followed(stopped(old drill), old legs) is some(end) and is_ready(end))
+  claim if result is some(plan) { plan.legs == old legs and works(plan, old drill) }
+
   var pilot = Pilot.take_over(edit drill, legs)
   if not legs.is_empty() and pilot.run(edit drill, drill.seconds_left()) != :arrived { return none }
 

@@ -8,6 +8,11 @@ import ./rig { Rig, is_ready }
 import ./units { SeasonTime }
 
 pub type Session { rig: Rig, pilot: Pilot = Pilot.idle() }
+  // **AUTO.** For as long as the pilot has legs, they lead to a ready hole without a stop, and the
+  // time for that is still to come.
+  claim if @pilot.legs_left() > 0 {
+    @pilot.destination(@rig) is some(end) and is_ready(end) and @rig.now < end.now
+  }
   claim @pilot.has_control(@rig)
 
 pub fn Session.new() -> Session { Session { rig: Rig.new(rig.default_job) } }
@@ -24,6 +29,31 @@ pub fn Session.answer(edit self, command: Command) -> Text uses nothing {
   claim if command is :ready and is_ready(@rig) {
     @rig.deadline() is some(deadline)
       and result.starts_with("OK time={@rig.now} deadline={deadline} ")
+  }
+
+  // **Plans.** PLAN only gives a plan that works, and AUTO says where it will really end.
+  claim if command is :plan and result.starts_with("OK") {
+    planner.plan(@rig) is some(plan) and planner.works(plan, @rig) and result == report.plan(plan)
+  }
+
+  claim if command is :auto and result.starts_with("OK") {
+    @pilot.destination(@rig) is some(end)
+      and is_ready(end)
+      and end.deadline() is some(deadline)
+      and result.starts_with("OK legs={@pilot.legs_left()} parked={end.now} deadline={deadline} ")
+  }
+
+  // AUTO stays on its course until it gets there, unless the client takes over.
+  claim if old @pilot.legs_left() > 0 and command is not :auto and @pilot.legs_left() > 0 {
+    identical(@pilot.destination(@rig), (old @pilot).destination(old @rig))
+  }
+
+  claim if old @pilot.legs_left() > 0 and command is :wait(seconds) and result.starts_with("OK") {
+    if @pilot.legs_left() > 0 {
+      @rig.now == old @rig.now + seconds and result.ends_with(" halt=none")
+    } else {
+      identical((old @pilot).destination(old @rig), @rig) and result.ends_with(" halt=arrived")
+    }
   }
 
   // **Deadline.** Short of starting a new hole, no command makes a deadline untrue.

@@ -1,4 +1,6 @@
+import ./hoist { Motion, Speed }
 import ./hole { Meters }
+import ./plant { Heaters }
 
 // Sends each line, and returns the last reply. Those before it have to be OK.
 fn Session.say(edit self, lines: Str) -> Text {
@@ -119,22 +121,58 @@ fn field(reply: Str, name: Str) -> Text {
   word.trim_prefix("{name}=")
 }
 
+// Sends the legs of PLAN's reply as README.md says to, and returns READY's reply.
+fn Session.follow(edit self, plan: Str) -> Text {
+  _ = @say("STOP")
+  for leg in plan.lines()[1..] {
+    reel = "REEL {field(leg, "to")} {field(leg, "speed")}"
+    expect @say("WAIT {field(leg, "wait")}\n{reel}\nWAIT 99999").ends_with("halt=arrived")
+  }
+
+  @say("READY")
+}
+
+fn outcome(plan: Str) -> Text {
+  "{field(plan, "parked")} deadline={field(plan, "deadline")} fuel={field(plan, "fuel")}"
+}
+
 test "sending a plan's legs by hand does just what AUTO does, and what both promised" {
   var by_hand = started(), automatic = started()
   plan = by_hand.say("PLAN")
   expect by_hand == started()
   expect field(plan, "lines") == "2"
 
-  for leg in plan.lines()[1..] {
-    reel = "REEL {field(leg, "to")} {field(leg, "speed")}"
-    expect by_hand.say("WAIT {field(leg, "wait")}\n{reel}\nWAIT 99999").ends_with("halt=arrived")
-  }
-
-  outcome = "{field(plan, "parked")} deadline={field(plan, "deadline")} fuel={field(plan, "fuel")}"
-  expect by_hand.say("READY") == "OK time={outcome}"
-  expect automatic.say("AUTO") == "OK legs=2 parked={outcome}"
+  expect by_hand.follow(plan) == "OK time={outcome(plan)}"
+  expect automatic.say("AUTO") == "OK legs=2 parked={outcome(plan)}"
   expect automatic.say("WAIT 99999").ends_with("depth=-1 halt=arrived")
   expect automatic == by_hand
+}
+
+type Blunder = heaters(Heaters) | reel(u16, Speed) | wait(u16) | wait_briefly(u8) | auto
+
+test "the legs that PLAN prints finish the hole, whatever was done before" (
+  blunders: List<Blunder>,
+  heaters: Heaters,
+) {
+  var session = started()
+  _ = session.say("HOLE 12 450 10\nPUMPS 4\nHEATERS 35")
+  for blunder in blunders.first_items(12) {
+    _ = session.answer(match blunder {
+      :heaters(count) => :heaters(count)
+      :reel(to, speed) => :reel(Motion { to: Int(to) % 13_001 - 1000, speed })
+      :wait(seconds) => :wait(seconds)
+      :wait_briefly(seconds) => :wait(seconds)
+      :auto => :auto
+    })
+  }
+
+  plan = session.say("HEATERS {heaters}\nPLAN")
+  if plan == "ERR no_plan" {
+    expect heaters < 3
+    return
+  }
+
+  expect session.follow(plan) == "OK time={outcome(plan)}"
 }
 
 test "there's no plan while the plant is off" {
