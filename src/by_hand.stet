@@ -13,7 +13,7 @@ pub fn stopped(drill: Rig) -> Rig {
 }
 
 // It's none if the motion is refused.
-fn reeling(drill: Rig, motion: Motion) -> Rig? {
+pub fn reeling(drill: Rig, motion: Motion) -> Rig? {
   var next = copy drill
   next.reel(motion) catch _ { return none }
   next

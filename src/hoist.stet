@@ -90,6 +90,11 @@ fn sink(hole: Hole, head: Depth, toward: Depth, now: Seconds) -> Depth {
 
 // Where the hose will be in a second, if nothing stops it.
 fn Hoist.next_hose(self) -> Depth {
+  claim if @motion is some(motion) {
+    min(@hose, motion.to) <= result <= max(@hose, motion.to)
+      and (result - @hose).abs() == min(motion.speed, (motion.to - @hose).abs())
+  }
+
   motion = @motion else return @hose
   motion.to.clamp(@hose - motion.speed, @hose + motion.speed)
 }
@@ -107,6 +112,14 @@ pub fn Hoist.step(edit self, hole: Hole, now: Seconds) -> Halt? {
   // A stopped reel stays still, and a reel that halts has stopped.
   claim if old @motion is none { @hose == old @hose and @motion is none }
   claim @motion == if result is none { old @motion } else { none }
+
+  // It halts for the reason that it gives.
+  claim if result == :arrived { old @motion is some(motion) and @hose == motion.to }
+  claim if result == :resting {
+    @hose > old @hose and @tension() <= hanging_newtons(@hose) - 500
+  }
+
+  claim if result == :narrow { @head == old @head and (old self).next_hose() < @head }
 
   next = @next_hose()
   if next < @head and not (head_fits(hole, @head, now) and head_fits(hole, next, now)) {

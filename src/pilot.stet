@@ -1,5 +1,5 @@
 // Works the reel through a list of legs, just as a client could with WAIT and REEL.
-import ./by_hand { after_leg, followed, waits_add_up }
+import ./by_hand { after_leg, followed, waited, waits_add_up }
 import ./hoist { Halt, Motion }
 import ./rig { Rig }
 import ./units { SeasonTime, season }
@@ -41,6 +41,10 @@ pub fn Pilot.run(edit self, edit drill: Rig, seconds: SeasonTime) -> Halt? {
     )
   }
 
+  claim if old @legs_left() == 0 {
+    waited(old drill, seconds) is some((after, halt)) and identical(drill, after) and result == halt
+  }
+
   claim (@legs_left() > 0) == (old @legs_left() > 0 and result is none)
   claim if result is none { drill.now == old drill.now + seconds }
   claim @has_control(drill)
@@ -52,7 +56,7 @@ pub fn Pilot.run(edit self, edit drill: Rig, seconds: SeasonTime) -> Halt? {
     invariant @has_control(drill) and drill.now <= end
     invariant identical(@destination(drill), (old self).destination(old drill))
     invariant if @legs.is_empty() {
-      old @legs_left() == 0 and drill.now == old drill.now
+      old @legs_left() == 0 and identical(drill, old drill)
     } else {
       old @legs_left() > 0
     }

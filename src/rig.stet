@@ -36,6 +36,10 @@ pub type Rig {
 pub fn Rig.new(job: Job) -> Rig { Rig { job, hole: Hole.new(job.meters) } }
 
 pub fn Rig.reel(edit self, motion: Motion) fails ReelRefusal {
+  claim fails
+    == (motion.to > @job.meters * 1000
+      or motion.to > old @hoist.hose
+        and old @hoist.tension() <= hoist.hanging_newtons(old @hoist.hose) - 500)
   claim if fails { identical(self, old self) } else { @hoist.motion == motion }
 
   if motion.to > @hole.bottom() { fail ReelRefusal.below_bottom }

@@ -1,4 +1,5 @@
 // One client's drill, and the reply to each of its commands. Nothing here waits.
+import ./by_hand
 import ./pilot { Pilot }
 import ./planner
 import ./plant { Plant }
@@ -54,6 +55,31 @@ pub fn Session.answer(edit self, command: Command) -> Text uses nothing {
     } else {
       identical((old @pilot).destination(old @rig), @rig) and result.ends_with(" halt=arrived")
     }
+  }
+
+  // STOP, REEL and WAIT are the steps by which claims say that a plan is followed, and they're only
+  // refused when they have to be.
+  claim if command is :stop {
+    identical(@rig, by_hand.stopped(old @rig)) and @pilot.legs_left() == 0
+  }
+
+  claim if command is :reel(motion) {
+    if result == "OK" {
+      identical(by_hand.reeling(old @rig, motion), @rig) and @pilot.legs_left() == 0
+    } else {
+      by_hand.reeling(old @rig, motion) is none
+    }
+  }
+
+  claim if command is :wait(seconds) {
+    result.starts_with("OK") == (old @rig.now + seconds <= units.season)
+  }
+
+  claim if command is :wait(seconds) and old @pilot.legs_left() == 0 and result.starts_with("OK") {
+    by_hand.waited(old @rig, seconds) is some((after, halt))
+      and identical(@rig, after)
+      and result.ends_with(" halt={halt?.name else "none"}")
+      and @pilot.legs_left() == 0
   }
 
   // **Deadline.** Short of starting a new hole, no command makes a deadline untrue.
