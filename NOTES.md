@@ -32,8 +32,9 @@ SPEC.md is a short brief, so these were decided here. The owner may want them ot
   which then stops the reel too. A WAIT under AUTO runs on through every leg but the last.
 - A plan is at most one trip down and back, and only goes as deep as more heat is needed. It has no
   legs for a hole that's ready. `no_plan` means that no such trip was found, and not that the hole is
-  impossible. A plan keeps the way back open, so it never counts on melting upward through a hole that
-  has closed. If nothing quicker will do, it goes down at 1 mm/s, however many days that takes.
+  impossible.
+- A plan's way down leaves the meters that it passes wide enough for the head to come back, even where
+  the head could melt its way up. If nothing quicker will do, it goes at 1 mm/s, which can take weeks.
 - A plan aims for 10 mm more than the required width, which leaves an hour or two before the deadline
   on a typical hole.
 - READY changes nothing, and is judged afresh each time, so it's refused once the deadline has passed.

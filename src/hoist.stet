@@ -119,7 +119,9 @@ pub fn Hoist.step(edit self, hole: Hole, now: Seconds) -> Halt? {
     @hose > old @hose and @tension() <= hanging_newtons(@hose) - 500
   }
 
-  claim if result == :narrow { @head == old @head and (old self).next_hose() < @head }
+  claim if result == :narrow {
+    @hose == @head == old @head and (old self).next_hose() < @head
+  }
 
   next = @next_hose()
   if next < @head and not (head_fits(hole, @head, now) and head_fits(hole, next, now)) {

@@ -23,6 +23,7 @@ test "commands are answered in order, and blank lines are skipped" with scenario
 test "a bad argument keeps the connection, and an unknown command closes it" with scenarios {
   with_server(() => {
     expect send("a", "PUMPS 9\nPUMPS 1\n") == "ERR usage PUMPS count(0..4)\nOK\n"
+    expect send("a", "PUMPS 9\nSTATUS\n").contains(" pumps=1 ")
 
     reply = write_bytes("a", "DIG\nSTATUS\n", 1s)
     expect reply.bytes() == "ERR unknown_command\n"

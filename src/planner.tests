@@ -78,6 +78,39 @@ test "a hole that's too wide to ream in one pass is widened on the way down too"
   drill = running_rig(Job { meters: 122, width: 2_000_000, deployment: 240 * hour })
   expect propose(drill, narrow_descent) is none
   expect_to_work(drill, some_plan(drill))
+  expect some_plan(drill).legs[0].motion.speed > 1
+}
+
+test "a plan only goes as deep as more heat is needed" {
+  var drill = running_rig(Job { ..rig.default_job, meters: 40 })
+  for (to, speed) in [(20_000, 40), (40_000, 5), (20_000, 5), (units.tower, 200)] {
+    drill.reel(Motion { to, speed })
+    expect rig.run(edit drill, drill.seconds_left()) == :arrived
+  }
+
+  plan = some_plan(drill)
+  expect plan.legs.size == 2 and 15_000 < plan.legs[0].motion.to <= 20_000
+  expect_to_work(drill, plan)
+}
+
+// If the plant failed, the head could still be lifted out.
+fn has_way_back(drill: Rig) -> Bool {
+  passed = drill.hole.sections.first_items(max(section_at(drill.hoist.head), 0))
+  passed.all(section => section.width(drill.now) >= hoist.head_width)
+}
+
+test "one heater either has no plan, or keeps the way back open all through it" {
+  var offered = 0
+  for meters in [10, 30, 50, 70, 90] {
+    var drill =
+      running_rig(Job { meters, width: 100_000, deployment: hour }, Plant { heaters: 1, pumps: 4 })
+    legs = (plan(drill) else continue).legs
+    offered += 1
+    var pilot = Pilot.take_over(edit drill, legs)
+    while pilot.run(edit drill, 600) is none { expect has_way_back(drill) }
+  }
+
+  expect offered >= 2
 }
 
 type Shallow = Int where 1 <= it <= 130

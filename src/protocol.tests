@@ -5,6 +5,13 @@ expect parse("HOLE 2450 450 24") == :hole(rig.default_job)
 expect parse("REEL -1 200") == :reel(Motion { to: -1000, speed: 200 })
 expect parse("REEL 12.345 1") == :reel(Motion { to: 12_345, speed: 1 })
 
+test "a job may be at either end of each range" {
+  expect parse("HOLE 1 1 1") == :hole(Job { meters: 1, width: 1000, deployment: 3600 })
+  expect parse("HOLE 2800 2000 240")
+    == :hole(Job { meters: 2800, width: 2_000_000, deployment: 864_000 })
+  expect parse(each("HOLE 1 2001 1", "HOLE 1 1 0")) fails :usage(:hole)
+}
+
 test "a known command with bad arguments gets its usage" {
   expect parse(each("HEATERS", "HEATERS 36", "HEATERS -1", "HEATERS x")) fails :usage(:heaters)
   expect parse(each("PUMPS 5", "PUMPS 1 1", "PUMPS 99999999999999999999")) fails :usage(:pumps)

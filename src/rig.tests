@@ -52,6 +52,14 @@ test "a drill that's left without heat is trapped, and can melt its way out" {
   expect reel_to(edit rig, tower, 30) == :arrived
 }
 
+test "a resting head melts the ice around itself, and not around the end of the slack hose" {
+  var rig = running_rig(20)
+  expect reel_to(edit rig, 20_000, 200) == :resting
+  expect rig.hoist.head == 0 and rig.hoist.hose > 0
+  _ = rig.tick()
+  expect rig.hole.sections[0].width(rig.now) > 0 and rig.hole.sections[1].width(rig.now) == 0
+}
+
 test "the reel can't be sent below the bottom" {
   var rig = running_rig(20)
   expect rig.reel(Motion { to: 20_001, speed: 1 }) fails :below_bottom

@@ -42,10 +42,13 @@ test "a wait ends as soon as the reel halts" {
 
 test "the gauges of a resting head are the head's, and only `hose` and `hanging` are the hose's" {
   var session = started()
-  _ = session.say("REEL 4 25\nWAIT 9999\nHEATERS 0\nREEL 100 100\nWAIT 9999\nHEATERS 10\nPUMPS 2")
+  _ = session.say("REEL 4 25\nWAIT 9999\nHEATERS 0\nREEL 100 200\nWAIT 9999\nHEATERS 10\nPUMPS 2")
   expect session.say("STATUS")
-    == "OK time=211 depth=5 hose=5.1 speed=0 tension=4048 hanging=5048 "
-      + "heaters=10 pumps=2 flow=380 supply=47.1 nozzle=47.1 fuel=30.6 deadline=none legs=0"
+    == "OK time=206 depth=5 hose=5.2 speed=0 tension=3049 hanging=5049 "
+      + "heaters=10 pumps=2 flow=380 supply=47.1 nozzle=47.1 fuel=30.5 deadline=none legs=0"
+
+  // Taking up slack is going up, even toward a depth that's below the head.
+  expect field(session.say("REEL 5.1 7\nSTATUS"), "speed") == "-7"
 }
 
 test "the hole's bottom and the season's end are limits" {
@@ -115,6 +118,19 @@ test "READY says what's in the way, and then gives the deadline and the fuel" {
   expect session.say("WAIT 86400\nREADY") == "ERR too_narrow depth=0 width=388"
 }
 
+test "READY names the first meter that's too narrow" {
+  var session = started()
+  expect session.say("REEL 40 5\nWAIT 99999\nREEL -1 5\nWAIT 99999\nREADY")
+    == "ERR too_narrow depth=41 width=0"
+}
+
+test "STATUS has the deadline while the drill is still in the hole" {
+  var session = started()
+  status = session.say("REEL 100 10\nWAIT 99999\nWAIT 100\nSTATUS")
+  deadline = session.rig.deadline() else panic("the hole is wide")
+  expect field(status, "depth") == "100" and field(status, "deadline") == "{deadline}"
+}
+
 // The value after `name=` in a reply.
 fn field(reply: Str, name: Str) -> Text {
   word = reply.words().first_where(word => word.starts_with("{name}=")) else panic("no {name}")
@@ -146,6 +162,14 @@ test "sending a plan's legs by hand does just what AUTO does, and what both prom
   expect automatic.say("AUTO") == "OK legs=2 parked={outcome(plan)}"
   expect automatic.say("WAIT 99999").ends_with("depth=-1 halt=arrived")
   expect automatic == by_hand
+}
+
+test "a plan first takes up any slack, to the millimeter" {
+  var session = started()
+  _ = session.say("REEL 4.321 25\nWAIT 9999\nHEATERS 0\nWAIT 200000")
+  plan = session.say("REEL {each("4.322", "9")} 10\nWAIT 99\nHEATERS 35\nPLAN")
+  expect plan.lines()[1] == "wait=0 to=4.321 speed=200"
+  expect session.follow(plan) == "OK time={outcome(plan)}"
 }
 
 type Blunder = heaters(Heaters) | reel(u16, Speed) | wait(u16) | wait_briefly(u8) | auto
@@ -182,7 +206,10 @@ test "there's no plan while the plant is off" {
 
 test "STOP, or a change to the plant, ends AUTO and stops the reel" {
   var session = started()
-  status = session.say("AUTO\nWAIT 100\n{each("STOP", "HEATERS 30", "PUMPS 3")}\nWAIT 100\nSTATUS")
+  _ = session.say("AUTO\nWAIT 100\n{each("STOP", "HEATERS 30", "PUMPS 3")}")
+
+  // Look before time passes too, since a weaker plant would soon end AUTO by landing on the ice.
+  status = session.say(each("STATUS", "WAIT 100\nSTATUS"))
   expect field(status, "legs") == "0" and field(status, "speed") == "0"
 }
 

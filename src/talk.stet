@@ -44,6 +44,9 @@ fn answer(edit connection: listener.Connection, edit session: Session, command: 
       or command.may_take_long() and result == "ERR busy" and identical(session, old session)
   }
 
+  // Earlier replies don't wait for long work.
+  claim before answer_on_helper(_, _) { listener.Connection.flush returned _ }
+
   if not command.may_take_long() { return session.answer(command) }
 
   connection.flush()

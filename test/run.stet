@@ -74,6 +74,11 @@ fn main() {
     else panic("the server didn't start")
   if Exec.stream(server, :output)?.next() is none { panic("the server didn't start") }
 
+  :started(second) = exec.start(command, exec.Start {}) else panic("the second server didn't start")
+  if Exec.wait(second) is not :exited(1) {
+    panic("a server whose port is taken should exit with 1")
+  }
+
   drill_deepest_holes_at_once(port)
   plan_deepest_hole_with_each_plant(port)
   heat_one_spot_all_season(port)
