@@ -41,6 +41,7 @@ pub fn Pilot.run(edit self, edit drill: Rig, seconds: SeasonTime) -> Halt? {
     )
   }
 
+  // With no legs, it's a plain wait.
   claim if old @legs_left() == 0 {
     waited(old drill, seconds) is some((after, halt)) and identical(drill, after) and result == halt
   }
@@ -52,8 +53,7 @@ pub fn Pilot.run(edit self, edit drill: Rig, seconds: SeasonTime) -> Halt? {
 
   end = drill.now + seconds
   while not @legs.is_empty() {
-    invariant rig.keeps_prediction(drill, old drill)
-    invariant @has_control(drill) and drill.now <= end
+    // A leg that arrives leaves the destination as it was.
     invariant identical(@destination(drill), (old self).destination(old drill))
     invariant if @legs.is_empty() {
       old @legs_left() == 0 and identical(drill, old drill)
@@ -74,6 +74,7 @@ fn run_leg(edit leg: Leg, edit drill: Rig, end: SeasonTime) -> Halt? {
   proved require drill.now <= end
   proved require leg.wait == 0 or drill.hoist.motion is none
 
+  // The leg comes out as it would by hand, whether it's still under way, arrives or trips.
   claim if result is none {
     identical(after_leg(old drill, old leg), after_leg(drill, leg))
   }

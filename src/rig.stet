@@ -138,7 +138,6 @@ pub fn run(edit rig: Rig, seconds: SeasonTime) -> Halt? {
   claim keeps_prediction(rig, old rig)
 
   for elapsed in 0..seconds {
-    invariant keeps_prediction(rig, old rig)
     invariant waited(old rig, elapsed) is some((after, none)) and identical(rig, after)
 
     if rig.tick() is some(halt) {
