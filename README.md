@@ -80,20 +80,33 @@ and the warmth that the hose and the rising water give the rest of the hole. It'
 not for planning a real hole.
 
 ## What's proved
-These hold for the simulated hole, whatever a client sends.
-- The head never moves, up or down, into or through a meter that's narrower than it is.
-- The reel is never paying out while the tension is 500 N or more below the hanging weight, and the
-  hose is never as much as 250 mm slack.
-- A hole is declared ready exactly when the drill is parked, and every meter is predicted to stay
-  wide enough at every second of a deployment that begins now.
-- The deadline is the last second for which that prediction holds. With the drill parked, running
-  the simulation does keep every meter wide enough until that deployment's end.
-- Without heat a section never widens, and of two that are otherwise alike, the one in colder ice is
-  never the wider.
+These hold for the simulated hole, whatever commands a client gives.
 
-**Checked on every call:** a plan is only offered after it has been followed on a copy of the drill,
-with no interlock tripping and a ready hole at the end. Its figures come from that rehearsal.
+| Rule | What's proved | Where the proof stops |
+|-|-|-|
+| Clearance | The head never moves, up or down, into or through a meter that's narrower than it is. Where the way is clear, it follows the reel at the speed that was asked for. | That the head is 300 mm wide is only tested. |
+| Resting | The reel is never paying out while the tension is 500 N or more below the hanging weight, and the hose is never as much as 250 mm slack. | The formula for the tension is only tested. |
+| Ready | `READY` is answered `OK` exactly when the drill is parked, and every meter is predicted to stay wide enough at every second of a deployment that begins now. The reply has the true time and deadline. | Its fuel, and what a refusal says, are only tested. |
+| Deadline | The deadline is the last second for which that prediction holds. Every meter then does stay wide enough until that deployment's end, through any commands but `HOLE`. | How `STATUS` prints it is only tested. |
+| Plans | A client that follows a plan at once, with the plant left as it is, is never refused or halted on the way. It ends with a ready hole, at the plan's time, deadline and fuel. | See below. How `PLAN` prints its legs and figures is only tested. |
+| AUTO | However the time is cut into waits, no interlock stops `AUTO`. Unless the client ends it or starts it again, it parks the drill at the time that it gave, with a ready hole and the deadline that it gave. | See below. The fuel that it gives, and that setting the plant to what it already is doesn't end it, are only tested. |
+| Refusals | A command that's refused, even by `ERR busy`, changes nothing, and nor do `STATUS`, `PROFILE`, `PLAN` and `READY`. `REEL` and `WAIT` are only refused for the reasons listed, or a long `WAIT` as busy. | That a line with bad arguments changes nothing, and the word after `ERR`, are only tested. |
+| The plant | `HEATERS` and `PUMPS` set what they say, and leave the reel alone unless `AUTO` is on. | |
+| Ice | Heat never narrows a section, and without heat it never widens. Of two that are otherwise alike, the one in colder ice is never the wider. | How much melts and freezes is only tested. |
 
-**Only tested:** the physical formulas and the fuel, that a plan is found and isn't wasteful, the
-parsing of commands and the text of replies (including READY's), and that clients don't affect each
-other.
+The proofs begin with a parsed command, and end with the text of its reply. They use the simulation's
+own formula for a width. They cover commands that finish, so that none panics or runs too long is
+only tested, on generated commands and on the largest holes and waits.
+
+**Checked on every call:** the search for speeds isn't proved, so a plan is only offered after it has
+been rehearsed on a copy of the drill. The proofs for plans and `AUTO` rest on that check. It's proved
+to pass exactly the legs that would work by hand, which src/by_hand.stet defines.
+
+**Only tested:**
+- That a plan is found, isn't wasteful and keeps the way back open, and that another heater doesn't
+  take it away. These are tested with weak plants too.
+- The physical formulas and the fuel.
+- Reading and parsing lines, sending replies, and the text of `STATUS` and `PROFILE`.
+- The timeouts, and what a full server does.
+- That clients don't affect each other. The compiler does check that carrying out a command uses
+  nothing but that client's drill.
