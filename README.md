@@ -88,9 +88,9 @@ These hold for the simulated hole, whatever commands a client gives.
 | Resting | The reel is never paying out while the tension is 500 N or more below the hanging weight, and the hose is never as much as 250 mm slack. | The formula for the tension is only tested. |
 | Ready | `READY` is answered `OK` exactly when the drill is parked, and every meter is predicted to stay wide enough at every second of a deployment that begins now. The reply has the true time and deadline. | Its fuel, and what a refusal says, are only tested. |
 | Deadline | The deadline is the last second for which that prediction holds. Every meter then does stay wide enough until that deployment's end, through any commands but `HOLE`. | How `STATUS` prints it is only tested. |
-| Plans | A client that follows a plan at once, with the plant left as it is, is never refused or halted on the way. It ends with a ready hole, at the plan's time, deadline and fuel. | See below. How `PLAN` prints its legs and figures is only tested. |
+| Plans | A client that follows a plan at once, with the plant left as it is, has no `REEL` refused and trips no interlock. It ends with a ready hole, at the plan's time, deadline and fuel. | See below. How `PLAN` prints its legs and figures is only tested. |
 | AUTO | However the time is cut into waits, no interlock stops `AUTO`. Unless the client ends it or starts it again, it parks the drill at the time that it gave, with a ready hole and the deadline that it gave. | See below. The fuel that it gives, and that setting the plant to what it already is doesn't end it, are only tested. |
-| Refusals | A command that's refused, even by `ERR busy`, changes nothing, and nor do `STATUS`, `PROFILE`, `PLAN` and `READY`. `REEL` and `WAIT` are only refused for the reasons listed, or a long `WAIT` as busy. | That a line with bad arguments changes nothing, and the word after `ERR`, are only tested. |
+| Refusals | A command that's refused, even by `ERR busy`, changes nothing, and nor do `STATUS`, `PROFILE`, `PLAN` and `READY`. Apart from `ERR busy`, `REEL` and `WAIT` are only refused for the reasons listed. | That a line with bad arguments changes nothing, and the word after `ERR`, are only tested. |
 | The plant | `HEATERS` and `PUMPS` set what they say, and leave the reel alone unless `AUTO` is on. | |
 | Ice | Heat never narrows a section, and without heat it never widens. Of two that are otherwise alike, the one in colder ice is never the wider. | How much melts and freezes is only tested. |
 
