@@ -204,6 +204,20 @@ test "there's no plan while the plant is off" {
   expect session.say(each("PLAN", "AUTO")) == "ERR no_plan"
 }
 
+// The first has less width to spare than a plan aims for, and the second barely fits the head.
+test "a drill that only has to be lifted out has a plan, even with the heaters off" {
+  (hole, speed, delay, ready) = each(
+    ("100 450 10", 25, 36_000, "OK time=40605 deadline=42200 fuel=1110.8"),
+    ("100 200 1", 40, 68_000, "OK time=71090 deadline=115171 fuel=1306.9"),
+  )
+
+  var session = Session.new()
+  _ = session.say("HOLE {hole}\nPUMPS 4\nHEATERS 35\nREEL 100 {speed}\nWAIT 9999\nWAIT 60")
+  plan = session.say("HEATERS 0\nWAIT {delay}\nPLAN")
+  expect plan.lines()[1..] == ["wait=0 to=-1 speed=200"]
+  expect session.follow(plan) == ready
+}
+
 test "STOP, or a change to the plant, ends AUTO and stops the reel" {
   var session = started()
   _ = session.say("AUTO\nWAIT 100\n{each("STOP", "HEATERS 30", "PUMPS 3")}")
