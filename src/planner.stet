@@ -1,8 +1,8 @@
 // Recommends the speeds that finish a hole from wherever the drill is, with the plant as it's set.
 // The forecast only proposes them. They're offered once a rehearsal has ended with a ready hole.
-import ./by_hand { followed, stopped }
+import ./by_hand { after_leg, followed, stopped }
 import ./forecast { Forecast, Goal }
-import ./hoist { Speed }
+import ./hoist { Motion, Speed }
 import ./hole { section_at }
 import ./pilot { Leg, Pilot }
 import ./rig { Rig, is_ready }
@@ -24,6 +24,12 @@ pub spec fn works(plan: Plan, drill: Rig) -> Bool {
     and identical(end.fuel_liters, plan.fuel_liters)
 }
 
+// `STOP`, `REEL -1 200` and a wait would end with a ready hole.
+pub spec fn is_ready_once_lifted(drill: Rig) -> Bool {
+  lift = Leg { wait: 0, motion: Motion { to: -1000, speed: 200 } }
+  after_leg(stopped(drill), lift) is some(end) and is_ready(end)
+}
+
 // The way down leaves the hole at least `width` wide until the drill is parked.
 data Descent { width: Micrometers, top_speed: Speed = hoist.max_speed }
 
@@ -33,6 +39,9 @@ const narrow_descent = Descent { width: hoist.head_width }
 pub fn plan(drill: Rig) -> Plan? {
   // **Plans.** Whatever is recommended works.
   claim if result is some(plan) { works(plan, drill) }
+
+  // A client is never told to give up on a hole that it could finish by pulling the drill out.
+  claim if is_ready_once_lifted(drill) { result is not none }
 
   // If the slowest reaming couldn't make up the rest, the way down makes the full width. Even that
   // can leave too much for the way up, so the last resort gives the way down all the heat it can.

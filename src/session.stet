@@ -44,6 +44,10 @@ pub fn Session.answer(edit self, command: Command) -> Text uses nothing {
       and result.starts_with("OK legs={@pilot.legs_left()} parked={end.now} deadline={deadline} ")
   }
 
+  claim if command is :plan | :auto and planner.is_ready_once_lifted(old @rig) {
+    result.starts_with("OK")
+  }
+
   // AUTO stays on its course until it gets there, unless the client takes over.
   claim if old @pilot.legs_left() > 0 and command is not :auto and @pilot.legs_left() > 0 {
     identical(@pilot.destination(@rig), (old @pilot).destination(old @rig))
