@@ -44,7 +44,7 @@ pub fn plan(drill: Rig) -> Plan? {
   claim if is_ready_once_lifted(drill) { result is not none }
 
   // If the slowest reaming couldn't make up the rest, the way down makes the full width. Even that
-  // can leave too much for the way up, so the last resort gives the way down all the heat it can.
+  // can leave too much for the way up, so the slowest gives the way down all the heat it can.
   wide_descent = Descent { width: max(drill.job.width, hoist.head_width) }
   slowest_descent = Descent { ..narrow_descent, top_speed: 1 }
 
@@ -54,7 +54,9 @@ pub fn plan(drill: Rig) -> Plan? {
     }
   }
 
-  none
+  // The forecast insists on a margin, which a finished hole may not have, or the heat to make.
+  lift = Leg { wait: 0, motion: Motion { to: units.tower, speed: hoist.max_speed } }
+  rehearse(copy drill, [lift])
 }
 
 // Follows the legs on a copy of the drill, with its real interlocks.
