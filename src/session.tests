@@ -266,6 +266,20 @@ test "AUTO carries on through a command that changes nothing" {
   expect session.say("WAIT 99999\nREADY").starts_with("OK")
 }
 
+test "AUTO isn't refused while it's under way" {
+  var session = Session.new()
+  _ = session.say("HOLE 3 532 190\nPUMPS 4\nHEATERS 8\nAUTO\nWAIT 186\nAUTO\nWAIT 186")
+  expect session.say(each("PLAN", "AUTO")).starts_with("OK")
+}
+
+test "asking again halfway through AUTO doesn't put off the finish" {
+  var session = Session.new()
+  first = session.say("HOLE 346 593 55\nPUMPS 4\nHEATERS 5\nAUTO")
+  again = session.say("WAIT 223144\n{each("PLAN", "AUTO")}")
+  expect outcome(again) == outcome(first)
+  expect session.follow(session.say("PLAN")) == "OK time={outcome(first)}"
+}
+
 test "no commands make a session panic, and a refused one changes nothing" (
   commands: List<Command>,
 ) {
