@@ -49,8 +49,13 @@ pub fn Session.answer(edit self, command: Command) -> Text uses nothing {
   }
 
   // AUTO stays on its course until it gets there, unless the client takes over.
-  claim if old @pilot.legs_left() > 0 and command is not :auto and @pilot.legs_left() > 0 {
+  claim if old @pilot.legs_left() > 0 and @pilot.legs_left() > 0 {
     identical(@pilot.destination(@rig), (old @pilot).destination(old @rig))
+  }
+
+  // Asking again isn't taking over, and is never refused.
+  claim if old @pilot.legs_left() > 0 and command is :plan | :auto {
+    result.starts_with("OK") and @pilot.legs_left() > 0
   }
 
   claim if old @pilot.legs_left() > 0 and command is :wait(seconds) and result.starts_with("OK") {
