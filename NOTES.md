@@ -30,6 +30,7 @@ SPEC.md is a short brief, so these were decided here. The owner may want them ot
   until it's turned off, even after AUTO has parked the drill.
 - STOP, an accepted REEL, HOLE or an interlock ends AUTO. So does a change to the heaters or pumps,
   which then stops the reel too. A WAIT under AUTO runs on through every leg but the last.
+- While AUTO is on, PLAN gives the rest of its legs, and another AUTO carries on with them.
 - A plan is at most one trip down and back, and only goes as deep as more heat is needed. It has no
   legs for a hole that's ready. `no_plan` means that no such trip was found, and not that the hole is
   impossible.

@@ -8,7 +8,7 @@ import ./units { SeasonTime, season }
 pub data Leg { wait: SeasonTime, motion: Motion }
 
 // The first leg is the one under way. A pilot with no legs leaves the reel alone.
-pub type Pilot { legs: List<Leg> = [] }
+pub type Pilot { pub readonly legs: List<Leg> = [] }
 
 pub fn Pilot.idle() -> Pilot { Pilot {} }
 

@@ -60,7 +60,7 @@ pub fn plan(drill: Rig) -> Plan? {
 }
 
 // Follows the legs on a copy of the drill, with its real interlocks.
-fn rehearse(take drill: Rig, take legs: List<Leg>) -> Plan? {
+pub fn rehearse(take drill: Rig, take legs: List<Leg>) -> Plan? {
   // It passes exactly the legs that would work.
   claim (result is not none)
     == (followed(stopped(old drill), old legs) is some(end) and is_ready(end))

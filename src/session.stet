@@ -1,7 +1,7 @@
 // One client's drill, and the reply to each of its commands. Nothing here waits.
 import ./by_hand
 import ./pilot { Pilot }
-import ./planner
+import ./planner { Plan }
 import ./plant { Plant }
 import ./protocol { Command }
 import ./report
@@ -34,7 +34,7 @@ pub fn Session.answer(edit self, command: Command) -> Text uses nothing {
 
   // **Plans.** PLAN only gives a plan that works, and AUTO says where it will really end.
   claim if command is :plan and result.starts_with("OK") {
-    planner.plan(@rig) is some(plan) and planner.works(plan, @rig) and result == report.plan(plan)
+    @plan() is some(plan) and planner.works(plan, @rig) and result == report.plan(plan)
   }
 
   claim if command is :auto and result.starts_with("OK") {
@@ -121,15 +121,20 @@ pub fn Session.answer(edit self, command: Command) -> Text uses nothing {
     :status => return report.status(@rig, @pilot.legs_left())
     :profile(step) => return report.profile(@rig, step)
     :ready => return report.readiness(@rig)
-    :plan => return report.plan(planner.plan(@rig) else return "ERR no_plan")
+    :plan => return report.plan(@plan() else return "ERR no_plan")
     :auto => {
-      plan = planner.plan(@rig) else return "ERR no_plan"
+      plan = @plan() else return "ERR no_plan"
       @pilot = Pilot.take_over(edit @rig, plan.legs)
       return report.plan_started(plan)
     }
   }
 
   "OK"
+}
+
+// Under AUTO, that's the rest of the plan under way. A new search might find a worse one, or none.
+fn Session.plan(self) -> Plan? {
+  if @pilot.legs_left() > 0 { planner.rehearse(copy @rig, @pilot.legs) } else { planner.plan(@rig) }
 }
 
 fn Session.stop(edit self) {
