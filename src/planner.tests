@@ -61,6 +61,27 @@ test "a hole that's ready needs no legs, and one that has missed its deadline is
   expect_to_work(drill, some_plan(drill))
 }
 
+// The drill as a plan leaves it.
+fn finished(take drill: Rig) -> Rig {
+  var pilot = Pilot.take_over(edit drill, some_plan(drill).legs)
+  expect pilot.run(edit drill, drill.seconds_left()) == :arrived
+  drill
+}
+
+// A finished hole whose deadline passed this long ago.
+fn overdue(take drill: Rig, seconds: SeasonTime) -> Rig {
+  var late = finished(drill)
+  _ = rig.run(edit late, late.declare_ready() - late.now + seconds)
+  late
+}
+
+test "a hole that's reamed again leaves time to begin lowering the sensors" {
+  (meters, width, hours, heaters) = each((2181, 136, 36, 35), (2147, 319, 1, 23))
+  job = Job { meters, width: width * 1000, deployment: hours * hour }
+  plan = some_plan(overdue(running_rig(job, Plant { heaters, pumps: 4 }), 1))
+  expect plan.deadline - plan.parked > hour / 2
+}
+
 test "a client that asks again and again finishes about as soon as one that asks once" {
   var drill = running_rig(Job { ..rig.default_job, meters: 150 })
   first = some_plan(drill)
