@@ -147,6 +147,23 @@ test "any shallow hole has a plan at full power" (
   expect_to_work(drill, some_plan(drill))
 }
 
+// The least that a plan aims for is 5 mm, and the simulation rounds widths down at every second.
+fn expect_width_to_spare(drill: Rig) {
+  end = drill.now + drill.job.deployment
+  expect drill.hole.first_narrow(drill.job.width + 4000, end) is none
+}
+
+test "a trip down leaves width to spare at every depth, even those that it doesn't reach" (
+  meters: Shallow,
+  width: Millimeters,
+  hours: Hours,
+  delay: u16,
+) {
+  drill = running_rig(Job { meters, width: width * 1000, deployment: hours * hour })
+  expect_width_to_spare(finished(drill))
+  for seconds in [1, 1 + Int(delay)] { expect_width_to_spare(finished(overdue(drill, seconds))) }
+}
+
 // With 18 or 19 heaters, the way down could go at 2 mm/s, which left too much for the way up.
 test "a hole that needs the slowest speed both ways has a plan" {
   job = Job { meters: 124, width: 1_866_000, deployment: 233 * hour }
