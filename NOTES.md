@@ -36,8 +36,11 @@ SPEC.md is a short brief, so these were decided here. The owner may want them ot
   impossible.
 - A plan's way down leaves the meters that it passes wide enough for the head to come back, even where
   the head could melt its way up. If nothing quicker will do, it goes at 1 mm/s, which can take weeks.
-- A plan aims for 10 mm more than the required width, which leaves an hour or two before the deadline
-  on a typical hole. If there's no such plan, but lifting the drill straight out would leave a ready
-  hole, that's the plan.
+- A plan aims for 5 to 10 mm more than the required width, which leaves an hour or two before the
+  deadline on a typical hole. It doesn't go down for that margin alone, but once it has to go down, it
+  goes deep enough to give it to every meter, unless that would add over 8 hours. Without the margin,
+  the deadline can be seconds after parking.
+- If no other plan is found, but lifting the drill straight out would leave a ready hole, that's the
+  plan.
 - READY changes nothing, and is judged afresh each time, so it's refused once the deadline has passed.
 - Reported widths are rounded down.

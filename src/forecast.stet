@@ -12,6 +12,9 @@ import ./units { Depth, Micrometers, SeasonTime, Seconds, millimeters_per_meter 
 // the drill and the deadline.
 const margin = 10_000
 
+// This much will do for a section that it would take a wait, or a longer trip, to improve.
+pub const least_margin = margin / 2
+
 const max_wait = 6 * 3600
 
 // Each section that the head passes should be this wide at this time.
@@ -73,7 +76,7 @@ fn Forecast.quickest_leg(self, to: Depth, goal: Goal, top_speed: Speed) -> Leg? 
 
   // With the whole margin, rounding would put a short wait before most legs.
   wait = try least(max_wait, wait => {
-    near.all(index => @serves(index, Leg { wait, motion }, goal, margin / 2))
+    near.all(index => @serves(index, Leg { wait, motion }, goal, least_margin))
   })
 
   Leg { wait, motion }

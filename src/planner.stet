@@ -11,6 +11,10 @@ import ./units { Depth, Micrometers, SeasonTime, Seconds, millimeters_per_meter 
 // The speed changes at every 100 m.
 const leg_length = 100 * millimeters_per_meter
 
+// The most time that's spent on going deeper for a margin. It's enough to pay out the whole hose
+// and reel it in again.
+const max_detour = 8 * 3600
+
 // The figures are exactly what the drill will report once it has followed the legs.
 pub data Plan { legs: List<Leg>, parked: SeasonTime, deadline: Seconds, fuel_liters: F64 }
 
@@ -73,13 +77,21 @@ pub fn rehearse(take drill: Rig, take legs: List<Leg>) -> Plan? {
   Plan { legs, parked: drill.now, deadline, fuel_liters: drill.fuel_liters }
 }
 
+// The shortest trip turns just above a section that will barely last, which can put the deadline
+// seconds after the drill is parked. So go deeper, unless the plant is too weak to do that in time.
+fn propose(drill: Rig, descent: Descent) -> List<Leg>? {
+  shortest = try settled_trip(drill, descent, 0)
+  deeper = settled_trip(drill, descent, forecast.least_margin) else return shortest.legs
+  if deeper.now - shortest.now <= max_detour { deeper.legs } else { shortest.legs }
+}
+
 // The hole has to be wider if the drill is parked later, and a wider hole takes longer. So allow
 // more and more time until the work fits in it. With too little heat it never does.
-fn propose(drill: Rig, descent: Descent) -> List<Leg>? {
+fn settled_trip(drill: Rig, descent: Descent, spare: Micrometers) -> Forecast? {
   var parked = drill.now
   loop {
-    trip = try forecast_trip(drill, descent, parked)
-    if trip.now <= parked { return trip.legs }
+    trip = try forecast_trip(drill, descent, spare, parked)
+    if trip.now <= parked { return trip }
 
     // Without a little extra, the guesses would creep up on the answer for a long time.
     parked = try SeasonTime.of(trip.now + (trip.now - drill.now) / 100)
@@ -87,12 +99,17 @@ fn propose(drill: Rig, descent: Descent) -> List<Leg>? {
 }
 
 // After the descent, the way up reams the hole to last through the deployment.
-fn forecast_trip(drill: Rig, descent: Descent, parked: SeasonTime) -> Forecast? {
+fn forecast_trip(
+  drill: Rig,
+  descent: Descent,
+  spare: Micrometers,
+  parked: SeasonTime,
+) -> Forecast? {
   escape = Goal { width: descent.width, time: parked }
   deployment = Goal { width: drill.job.width, time: parked + drill.job.deployment }
 
   var trip = Forecast.new(drill)
-  turn = turning_depth(drill, deployment)
+  turn = turning_depth(drill, deployment, spare)
   while trip.head < turn {
     next = (trip.head.floor_div(leg_length) + 1) * leg_length
     if not trip.add_leg(min(max(next, leg_length), turn), escape, descent.top_speed) { return none }
@@ -106,10 +123,19 @@ fn forecast_trip(drill: Rig, descent: Descent, parked: SeasonTime) -> Forecast? 
   trip
 }
 
+// The drill only goes down for a section that would miss the goal, but then it goes on to any that
+// would have less than `spare` to spare.
+fn turning_depth(drill: Rig, goal: Goal, spare: Micrometers) -> Depth {
+  if depth_to_heat(drill, goal, 0) is none { return drill.hoist.head }
+  depth_to_heat(drill, goal, spare) else panic("a section that misses its goal has none to spare")
+}
+
 // The bottom of the deepest section that needs more heat, unless the nozzle can reach it already.
-fn turning_depth(drill: Rig, goal: Goal) -> Depth {
-  head = drill.hoist.head
-  deepest = drill.hole.sections.find_last_where(section => section.width(goal.time) < goal.width)
-    else return head
-  if deepest > section_at(head) + 1 { (deepest + 1) * millimeters_per_meter } else { head }
+fn depth_to_heat(drill: Rig, goal: Goal, spare: Micrometers) -> Depth? {
+  deepest = try drill.hole.sections.find_last_where(section => {
+    section.width(goal.time) < goal.width + spare
+  })
+
+  if deepest <= section_at(drill.hoist.head) + 1 { return none }
+  (deepest + 1) * millimeters_per_meter
 }

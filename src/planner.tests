@@ -82,6 +82,13 @@ test "a hole that's reamed again leaves time to begin lowering the sensors" {
   expect plan.deadline - plan.parked > hour / 2
 }
 
+test "a weak plant makes a trip of an hour, when one with a margin would take days" {
+  job = Job { meters: 501, width: 597_000, deployment: 24 * hour }
+  var drill = overdue(running_rig(job, Plant { heaters: 21, pumps: 4 }), 1)
+  drill.plant = Plant { heaters: 4, pumps: 1 }
+  expect some_plan(drill).parked - drill.now < 2 * hour
+}
+
 test "a client that asks again and again finishes about as soon as one that asks once" {
   var drill = running_rig(Job { ..rig.default_job, meters: 150 })
   first = some_plan(drill)
