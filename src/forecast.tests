@@ -44,6 +44,26 @@ test "the nozzle waits at the surface, to open the first meter" {
   expect slack.motion.to == 0 and down.wait > 20
 }
 
+test "the section at the turn gets no more heat than the nozzle will give it" {
+  var drill = Rig.new(Job { ..rig.default_job, meters: 1 })
+  drill.plant = Plant { heaters: 35, pumps: 4 }
+  for (to, speed) in [(1000, 10), (units.tower, 200)] {
+    drill.reel(Motion { to, speed })
+    expect rig.run(edit drill, 999) == :arrived
+  }
+
+  // Fresh ice would narrow so fast during the legs as to hide any excess.
+  _ = rig.run(edit drill, 10 * 3600)
+  var forecast = Forecast.new(drill)
+  for to in [1000, units.tower] {
+    expect forecast.add_leg(to, Goal { width: 1, time: drill.now })
+  }
+
+  var pilot = Pilot.take_over(edit drill, forecast.legs)
+  expect pilot.run(edit drill, 999) == :arrived
+  expect drill.hole.sections[0].width(drill.now) >= forecast.sections[0].width(drill.now)
+}
+
 test "no leg melts ice without heat" {
   var forecast = Forecast.new(running_rig(0))
   expect not forecast.add_leg(30_000, goal)

@@ -172,6 +172,15 @@ test "a plan first takes up any slack, to the millimeter" {
   expect session.follow(plan) == "OK time={outcome(plan)}"
 }
 
+test "a plan takes up a resting head's slack, at every second around the deadline" {
+  var session = Session.new()
+  _ = session.say("HOLE 20 100 1\nPUMPS 4\nHEATERS 35\nAUTO\nWAIT 99999\nHEATERS 0\nWAIT 119300")
+  expect session.say("REEL 5 200\nWAIT 99") == "OK time=119878 depth=0 halt=resting"
+  plan = session.say("WAIT {each(170..200)}\nHEATERS 35\nPLAN")
+  expect plan.lines().get(1) == "wait=0 to=0 speed=200"
+  expect session.follow(plan) == "OK time={outcome(plan)}"
+}
+
 type Blunder = heaters(Heaters) | reel(u16, Speed) | wait(u16) | wait_briefly(u8) | auto
 
 test "the legs that PLAN prints finish the hole, whatever was done before" (
