@@ -31,6 +31,42 @@ test "the simulation bears out the forecast" {
   }
 }
 
+type Meter = Int where -1 <= it <= 4
+type SomeHeaters = Int where 1 <= it <= 35
+
+test "from any state, the forecast has the right time and errs on the narrow side" (
+  before: List<(Meter, Speed, u16)>,
+  heaters: SomeHeaters,
+  stops: List<Meter>,
+) {
+  var drill = Rig.new(Job { ..rig.default_job, meters: 4 })
+  for (meter, speed, pause) in before.first_items(4) {
+    drill.plant = Plant { heaters: 35, pumps: 4 }
+    drill.reel(Motion { to: meter * 1000, speed }) catch _ {}
+    _ = rig.run(edit drill, 5000)
+    drill.plant = Plant {}
+    _ = rig.run(edit drill, pause)
+  }
+
+  drill.plant = Plant { heaters, pumps: 4 }
+  start = drill.now
+  var forecast = Forecast.new(drill)
+  for meter in stops.first_items(4) {
+    if meter * 1000 != forecast.head { _ = forecast.add_leg(meter * 1000, goal) }
+  }
+
+  if forecast.legs.is_empty() { return }
+  var pilot = Pilot.take_over(edit drill, forecast.legs)
+  expect pilot.run(edit drill, drill.seconds_left()) == :arrived
+  expect drill.now == forecast.now
+
+  // The simulation rounds a width down by up to a micrometer at every second.
+  for index, section in drill.hole.sections {
+    expect section.width(drill.now) + (drill.now - start)
+      >= forecast.sections[index].width(drill.now)
+  }
+}
+
 test "the nozzle waits at the surface, to open the first meter" {
   var drill = running_rig(35)
   drill.plant.heaters = 0
