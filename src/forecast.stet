@@ -24,7 +24,7 @@ pub type Forecast {
   plant: Plant,
   sections: List<Section>,
   pub readonly head: Depth,
-  pub readonly now: SeasonTime,
+  pub readonly now: Seconds,
   pub readonly legs: List<Leg> = [],
 }
 
@@ -35,6 +35,7 @@ pub fn Forecast.new(rig: Rig) -> Forecast {
   // Slack is taken up first, or the head would sink by itself when the ice under it melted.
   if rig.hoist.hose > head {
     forecast.legs.push(Leg { wait: 0, motion: Motion { to: head, speed: hoist.max_speed } })
+    forecast.now += (rig.hoist.hose - head).ceil_div(hoist.max_speed)
   }
 
   forecast
@@ -51,8 +52,10 @@ pub fn Forecast.add_leg(
   distance = (to - @head).abs()
   arrival = SeasonTime.of(@now + leg.wait + distance.ceil_div(leg.motion.speed)) else return false
 
+  // The nozzle heats where it is as each second begins, so the heat at `to` is the next leg's.
   for index in @heated_by(to) {
-    @sections[index] = @after(index, leg, distance) else panic("heating begins before the arrival")
+    @sections[index] =
+      @after(index, leg, distance - 1) else panic("heating begins before the arrival")
   }
 
   @head = to
