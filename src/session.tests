@@ -118,6 +118,14 @@ test "READY says what's in the way, and then gives the deadline and the fuel" {
   expect session.say("WAIT 86400\nREADY") == "ERR too_narrow depth=0 width=388"
 }
 
+test "telling a parked drill to park doesn't keep its hole from being ready" {
+  var session = started()
+  ready = session.say("AUTO\nWAIT 99999\nREADY")
+  expect session.say("REEL -1 200\nSTATUS").contains(" depth=-1 hose=-1 speed=0 ")
+  expect session.say("READY") == ready
+  expect session.say("WAIT 60").ends_with("depth=-1 halt=arrived")
+}
+
 test "READY names the first meter that's too narrow" {
   var session = started()
   expect session.say("REEL 40 5\nWAIT 99999\nREEL -1 5\nWAIT 99999\nREADY")
