@@ -89,7 +89,7 @@ fn sink(hole: Hole, head: Depth, toward: Depth, now: Seconds) -> Depth {
 }
 
 // Where the hose will be in a second, if nothing stops it.
-fn Hoist.next_hose(self) -> Depth {
+pub fn Hoist.next_hose(self) -> Depth {
   claim if @motion is some(motion) {
     min(@hose, motion.to) <= result <= max(@hose, motion.to)
       and (result - @hose).abs() == min(motion.speed, (motion.to - @hose).abs())

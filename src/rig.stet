@@ -66,10 +66,10 @@ pub spec fn keeps_prediction(rig: Rig, before: Rig) -> Bool {
   }
 }
 
-// The drill is out, and a deployment that began now would be safe.
+// The drill is out and staying out, and a deployment that began now would be safe.
 pub spec fn is_ready(rig: Rig) -> Bool {
   rig.hoist.head == units.tower
-    and rig.hoist.motion is none
+    and rig.hoist.next_hose() == units.tower
     and stays_wide(rig, rig.now + rig.job.deployment)
 }
 
