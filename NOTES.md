@@ -42,5 +42,6 @@ SPEC.md is a short brief, so these were decided here. The owner may want them ot
   the deadline can be seconds after parking.
 - If no other plan is found, but lifting the drill straight out would leave a ready hole, that's the
   plan.
+- A REEL to where the hose already is arrives after one second. A parked drill stays parked meanwhile.
 - READY changes nothing, and is judged afresh each time, so it's refused once the deadline has passed.
 - Reported widths are rounded down.

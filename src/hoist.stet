@@ -40,7 +40,8 @@ pub type Hoist {
 
 pub fn Hoist.parked() -> Hoist { Hoist {} }
 
-pub fn Hoist.is_parked(self) -> Bool { @hose == tower and @motion is none }
+// The head is in its tower, and hasn't been sent anywhere else.
+pub fn Hoist.is_parked(self) -> Bool { @hose == tower and (@motion?.to else tower) == tower }
 
 // The tension that a freely hanging head would give.
 pub fn hanging_newtons(hose: Depth) -> Int {
