@@ -31,6 +31,17 @@ test "a bad argument keeps the connection, and an unknown command closes it" wit
   })
 }
 
+test "an argument that isn't UTF-8 is just a bad argument" with scenarios {
+  with_server(() => {
+    expect send("a", "PUMPS 3\n") == "OK\n"
+
+    // This is a no-break space in Latin-1.
+    reply = write_bytes("a", concat(["REEL 1".bytes, [u8(0xa0)], "000 20\n".bytes]), 1s)
+    expect reply.bytes() == "ERR usage REEL meters(-1..2800) mm/s(1..200)\n"
+    expect send("a", "STATUS\n").contains(" pumps=3 ")
+  })
+}
+
 test "a line that's too long closes the connection" with scenarios {
   with_server(() => {
     expect send("a", "PUMPS {"0".repeat(250)}\n") == "OK\n"
