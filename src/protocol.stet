@@ -57,7 +57,7 @@ pub fn ParseError.reply(self) -> Text {
 }
 
 pub fn parse(line: [u8]) -> Command fails ParseError {
-  text = line.utf8() else fail ParseError.unknown_command
+  text = line.utf8_lossy()
   words = text.words().list()
   first = words.first() else fail ParseError.unknown_command
   verb = Verb.from_name(first.lower_ascii()) else fail ParseError.unknown_command
