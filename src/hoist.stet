@@ -52,7 +52,12 @@ fn tension_of(hose: Depth, head: Depth) -> Int {
   hanging_newtons(hose) - newtons_per_slack_millimeter * (hose - head)
 }
 
-pub fn Hoist.tension(self) -> Int { tension_of(@hose, @head) }
+pub fn Hoist.tension(self) -> Int {
+  // The tension shows that the head is resting just when there are 50 mm of slack.
+  claim (result <= hanging_newtons(@hose) - 500) == (@hose - @head >= 50)
+
+  tension_of(@hose, @head)
+}
 
 fn shows_resting(hose: Depth, head: Depth) -> Bool {
   hanging_newtons(hose) - tension_of(hose, head) >= resting_newtons
@@ -70,11 +75,11 @@ pub fn Hoist.start(edit self, motion: Motion) fails OnIce {
 
 pub fn Hoist.stop(edit self) { @motion = none }
 
-// Every section that a head would be in between these depths, including both, is as wide as it is.
+// Every section that a head would be in between these depths, including both, is 300 mm wide.
 pub spec fn is_clear(hole: Hole, a: Depth, b: Depth, time: Seconds) -> Bool {
   every index in 0..hole.sections.size {
     if index * 1000 < max(a, b) and min(a, b) <= (index + 1) * 1000 {
-      hole.sections[index].width(time) >= head_width
+      hole.sections[index].width(time) >= 300_000
     }
   }
 }

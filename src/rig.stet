@@ -109,6 +109,12 @@ pub fn Rig.tick(edit self) -> Halt? {
   claim @now == old @now + 1
   claim identical(@job, old @job)
   claim keeps_prediction(self, old self)
+
+  // Where the way is clear, the head goes just as far as the reel turns in a second.
+  claim if is_clear(@hole, old @hoist.head, (old @hoist).next_hose(), @now) {
+    @hoist.head == (old @hoist).next_hose() and @hoist.hose == @hoist.head
+  }
+
   claim if old @hoist.is_parked() { @hoist.is_parked() and identical(@hole, old @hole) }
 
   @hole.heat(@hoist.head, @plant.nozzle_watts(@hoist.head), @now)

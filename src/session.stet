@@ -94,6 +94,15 @@ pub fn Session.answer(edit self, command: Command) -> Text uses nothing {
   // **Deadline.** Short of starting a new hole, no command makes a deadline untrue.
   claim if command is not :hole(_) { rig.keeps_prediction(@rig, old @rig) }
 
+  // HOLE starts again, on the job that was asked for, and that's what READY goes by.
+  claim if command is :hole(job) {
+    @rig.job == job
+      and @rig.now == 0
+      and @rig.plant == Plant { heaters: 0, pumps: 0 }
+      and @rig.hoist.is_parked()
+      and @pilot.legs_left() == 0
+  }
+
   // The head, the ice and the clock stand still between waits.
   claim if command is not :wait(_) | :hole(_) {
     @rig.hoist.head == old @rig.hoist.head
