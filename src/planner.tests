@@ -75,6 +75,11 @@ fn overdue(take drill: Rig, seconds: SeasonTime) -> Rig {
   late
 }
 
+test "a hole with no margin left needs no legs, even at the last second" {
+  drill = overdue(running_rig(Job { ..rig.default_job, meters: 120 }), 0)
+  expect some_plan(drill).legs.is_empty()
+}
+
 test "a hole that's reamed again leaves time to begin lowering the sensors" {
   (meters, width, hours, heaters) = each((2181, 136, 36, 35), (2147, 319, 1, 23))
   job = Job { meters, width: width * 1000, deployment: hours * hour }
@@ -107,6 +112,14 @@ test "a hole that's too wide to ream in one pass is widened on the way down too"
   expect propose(drill, narrow_descent) is none
   expect_to_work(drill, some_plan(drill))
   expect some_plan(drill).legs[0].motion.speed > 1
+}
+
+test "a plan pauses for hours, where that's the only way to make the width" {
+  job = Job { meters: 1, width: 2_000_000, deployment: 24 * hour }
+  drill = running_rig(job, Plant { heaters: 2, pumps: 4 })
+  plan = some_plan(drill)
+  expect plan.legs.any(leg => leg.wait > 5 * hour)
+  expect_to_work(drill, plan)
 }
 
 test "a plan only goes as deep as more heat is needed" {

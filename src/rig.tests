@@ -60,6 +60,19 @@ test "a resting head melts the ice around itself, and not around the end of the 
   expect rig.hole.sections[0].width(rig.now) > 0 and rig.hole.sections[1].width(rig.now) == 0
 }
 
+test "the water cools down to a resting head, and not down to the end of the slack hose" {
+  var rig = running_rig(20)
+  expect reel_to(edit rig, 20_000, 200) == :resting
+  rig.plant.pumps = 1
+  var hole = copy rig.hole
+  for _ in 0..30 {
+    hole.heat(0, rig.plant.nozzle_watts(0), rig.now)
+    _ = rig.tick()
+  }
+
+  expect rig.hoist.head == 0 and rig.hole == hole
+}
+
 test "the reel can't be sent below the bottom" {
   var rig = running_rig(20)
   expect rig.reel(Motion { to: 20_001, speed: 1 }) fails :below_bottom

@@ -51,6 +51,15 @@ test "the gauges of a resting head are the head's, and only `hose` and `hanging`
   expect field(session.say("REEL 5.1 7\nSTATUS"), "speed") == "-7"
 }
 
+// The slack is worth under 0.01 °C, so it takes many plants for one to round the other way.
+test "the nozzle's gauge reads the water at a resting head" {
+  var session = started()
+  _ = session.say("REEL 90 25\nWAIT 9999\nHEATERS 0\nREEL 100 200\nWAIT 99")
+  expect session.rig.hoist.head == 91_000 and session.rig.hoist.hose == 91_200
+  status = session.say("HEATERS {each(1..=35)}\nPUMPS {each(1..=4)}\nSTATUS")
+  expect field(status, "nozzle") == session.rig.plant.nozzle_celsius(91_000).to_fixed(1)
+}
+
 test "the hole's bottom and the season's end are limits" {
   var session = started()
   expect session.say("REEL 100.001 10") == "ERR below_bottom"
