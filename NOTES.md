@@ -11,6 +11,19 @@ SPEC.md is a short brief, so these were decided here. The owner may want them ot
   staying wide enough until the deployment ends.
 - **Which drill, and which ice?** The figures are modeled on IceCube's drill and the South Pole.
   They haven't been fitted to measured holes.
+- **Should there be a plan for every hole that can be drilled by hand?** With a weak plant there
+  isn't. These get `no_plan`, and can be finished with over a day to spare. A wider search would make
+  `PLAN` slower, and for the first it would recommend drilling with no way back.
+  - `HOLE 177 389 24`, 2 pumps and 2 heaters, by letting the hole close behind the head.
+  - `HOLE 3 1285 171`, 3 pumps and 8 heaters, by also pausing at the surface.
+  - `HOLE 1 2000 24`, 4 pumps and 1 heater, by pausing for longer than a plan's 6 hours.
+- **Should a plan be the quickest?** It's the first that's found, and at 1 to 3 mm/s a whole step of
+  speed matters. `HOLE 344 1272 60` with 4 pumps takes 18% longer with 12 heaters than with 11. A
+  client that follows a plan by hand and asks again partway can get one that ends 24% later, or
+  rarely none. Comparing several ways down would help, and take longer.
+- **Should clients have a share of the processor?** They have no limit, and nobody signs in. While 100
+  connections each waited out a season, another's `PLAN` took 12 s on 4 cores, though its short
+  commands weren't held up. A limit for each address would also hold back a lab that runs many drills.
 
 ## Rules that must always hold
 1. The drill is never pulled, or lowered, into a section narrower than its head.

@@ -55,7 +55,7 @@ liters, flow in liters a minute, tension in newtons and temperatures in °C.
 | `STATUS` | Reads the gauges, which are listed below | |
 | `PROFILE step` | Lists each `step` meters, with the narrowest `width` and the coldest `ice` | |
 | `PLAN` | Recommends the legs that finish the hole from here, with the plant as it's set. To follow them, `STOP`, and then for each `WAIT`, `REEL`, and `WAIT` until it arrives | `no_plan` |
-| `AUTO` | Makes that plan, and follows it as time passes | `no_plan` |
+| `AUTO` | Makes that plan, and follows it as time passes. Until it ends, `PLAN` and `AUTO` give the rest of the same plan | `no_plan` |
 | `READY` | Declares the hole ready, with the `deadline`, which is the last second at which lowering can begin | `drill_not_parked`, or `too_narrow` with the first `depth` that wouldn't last and the `width` that it would end at |
 
 `STATUS` has the `time`, the head's `depth`, the `hose` that's paid out (as a depth), the reel's
@@ -64,9 +64,10 @@ liters, flow in liters a minute, tension in newtons and temperatures in °C.
 `deadline` if no more heat arrived (or `none`), and the `legs` that AUTO has left.
 
 Bad arguments get `ERR usage`. Under overload, plans and long waits take turns, and one that the
-server drops gets `ERR busy`. The server closes the connection after `ERR unknown_command`,
-`ERR line_too_long` (over 256 bytes), `ERR full` (too many clients), an hour of silence, or a minute
-of silence in the middle of a line.
+server drops, as it may when it shuts down, gets `ERR busy`. The server closes the connection after
+`ERR unknown_command`, `ERR line_too_long` (over 256 bytes), `ERR full` (too many clients), an hour
+of silence, a minute of silence in the middle of a line, or a minute in which it can't send because
+the client isn't reading. A last line with no newline is ignored.
 
 ## The model
 - The water leaves the heaters at up to 88 °C, and cools along the hose, faster at a low flow.
@@ -84,12 +85,12 @@ These hold for the simulated hole, whatever commands a client gives.
 
 | Rule | What's proved | Where the proof stops |
 |-|-|-|
-| Clearance | The head never moves, up or down, into or through a meter that's narrower than it is. Where the way is clear, it follows the reel at the speed that was asked for. | That the head is 300 mm wide is only tested. |
-| Resting | The reel is never paying out while the tension is 500 N or more below the hanging weight, and the hose is never as much as 250 mm slack. | The formula for the tension is only tested. |
-| Ready | `READY` is answered `OK` exactly when the drill is parked, and every meter is predicted to stay wide enough at every second of a deployment that begins now. The reply has the true time and deadline. | Its fuel, and what a refusal says, are only tested. |
+| Clearance | The head never moves, up or down, into or through a meter that's narrower than its 300 mm. Where the way is clear, it follows the reel at the speed that was asked for. | |
+| Resting | The reel is never paying out while the tension is 500 N or more below the hanging weight, which is when the hose is 50 mm or more slack. It's never as much as 250 mm slack. | The exact figures for the tension and the hanging weight are only tested. |
+| Ready | `READY` is answered `OK` exactly when the drill is parked, and every meter is predicted to stay wide enough at every second of a deployment that begins now. That goes by the depth, width and hours that `HOLE` gave. The reply has the true time and deadline. | Its fuel, and what a refusal says, are only tested. |
 | Deadline | The deadline is the last second for which that prediction holds. Every meter then does stay wide enough until that deployment's end, through any commands but `HOLE`. | How `STATUS` prints it is only tested. |
-| Plans | A client that follows a plan at once, with the plant left as it is, has no `REEL` refused and trips no interlock. It ends with a ready hole, at the plan's time, deadline and fuel. | See below. How `PLAN` prints its legs and figures is only tested. |
-| AUTO | However the time is cut into waits, no interlock stops `AUTO`. Unless the client ends it or starts it again, it parks the drill at the time that it gave, with a ready hole and the deadline that it gave. | See below. The fuel that it gives, and that setting the plant to what it already is doesn't end it, are only tested. |
+| Plans | A client that follows a plan at once, with the plant left as it is, has no `REEL` refused and trips no interlock. It ends with a ready hole, at the plan's time, deadline and fuel. There's always a plan if `REEL -1 200` would leave a ready hole. | See below. How `PLAN` prints its legs and figures is only tested. |
+| AUTO | However the time is cut into waits, no interlock stops `AUTO`. Unless the client ends it, it parks the drill at the time that it gave, with a ready hole and the deadline that it gave. Meanwhile `PLAN` and `AUTO` never get `no_plan`, and don't change its course. | See below. The fuel that it gives, and that setting the plant to what it already is doesn't end it, are only tested. |
 | Refusals | A command that's refused, even by `ERR busy`, changes nothing, and nor do `STATUS`, `PROFILE`, `PLAN` and `READY`. Apart from `ERR busy`, `REEL` and `WAIT` are only refused for the reasons listed. | That a line with bad arguments changes nothing, and the word after `ERR`, are only tested. |
 | The plant | `HEATERS` and `PUMPS` set what they say, and leave the reel alone unless `AUTO` is on. | |
 | Ice | Heat never narrows a section, and without heat it never widens. Of two that are otherwise alike, the one in colder ice is never the wider. | How much melts and freezes is only tested. |
@@ -103,8 +104,9 @@ been rehearsed on a copy of the drill. The proofs for plans and `AUTO` rest on t
 to pass exactly the legs that would work by hand, which src/by_hand.stet defines.
 
 **Only tested:**
-- That a plan is found, isn't wasteful and keeps the way back open, and that another heater doesn't
-  take it away. These are tested with weak plants too.
+- That a plan is found where more heat is needed, leaves time before its deadline, isn't wasteful and
+  keeps the way back open, and that another heater doesn't take it away. With a weak plant, a plan
+  can be missed, or be slower than it need be. NOTES.md has examples.
 - The physical formulas and the fuel.
 - Reading and parsing lines, sending replies, and the text of `STATUS` and `PROFILE`.
 - The timeouts, and what a full server does.
