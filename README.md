@@ -77,8 +77,22 @@ the client isn't reading. A last line with no newline is ignored.
 - The head is 300 mm wide. If it can't sink, the hose goes slack and loses 10 N for each millimeter.
 
 It leaves out the porous snow near the surface, the hose's stretch, the hose freezing to the wall,
-and the warmth that the hose and the rising water give the rest of the hole. It's for practice, and
-not for planning a real hole.
+and the warmth that the hose and the rising water give the rest of the hole. The figures are modeled
+on IceCube's drill and the South Pole, and haven't been fitted to measured holes. It's for practice,
+and not for planning a real hole.
+
+## Known limits
+- **With a weak plant, some holes that can be drilled by hand have no plan.** These get `no_plan`, and
+  can be finished with over a day to spare:
+  - `HOLE 177 389 24`, 2 pumps and 2 heaters, by letting the hole close behind the head.
+  - `HOLE 3 1285 171`, 3 pumps and 8 heaters, by also pausing at the surface.
+  - `HOLE 1 2000 24`, 4 pumps and 1 heater, by pausing for longer than a plan's 6 hours.
+- **A plan is the first that's found, and not always the quickest.** At 1 to 3 mm/s a whole step of
+  speed matters. `HOLE 344 1272 60` with 4 pumps takes 18% longer with 12 heaters than with 11. A
+  client that follows a plan by hand and asks again partway can get one that ends 24% later, or
+  rarely none.
+- **Clients have no limit on their share of the processor.** While 100 connections each waited out a
+  season, another's `PLAN` took 12 s on 4 cores, though its short commands weren't held up.
 
 ## What's proved
 These hold for the simulated hole, whatever commands a client gives.
@@ -106,7 +120,7 @@ to pass exactly the legs that would work by hand, which src/by_hand.stet defines
 **Only tested:**
 - That a plan is found where more heat is needed, leaves time before its deadline, isn't wasteful and
   keeps the way back open, and that another heater doesn't take it away. With a weak plant, a plan
-  can be missed, or be slower than it need be. NOTES.md has examples.
+  can be missed, or be slower than it need be. "Known limits" has examples.
 - The physical formulas and the fuel.
 - Reading and parsing lines, sending replies, and the text of `STATUS` and `PROFILE`.
 - The timeouts, and what a full server does.
