@@ -16,8 +16,8 @@ pub type Speed = Int where 1 <= it <= max_speed
 // The reel turns until the hose reaches the depth `to`.
 pub data Motion { to: Depth, speed: Speed }
 
-// Why the reel stopped by itself.
-pub type Halt = arrived | resting | narrow
+// Why the reel stopped without being told to.
+pub type Halt = arrived | resting | narrow | broken
 
 pub data OnIce {}
 

@@ -1,4 +1,5 @@
 // Parses a line into a command. Every number's range is checked here.
+import ./breakdowns { Breakdown, Part }
 import ./hoist { Motion, Speed }
 import ./hole { Meters }
 import ./plant { Heaters, Pumps }
@@ -23,12 +24,14 @@ pub type Command =
   | ready
   | plan
   | auto
+  | break(Breakdown)
 
 pub fn Command.may_take_long(self) -> Bool {
   match self {
     :wait(seconds) => seconds > 600
     :plan | :auto => true
     :hole(_) | :heaters(_) | :pumps(_) | :reel(_) | :stop | :status | :profile(_) | :ready => false
+    :break(_) => false
   }
 }
 
@@ -46,6 +49,7 @@ pub table Verb | usage: Str {
   ready        | "READY"
   plan         | "PLAN"
   auto         | "AUTO"
+  break        | "BREAK part(heaters|pumps|reel) count(1..{plant.max_heaters}|1..{plant.max_pumps}|1) from(0..{units.season}) until(from+1..{units.season})"
 }
 
 // What follows ERR in the reply.
@@ -77,6 +81,7 @@ fn parse_arguments(verb: Verb, arguments: [Str]) -> Command? {
     (:ready, []) => :ready
     (:plan, []) => :plan
     (:auto, []) => :auto
+    (:break, [part, count, from, until]) => :break(try parse_breakdown(part, count, from, until))
     else => none
   }
 }
@@ -98,4 +103,13 @@ fn parse_job(meters: Str, millimeters: Str, hours: Str) -> Job? {
 fn parse_motion(depth: Str, speed: Str) -> Motion? {
   meters = try WrittenDepth.read(depth)
   Motion { to: try Depth.of(meters.units), speed: try Speed.of(try speed.to_int()) }
+}
+
+fn parse_breakdown(name: Str, count: Str, from: Str, until: Str) -> Breakdown? {
+  part = try Part.from_name(name.lower_ascii())
+  failing = try count.to_int()
+  begins = try SeasonTime.of(try from.to_int())
+  ends = try SeasonTime.of(try until.to_int())
+  if not (1 <= failing <= part.units and begins < ends) { return none }
+  Breakdown { part, count: failing, from: begins, until: ends }
 }

@@ -25,6 +25,31 @@ test "a known command with bad arguments gets its usage" {
   expect parse("STATUS now") fails :usage(:status)
 }
 
+test "a breakdown may be at either end of each range, and its part in either case" {
+  expect parse("break REEL 1 0 1") == :break(Breakdown { part: :reel, count: 1, from: 0, until: 1 })
+  expect parse("BREAK Heaters 35 8639999 8640000")
+    == :break(Breakdown { part: :heaters, count: 35, from: 8_639_999, until: 8_640_000 })
+  expect parse("BREAK pumps 4 5 6") succeeds
+}
+
+test "a breakdown needs a part, a count that the part has, and an end after its beginning" {
+  arguments = each(
+    "hose 1 50 60",
+    "reel 2 50 60",
+    "pumps 5 50 60",
+    "heaters 36 50 60",
+    "heaters 0 50 60",
+    "pumps 1 50 50",
+    "pumps 1 50 49",
+    "pumps 1 -1 50",
+    "pumps 1 50 8640001",
+    "pumps 1 50",
+    "pumps 1 50 60 70",
+  )
+
+  expect parse("BREAK {arguments}") fails :usage(:break)
+}
+
 test "anything else isn't a command" {
   expect parse(each("", "DIG 5", "Host: example.com")) fails :unknown_command
   expect parse([0xff, 0xfe]) fails :unknown_command

@@ -1,4 +1,5 @@
 // The text of the replies that report on a drill.
+import ./breakdowns { Alarm, Schedule }
 import ./hoist { Halt }
 import ./hole { Meters }
 import ./planner { Plan }
@@ -11,11 +12,12 @@ fn meters(depth: Depth) -> Text { WrittenDepth.units(depth).text().without_trail
 // This rounds down, so that a hole is never reported to be wider than it is.
 fn millimeters(width: Micrometers) -> Int { width / units.micrometers_per_millimeter }
 
-pub fn waited(rig: Rig, halt: Halt?) -> Text {
-  "OK time={rig.now} depth={meters(rig.hoist.head)} halt={halt?.name else "none"}"
+pub fn waited(rig: Rig, halt: Halt?, alarm: Alarm?) -> Text {
+  text = "OK time={rig.now} depth={meters(rig.hoist.head)} halt={halt?.name else "none"}"
+  if alarm is some(cause) { "{text} alarm={cause.name}" } else { text }
 }
 
-pub fn status(rig: Rig, legs_left: Size) -> Text {
+pub fn status(rig: Rig, legs_left: Size, schedule: Schedule) -> Text {
   head = rig.hoist.head
   deadline = rig.deadline().map(time => "{time}") else "none"
   [
@@ -25,6 +27,9 @@ pub fn status(rig: Rig, legs_left: Size) -> Text {
     "supply={rig.plant.supply_celsius().to_fixed(1)}",
     "nozzle={rig.plant.nozzle_celsius(head).to_fixed(1)}",
     "fuel={rig.fuel_liters.to_fixed(1)} deadline={deadline} legs={legs_left}",
+    "broken_heaters={schedule.broken(:heaters, rig.now)}",
+    "broken_pumps={schedule.broken(:pumps, rig.now)}",
+    "broken_reel={schedule.broken(:reel, rig.now)}",
   ].join(" ")
 }
 

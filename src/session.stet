@@ -1,5 +1,7 @@
 // One client's drill, and the reply to each of its commands. Nothing here waits.
+import ./breakdowns { Part, Schedule }
 import ./by_hand
+import ./hoist { Halt }
 import ./pilot { Pilot }
 import ./planner { Plan }
 import ./plant { Plant }
@@ -8,7 +10,7 @@ import ./report
 import ./rig { Rig, is_ready }
 import ./units { SeasonTime }
 
-pub type Session { rig: Rig, pilot: Pilot = Pilot.idle() }
+pub type Session { rig: Rig, pilot: Pilot = Pilot.idle(), schedule: Schedule = Schedule.empty() }
   // **AUTO.** For as long as the pilot has legs, they lead to a ready hole without a stop, and the
   // time for that is still to come.
   claim if @pilot.legs_left() > 0 {
@@ -117,6 +119,11 @@ pub fn Session.answer(edit self, command: Command) -> Text uses nothing {
     @rig.hoist == old @rig.hoist
   }
 
+  if needs(command) is some((part, count)) {
+    working = @schedule.working(part, @rig.now)
+    if count > working { return "ERR broken working={working}" }
+  }
+
   match command {
     :hole(job) => self = Session { rig: Rig.new(job) }
     :heaters(count) => @set_plant(Plant { ..@rig.plant, heaters: count })
@@ -127,7 +134,7 @@ pub fn Session.answer(edit self, command: Command) -> Text uses nothing {
     }
     :stop => @stop()
     :wait(seconds) => return @wait(seconds)
-    :status => return report.status(@rig, @pilot.legs_left())
+    :status => return report.status(@rig, @pilot.legs_left(), @schedule)
     :profile(step) => return report.profile(@rig, step)
     :ready => return report.readiness(@rig)
     :plan => return report.plan(@plan() else return "ERR no_plan")
@@ -136,9 +143,22 @@ pub fn Session.answer(edit self, command: Command) -> Text uses nothing {
       @pilot = Pilot.take_over(edit @rig, plan.legs)
       return report.plan_started(plan)
     }
+    :break(breakdown) => {
+      @schedule.add(breakdown, @rig.now) catch refusal { return "ERR {refusal.name}" }
+    }
   }
 
   "OK"
+}
+
+// The part that has to be working for a command, and how many of it.
+fn needs(command: Command) -> (Part, Size)? {
+  match command {
+    :heaters(count) => (:heaters, count)
+    :pumps(count) => (:pumps, count)
+    :reel(_) | :plan | :auto => (:reel, 1)
+    :hole(_) | :stop | :wait(_) | :status | :profile(_) | :ready | :break(_) => none
+  }
 }
 
 // Under AUTO, that's the rest of the plan under way. A new search might find a worse one, or none.
@@ -159,6 +179,30 @@ fn Session.set_plant(edit self, plant: Plant) {
 
 fn Session.wait(edit self, seconds: SeasonTime) -> Text {
   if seconds > @rig.seconds_left() { return "ERR season_over left={@rig.seconds_left()}" }
-  halt = @pilot.run(edit @rig, seconds)
-  report.waited(@rig, halt)
+
+  start = @rig.now
+  end = @schedule.next_alarm(start, start + seconds)
+  halt = @pilot.run(edit @rig, end - start)
+  alarm = if @rig.now > start { @schedule.alarm(@rig.now) } else { none }
+  failure = shut_down_broken(edit @rig, edit @pilot, @schedule)
+  report.waited(@rig, halt else failure, alarm)
+}
+
+// Stops whatever is running but broken. There's a halt if that ends AUTO or stops the reel.
+fn shut_down_broken(edit drill: Rig, edit pilot: Pilot, schedule: Schedule) -> Halt? {
+  // Idle units fail first.
+  left = Plant {
+    heaters: min(drill.plant.heaters, schedule.working(:heaters, drill.now)),
+    pumps: min(drill.plant.pumps, schedule.working(:pumps, drill.now)),
+  }
+
+  is_reel_broken = schedule.working(:reel, drill.now) == 0
+  ends_auto = pilot.legs_left() > 0 and (is_reel_broken or left != drill.plant)
+  jams = is_reel_broken and drill.hoist.motion is not none
+  drill.plant = left
+  if not (ends_auto or jams) { return none }
+
+  drill.stop_reel()
+  pilot = Pilot.idle()
+  :broken
 }

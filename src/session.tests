@@ -25,7 +25,8 @@ test "the status shows every gauge" {
   expect session.say("REEL 100 25\nWAIT 2500") == "OK time=2500 depth=61.5 halt=none"
   expect session.say("STATUS")
     == "OK time=2500 depth=61.5 hose=61.5 speed=25 tension=5500 hanging=5500 "
-      + "heaters=35 pumps=4 flow=760 supply=82.5 nozzle=82.0 fuel=380.6 deadline=none legs=0"
+      + "heaters=35 pumps=4 flow=760 supply=82.5 nozzle=82.0 fuel=380.6 deadline=none legs=0 "
+      + "broken_heaters=0 broken_pumps=0 broken_reel=0"
   expect session.say("REEL 0 70\nSTATUS").contains(" speed=-70 ")
   expect session.say("STOP\nWAIT 10") == "OK time=2510 depth=61.5 halt=none"
 }
@@ -45,7 +46,8 @@ test "the gauges of a resting head are the head's, and only `hose` and `hanging`
   _ = session.say("REEL 4 25\nWAIT 9999\nHEATERS 0\nREEL 100 200\nWAIT 9999\nHEATERS 10\nPUMPS 2")
   expect session.say("STATUS")
     == "OK time=206 depth=5 hose=5.2 speed=0 tension=3049 hanging=5049 "
-      + "heaters=10 pumps=2 flow=380 supply=47.1 nozzle=47.1 fuel=30.5 deadline=none legs=0"
+      + "heaters=10 pumps=2 flow=380 supply=47.1 nozzle=47.1 fuel=30.5 deadline=none legs=0 "
+      + "broken_heaters=0 broken_pumps=0 broken_reel=0"
 
   // Taking up slack is going up, even toward a depth that's below the head.
   expect field(session.say("REEL 5.1 7\nSTATUS"), "speed") == "-7"
@@ -304,6 +306,135 @@ test "asking again halfway through AUTO doesn't put off the finish" {
   again = session.say("WAIT 223144\n{each("PLAN", "AUTO")}")
   expect outcome(again) == outcome(first)
   expect session.follow(session.say("PLAN")) == "OK time={outcome(first)}"
+}
+
+const full_power = "PUMPS 4\nHEATERS 35"
+
+// The default hole, at the moment when every heater fails under AUTO.
+fn without_heaters(until: Int) -> Session {
+  var session = Session.new()
+  expect session.say("{full_power}\nBREAK heaters 35 50000 {until}\nAUTO")
+    == "OK legs=50 parked=122353 deadline=129692 fuel=18624.8"
+  expect session.say("WAIT 86400") == "OK time=50000 depth=1625.843 halt=broken alarm=breakdown"
+  session
+}
+
+test "losing the heaters ends AUTO, and the hole can be finished once they're repaired" {
+  var session = without_heaters(until: 57_200)
+  expect session.say("STATUS")
+    == "OK time=50000 depth=1625.843 hose=1625.843 speed=0 tension=18014 hanging=18014 "
+      + "heaters=0 pumps=4 flow=760 supply=0.0 nozzle=0.0 fuel=7611.1 deadline=none legs=0 "
+      + "broken_heaters=35 broken_pumps=0 broken_reel=0"
+  expect session.say("HEATERS 1") == "ERR broken working=0"
+
+  expect session.say("REEL 1620 200\nWAIT 60") == "OK time=50030 depth=1620 halt=arrived"
+  expect session.say("WAIT 86400") == "OK time=57200 depth=1620 halt=none alarm=repair"
+  expect session.gauges("heaters broken_heaters") == "0 0"
+  expect session.say("HEATERS 35\nAUTO") == "OK legs=34 parked=130799 deadline=137098 fuel=18910.5"
+  expect session.say("WAIT 200000") == "OK time=130799 depth=-1 halt=arrived"
+  expect session.say("READY") == "OK time=130799 deadline=137098 fuel=18910.5"
+}
+
+// The values of some of STATUS's fields.
+fn Session.gauges(edit self, names: Str) -> Text {
+  status = @say("STATUS")
+  names.words().map(name => field(status, name)).join(" ")
+}
+
+test "idle heaters fail first, and AUTO carries on until an overlap takes a running one" {
+  var session = Session.new()
+  _ = session.say("HOLE 200 450 24\nPUMPS 4\nHEATERS 30")
+  _ = session.say("BREAK heaters 5 100 200\nBREAK heaters 3 300 500\nBREAK heaters 4 400 600")
+  expect session.say("AUTO") == "OK legs=4 parked=10717 deadline=16654 fuel=1418.7"
+  expect session.say("WAIT 86400") == "OK time=100 depth=3 halt=none alarm=breakdown"
+  expect session.say("WAIT 86400") == "OK time=200 depth=7 halt=none alarm=repair"
+  expect session.say("WAIT 86400") == "OK time=300 depth=11 halt=none alarm=breakdown"
+  expect session.say("WAIT 86400") == "OK time=400 depth=15 halt=broken alarm=breakdown"
+  expect session.say("HEATERS 29") == "ERR broken working=28"
+  expect session.say("WAIT 86400") == "OK time=500 depth=15 halt=none alarm=repair"
+  expect session.gauges("speed heaters fuel legs broken_heaters") == "0 28 65.4 0 4"
+}
+
+test "a jammed reel ends AUTO, and nothing can move it until it's repaired" {
+  var session = Session.new()
+  expect session.say("HOLE 200 450 24\n{full_power}\nBREAK reel 1 1000 4600\nAUTO")
+    == "OK legs=4 parked=9138 deadline=15629 fuel=1391.0"
+  expect session.say("WAIT 86400") == "OK time=1000 depth=44 halt=broken alarm=breakdown"
+  for line in ["REEL 300 10", "PLAN", "AUTO"] { expect session.say(line) == "ERR broken working=0" }
+  expect session.say("STOP") == "OK"
+  expect session.gauges("heaters pumps broken_reel") == "35 4 1"
+  expect session.say("WAIT 86400") == "OK time=4600 depth=44 halt=none alarm=repair"
+  expect session.say("AUTO") == "OK legs=4 parked=12738 deadline=19229 fuel=1939.0"
+}
+
+// This leaves the clock at 25, with two breakdowns that have yet to end.
+fn after_coincidences() -> Session {
+  var session = Session.new()
+  _ = session.say("HOLE 10 450 24\nPUMPS 4\nBREAK pumps 3 10 20\nBREAK pumps 3 20 30")
+  _ = session.say("BREAK pumps 4 25 40\nbreak REEL 1 10 15\nREEL 0 100")
+  expect session.say("WAIT 100") == "OK time=10 depth=0 halt=arrived alarm=breakdown"
+  expect session.say("WAIT 100") == "OK time=15 depth=0 halt=none alarm=repair"
+  expect session.say("WAIT 100") == "OK time=20 depth=0 halt=none alarm=breakdown"
+  expect session.gauges("pumps broken_pumps") == "1 3"
+  expect session.say("WAIT 5") == "OK time=25 depth=0 halt=none alarm=breakdown"
+  session
+}
+
+test "in one second, a halt comes first, then repairs, then breakdowns, and one alarm sounds once" {
+  var session = after_coincidences()
+  expect session.gauges("pumps broken_pumps") == "0 4"
+  expect session.say("WAIT 0") == "OK time=25 depth=0 halt=none"
+}
+
+test "BREAK is refused in the past or over the limit, and HOLE clears every breakdown" {
+  var session = after_coincidences()
+  expect session.say("BREAK pumps 1 25 50") == "ERR past"
+  for _ in 0..98 { expect session.say("BREAK heaters 1 1000 2000") == "OK" }
+  expect session.say("BREAK heaters 1 1000 2000") == "ERR too_many"
+  expect session.say("HOLE 10 450 24\nPUMPS 4\nWAIT 3000") == "OK time=3000 depth=-1 halt=none"
+}
+
+test "without AUTO, only the reel's own breakdown stops it, and its repair doesn't restart it" {
+  var session = started()
+  _ = session.say("BREAK heaters 1 10 99\nBREAK pumps 1 20 99\nBREAK reel 1 30 40\nREEL 50 10")
+  expect session.say("WAIT 99") == "OK time=10 depth=-0.9 halt=none alarm=breakdown"
+  expect session.say("WAIT 99") == "OK time=20 depth=-0.8 halt=none alarm=breakdown"
+  expect session.say("WAIT 99") == "OK time=30 depth=-0.7 halt=broken alarm=breakdown"
+  expect session.say("WAIT 99") == "OK time=40 depth=-0.7 halt=none alarm=repair"
+  expect session.gauges("speed heaters pumps") == "0 34 3"
+}
+
+test "a breakdown ends AUTO between its legs too, but an arrival in the tower is reported" {
+  var session = started()
+  _ = session.say("AUTO")
+  turn = session.pilot.legs[0].wait + 101_000.ceil_div(session.pilot.legs[0].motion.speed)
+  parked = field(session.say("PLAN"), "parked").to_int() else panic("no number")
+  expect session.pilot.legs[1].wait > 1
+
+  (time, ending) = each(
+    (turn, "depth=100 halt=broken"),
+    (turn + 1, "depth=100 halt=broken"),
+    (parked, "depth=-1 halt=arrived"),
+  )
+
+  expect session.say("BREAK {each("heaters", "pumps", "reel")} 1 {time} 99999\nWAIT 99999")
+    == "OK time={time} {ending} alarm=breakdown"
+  expect session.gauges("speed legs") == "0 0"
+}
+
+test "AUTO ends as it said through BREAK, a refusal and the loss of idle units" {
+  var session = started()
+  plan = session.say("PUMPS 3\nHEATERS 20\nAUTO")
+  _ = session.say("WAIT 5\nBREAK heaters 15 100 3000\nBREAK pumps 1 200 99999\nWAIT 999\nWAIT 999")
+  expect session.say("HEATERS 21") == "ERR broken working=20"
+  expect session.say("PUMPS 4") == "ERR broken working=3"
+  expect session.say("WAIT 99999").ends_with("halt=none alarm=repair")
+  expect session.say("WAIT 99999\nREADY") == "OK time={outcome(plan)}"
+}
+
+test "the season's end refuses a wait that a breakdown would have cut short" {
+  var session = started()
+  expect session.say("BREAK reel 1 5 9\nWAIT 1\nWAIT 8640000") == "ERR season_over left=8639999"
 }
 
 test "no commands make a session panic, and a refused one changes nothing" (
