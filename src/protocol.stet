@@ -25,13 +25,14 @@ pub type Command =
   | plan
   | auto
   | break(Breakdown)
+  | escape
 
 pub fn Command.may_take_long(self) -> Bool {
   match self {
     :wait(seconds) => seconds > 600
     :plan | :auto => true
     :hole(_) | :heaters(_) | :pumps(_) | :reel(_) | :stop | :status | :profile(_) | :ready => false
-    :break(_) => false
+    :break(_) | :escape => false
   }
 }
 
@@ -50,6 +51,7 @@ pub table Verb | usage: Str {
   plan         | "PLAN"
   auto         | "AUTO"
   break        | "BREAK part(heaters|pumps|reel) count(1..{plant.max_heaters}|1..{plant.max_pumps}|1) from(0..{units.season}) until(from+1..{units.season})"
+  escape       | "ESCAPE"
 }
 
 // What follows ERR in the reply.
@@ -82,6 +84,7 @@ fn parse_arguments(verb: Verb, arguments: [Str]) -> Command? {
     (:plan, []) => :plan
     (:auto, []) => :auto
     (:break, [part, count, from, until]) => :break(try parse_breakdown(part, count, from, until))
+    (:escape, []) => :escape
     else => none
   }
 }

@@ -23,6 +23,7 @@ test "a known command with bad arguments gets its usage" {
   expect parse(each("WAIT -1", "WAIT 8640001")) fails :usage(:wait)
   expect parse(each("PROFILE", "PROFILE 0")) fails :usage(:profile)
   expect parse("STATUS now") fails :usage(:status)
+  expect parse("ESCAPE now") fails :usage(:escape)
 }
 
 test "a breakdown may be at either end of each range, and its part in either case" {

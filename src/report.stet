@@ -1,5 +1,6 @@
 // The text of the replies that report on a drill.
 import ./breakdowns { Alarm, Schedule }
+import ./escape
 import ./hoist { Halt }
 import ./hole { Meters }
 import ./planner { Plan }
@@ -62,6 +63,14 @@ pub fn readiness(rig: Rig) -> Text {
   }
 
   "OK time={rig.now} deadline={deadline} fuel={rig.fuel_liters.to_fixed(1)}"
+}
+
+pub fn escape_time(rig: Rig) -> Text {
+  match escape.predict(rig) {
+    :any_time => "OK by=any"
+    :by(last, depth) => "OK by={last} depth={meters(depth)}"
+    :trapped(depth) => "ERR trapped depth={meters(depth)}"
+  }
 }
 
 fn outcome(plan: Plan) -> Text {

@@ -137,6 +137,7 @@ pub fn Session.answer(edit self, command: Command) -> Text uses nothing {
     :status => return report.status(@rig, @pilot.legs_left(), @schedule)
     :profile(step) => return report.profile(@rig, step)
     :ready => return report.readiness(@rig)
+    :escape => return report.escape_time(@rig)
     :plan => return report.plan(@plan() else return "ERR no_plan")
     :auto => {
       plan = @plan() else return "ERR no_plan"
@@ -157,7 +158,7 @@ fn needs(command: Command) -> (Part, Size)? {
     :heaters(count) => (:heaters, count)
     :pumps(count) => (:pumps, count)
     :reel(_) | :plan | :auto => (:reel, 1)
-    :hole(_) | :stop | :wait(_) | :status | :profile(_) | :ready | :break(_) => none
+    :hole(_) | :stop | :wait(_) | :status | :profile(_) | :ready | :break(_) | :escape => none
   }
 }
 

@@ -313,8 +313,8 @@ const full_power = "PUMPS 4\nHEATERS 35"
 // The default hole, at the moment when every heater fails under AUTO.
 fn without_heaters(until: Int) -> Session {
   var session = Session.new()
-  expect session.say("{full_power}\nBREAK heaters 35 50000 {until}\nAUTO")
-    == "OK legs=50 parked=122353 deadline=129692 fuel=18624.8"
+  expect session.say("{full_power}\nBREAK heaters 35 50000 {until}\nESCAPE") == "OK by=any"
+  expect session.say("AUTO") == "OK legs=50 parked=122353 deadline=129692 fuel=18624.8"
   expect session.say("WAIT 86400") == "OK time=50000 depth=1625.843 halt=broken alarm=breakdown"
   session
 }
@@ -326,13 +326,39 @@ test "losing the heaters ends AUTO, and the hole can be finished once they're re
       + "heaters=0 pumps=4 flow=760 supply=0.0 nozzle=0.0 fuel=7611.1 deadline=none legs=0 "
       + "broken_heaters=35 broken_pumps=0 broken_reel=0"
   expect session.say("HEATERS 1") == "ERR broken working=0"
+  expect session.say("ESCAPE") == "OK by=81452 depth=1625.043"
 
+  // Backing off buys time.
   expect session.say("REEL 1620 200\nWAIT 60") == "OK time=50030 depth=1620 halt=arrived"
+  expect session.say("ESCAPE") == "OK by=124050 depth=0.2"
   expect session.say("WAIT 86400") == "OK time=57200 depth=1620 halt=none alarm=repair"
   expect session.gauges("heaters broken_heaters") == "0 0"
   expect session.say("HEATERS 35\nAUTO") == "OK legs=34 parked=130799 deadline=137098 fuel=18910.5"
   expect session.say("WAIT 200000") == "OK time=130799 depth=-1 halt=arrived"
   expect session.say("READY") == "OK time=130799 deadline=137098 fuel=18910.5"
+}
+
+test "a lift that begins at the last second gets out" {
+  var session = without_heaters(until: 200_000)
+  expect session.say("WAIT 31452") == "OK time=81452 depth=1625.843 halt=none"
+  expect session.say("ESCAPE") == "OK by=81452 depth=1625.043"
+  expect session.say("REEL -1 200\nWAIT 10000") == "OK time=89587 depth=-1 halt=arrived"
+}
+
+test "a lift that begins one second late is stopped where ESCAPE said" {
+  var session = without_heaters(until: 200_000)
+  expect session.say("WAIT 31453") == "OK time=81453 depth=1625.843 halt=none"
+  expect session.say("ESCAPE") == "ERR trapped depth=1625.043"
+  expect session.say("REEL -1 200\nWAIT 10000") == "OK time=81458 depth=1625.043 halt=narrow"
+}
+
+test "ESCAPE supposes that the reel and the plant stop, but leaves them and AUTO running" {
+  var session = started()
+  _ = session.say("AUTO\nWAIT 1000")
+  before = copy session
+  reply = session.say("ESCAPE")
+  expect session == before
+  expect session.say("STOP\nHEATERS 0\nPUMPS 0\nESCAPE") == reply
 }
 
 // The values of some of STATUS's fields.
@@ -362,6 +388,7 @@ test "a jammed reel ends AUTO, and nothing can move it until it's repaired" {
   expect session.say("WAIT 86400") == "OK time=1000 depth=44 halt=broken alarm=breakdown"
   for line in ["REEL 300 10", "PLAN", "AUTO"] { expect session.say(line) == "ERR broken working=0" }
   expect session.say("STOP") == "OK"
+  expect session.say("ESCAPE") == "OK by=26850 depth=43.2"
   expect session.gauges("heaters pumps broken_reel") == "35 4 1"
   expect session.say("WAIT 86400") == "OK time=4600 depth=44 halt=none alarm=repair"
   expect session.say("AUTO") == "OK legs=4 parked=12738 deadline=19229 fuel=1939.0"
