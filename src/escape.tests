@@ -103,3 +103,26 @@ test "a lift that begins in time gets out, whatever the plant does and however f
 
   expect reel_to(edit drill, -1000, 200) == :arrived
 }
+
+// The heat opens the section under the head in the lift's first second, and fails in the next. It
+// takes many tries to open it so barely that it then closes again.
+test "a lift with over 200 mm of slack is only stopped if the head sinks as it begins" {
+  var outcomes = Set<Text>()
+  for heaters in 1..=35 {
+    for pumps in 1..=4 {
+      var drill = after([:heat(0), :reel(7040, 200), :reel(7240, 200)])
+      drill.plant = Plant { heaters, pumps }
+      while drill.hoist.head == 7000 {
+        var lifted = copy drill
+        lifted.reel(lift)
+        _ = lifted.tick()
+        head = lifted.hoist.head
+        lifted.plant = Plant {}
+        outcomes.add("{head} {rig.run(edit lifted, 999)?.name else "none"}")
+        _ = drill.tick()
+      }
+    }
+  }
+
+  expect outcomes == Set.of(["7000 arrived", "7040 arrived", "7040 narrow"])
+}

@@ -1,3 +1,4 @@
+import ./breakdowns { Breakdown }
 import ./hoist { Motion, Speed }
 import ./hole { Meters }
 import ./plant { Heaters }
@@ -462,6 +463,108 @@ test "AUTO ends as it said through BREAK, a refusal and the loss of idle units" 
 test "the season's end refuses a wait that a breakdown would have cut short" {
   var session = started()
   expect session.say("BREAK reel 1 5 9\nWAIT 1\nWAIT 8640000") == "ERR season_over left=8639999"
+}
+
+// The rules for breakdowns, a second at a time. Its session is never told of one, so a reply that
+// matches can't have given one away. `out` counts each part's failures, less its repairs.
+type Model { plain: Session, breakdowns: List<Breakdown> = [], out: [Int; 3] = [0, 0, 0] }
+
+const fleet = [35, 4, 1]
+
+fn Model.broken(self, part: Part) -> Int { min(@out[Int(part)], fleet[Int(part)]) }
+
+fn Model.working(self, part: Part) -> Int { fleet[Int(part)] - @broken(part) }
+
+fn Model.answer(edit self, command: Command) -> Text {
+  match command {
+    :break(breakdown) if breakdown.from <= @plain.rig.now => "ERR past"
+    :break(breakdown) => {
+      @breakdowns.push(breakdown)
+      "OK"
+    }
+    :heaters(count) if count > @working(:heaters) => "ERR broken working={@working(:heaters)}"
+    :pumps(count) if count > @working(:pumps) => "ERR broken working={@working(:pumps)}"
+    :reel(_) | :plan | :auto if @working(:reel) == 0 => "ERR broken working=0"
+    :wait(seconds) => @wait(seconds)
+    :status => {
+      counts = Part.all.map(part => " broken_{part.name}={@broken(part)}")
+      "{@plain.say("STATUS").cut_text(" broken_").0}{counts.join("")}"
+    }
+    else => @plain.answer(command)
+  }
+}
+
+fn Model.wait(edit self, seconds: Int) -> Text {
+  for _ in 0..seconds {
+    reply = @plain.say("WAIT 1")
+    ending = @breakdowns.filter(breakdown => breakdown.until == @plain.rig.now)
+    beginning = @breakdowns.filter(breakdown => breakdown.from == @plain.rig.now)
+    for breakdown in ending { @out[Int(breakdown.part)] -= breakdown.count }
+
+    was_busy = @is_busy()
+    for breakdown in beginning { @break_down(breakdown) }
+    if was_busy and not @is_busy() { return "{reply.replace("=none", "=broken")} alarm=breakdown" }
+    if not beginning.is_empty() { return "{reply} alarm=breakdown" }
+    if not ending.is_empty() { return "{reply} alarm=repair" }
+    if not reply.ends_with("halt=none") { return reply }
+  }
+
+  @plain.say("WAIT 0")
+}
+
+fn Model.is_busy(self) -> Bool {
+  @plain.pilot.legs_left() > 0 or @plain.rig.hoist.motion is not none
+}
+
+// A breakdown does what a client would by turning those units off.
+fn Model.break_down(edit self, breakdown: Breakdown) {
+  @out[Int(breakdown.part)] += breakdown.count
+  _ = @plain.say(match breakdown.part {
+    :heaters => "HEATERS {min(@plain.rig.plant.heaters, @working(:heaters))}"
+    :pumps => "PUMPS {min(@plain.rig.plant.pumps, @working(:pumps))}"
+    :reel => "STOP"
+  })
+}
+
+type Mishap =
+  | break(Part, u8, u8, u8)
+  | heaters(Heaters)
+  | pumps(plant.Pumps)
+  | reel(u8, Speed)
+  | wait(u8)
+  | wait_long
+  | auto
+  | stop
+
+// Times are multiples of 5 s, so that they often coincide.
+fn Mishap.line(self, now: Int) -> Text {
+  match self {
+    :break(part, count, delay, length) => {
+      from = (now / 5 + Int(delay) % 12) * 5
+      "BREAK {part.name} {Int(count) % part.units + 1} {from} {from + 5 + Int(length) % 12 * 5}"
+    }
+    :heaters(count) => "HEATERS {count}"
+    :pumps(count) => "PUMPS {count}"
+    :reel(to, speed) => "REEL {Int(to) % 6 - 1} {speed}"
+    :wait(seconds) => "WAIT {seconds}"
+    :wait_long => "WAIT 500"
+    :auto => "AUTO"
+    :stop => "STOP"
+  }
+}
+
+test "breakdowns do just what a plain model says, and give nothing away" (mishaps: List<Mishap>) {
+  var session = Session.new()
+  _ = session.say("HOLE 3 400 1\nPUMPS 3\nHEATERS 25\nAUTO")
+  var model = Model { plain: session }
+
+  // The last waits hear out whatever is still to come.
+  for mishap in mishaps.first_items(30) + List.filled(8, Mishap.wait_long) {
+    for line in [mishap.line(session.rig.now), "STATUS", "PLAN", "ESCAPE", "READY"] {
+      command = protocol.parse(line)
+      expect session.answer(command) == model.answer(command)
+    }
+  }
 }
 
 test "no commands make a session panic, and a refused one changes nothing" (

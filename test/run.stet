@@ -66,6 +66,30 @@ fn heat_one_spot_all_season(port: net.Port) {
   check(replies[5], "ERR season_over left=0")
 }
 
+// The most breakdowns that a client can have, over the longest time, with the deepest head.
+fn break_down_all_season(port: net.Port) {
+  client = net.connect("127.0.0.1", port)
+  commands = ["HOLE 2800 450 24", "PUMPS 4", "HEATERS 34", "REEL 2800 5", "WAIT 8640000", "ESCAPE"]
+  replies = ask(client, commands, 6)
+  check(replies[4], "OK time=560200 depth=2800 halt=arrived")
+  check(replies[5], "OK by=672406 depth=0.2")
+
+  alarms = List.filled_by(200, index => 680_000 + index * 40_000)
+  for pair in alarms.chunks(2) {
+    check(ask(client, ["BREAK heaters 1 {pair[0]} {pair[1]}"], 1)[0], "OK")
+  }
+
+  var now = 560_200
+  for index, time in alarms {
+    alarm = if index % 2 == 0 { "breakdown" } else { "repair" }
+    reply = ask(client, ["WAIT {8_640_000 - now}"], 1)[0]
+    check(reply, "OK time={time} depth=2800 halt=none alarm={alarm}")
+    now = time
+  }
+
+  check(ask(client, ["ESCAPE"], 1)[0], "ERR trapped depth=2798.2")
+}
+
 fn main() {
   program = Env.get("PROGRAM") else panic("PROGRAM isn't set")
   port = settings.port("PORT") else panic("PORT isn't set")
@@ -82,6 +106,7 @@ fn main() {
   drill_deepest_holes_at_once(port)
   plan_deepest_hole_with_each_plant(port)
   heat_one_spot_all_season(port)
+  break_down_all_season(port)
 
   // On Windows, :term is a kill.
   stopped = exec.stop(server, :term, 10s)
