@@ -25,6 +25,21 @@ pub type Schedule { pub readonly breakdowns: List<Breakdown> = [] }
 pub fn Schedule.empty() -> Schedule { Schedule {} }
 
 pub fn Schedule.add(edit self, breakdown: Breakdown, now: SeasonTime) fails BreakRefusal {
+  claim fails == (breakdown.from <= now or (old @breakdowns).count(each => each.until > now) >= 100)
+  claim if fails { identical(self, old self) }
+
+  // From now on, it adds to what was going to be out, and nothing is forgotten.
+  claim if succeeds {
+    every part: Part {
+      every time: SeasonTime {
+        if time >= now {
+          @broken(part, time)
+            == min((old self).broken(part, time) + breakdown.units_out(part, time), part.units)
+        }
+      }
+    }
+  }
+
   if breakdown.from <= now { fail BreakRefusal.past }
 
   unfinished = @breakdowns.filter(other => other.until > now)
@@ -37,6 +52,13 @@ fn Breakdown.units_out(self, part: Part, time: SeasonTime) -> Size {
 }
 
 pub fn Schedule.broken(self, part: Part, time: SeasonTime) -> Size {
+  // Each breakdown takes its units for the whole of its time, and nothing fails without one.
+  claim every each in @breakdowns {
+    if each.part == part and each.from <= time < each.until { result >= each.count }
+  }
+
+  claim result == 0 or @breakdowns.any(each => each.part == part and each.from <= time < each.until)
+
   min(@breakdowns.sum(breakdown => breakdown.units_out(part, time)), part.units)
 }
 
@@ -52,6 +74,17 @@ pub fn Schedule.alarm(self, time: SeasonTime) -> Alarm? {
 
 // The time of the first alarm after `now`, or `end` if that's sooner.
 pub fn Schedule.next_alarm(self, now: SeasonTime, end: SeasonTime) -> SeasonTime {
+  proved require now <= end
+
+  claim now <= result <= end
+  claim result == end or result > now and @alarm(result) is not none
+
+  // Until then no alarm is missed, and nothing fails or is repaired.
+  claim every time in now + 1..result { @alarm(time) is none }
+  claim every part: Part {
+    every time in now..result { @broken(part, time) == @broken(part, now) }
+  }
+
   var next = end
   for breakdown in @breakdowns {
     if breakdown.from > now { next = min(next, breakdown.from) }

@@ -3,12 +3,19 @@
 // pilot, which is proved against it.
 import ./hoist { Halt, Motion }
 import ./pilot { Leg }
+import ./plant { Plant }
 import ./rig { Rig }
 import ./units { season }
 
 pub fn stopped(drill: Rig) -> Rig {
   var next = copy drill
   next.stop_reel()
+  next
+}
+
+pub fn with_plant(drill: Rig, plant: Plant) -> Rig {
+  var next = copy drill
+  next.plant = plant
   next
 }
 

@@ -19,6 +19,8 @@ pub fn waited(rig: Rig, halt: Halt?, alarm: Alarm?) -> Text {
 }
 
 pub fn status(rig: Rig, legs_left: Size, schedule: Schedule) -> Text {
+  claim result.starts_with("OK")
+
   head = rig.hoist.head
   deadline = rig.deadline().map(time => "{time}") else "none"
   [
@@ -42,6 +44,8 @@ fn velocity(rig: Rig) -> Int {
 
 // A line for each `step` meters, with its narrowest width and its coldest ice.
 pub fn profile(rig: Rig, step: Meters) -> Text {
+  claim result.starts_with("OK")
+
   var lines = List<Text>()
   for top in 0..rig.job.meters by step {
     bottom = min(top + step, rig.job.meters)
@@ -80,6 +84,8 @@ fn outcome(plan: Plan) -> Text {
 pub fn plan_started(plan: Plan) -> Text { "OK legs={plan.legs.size} {outcome(plan)}" }
 
 pub fn plan(plan: Plan) -> Text {
+  claim result.starts_with("OK")
+
   var text = "OK lines={plan.legs.size} {outcome(plan)}"
   for leg in plan.legs {
     text.add("\nwait={leg.wait} to={meters(leg.motion.to)} speed={leg.motion.speed}")

@@ -18,6 +18,13 @@ pub type Session { rig: Rig, pilot: Pilot = Pilot.idle(), schedule: Schedule = S
   }
   claim @pilot.has_control(@rig)
 
+  // **Breakdowns.** Nothing that's broken ever runs.
+  claim @rig.plant.heaters + @schedule.broken(:heaters, @rig.now) <= 35
+  claim @rig.plant.pumps + @schedule.broken(:pumps, @rig.now) <= 4
+  claim if @schedule.broken(:reel, @rig.now) > 0 {
+    @rig.hoist.motion is none and @pilot.legs_left() == 0
+  }
+
 pub fn Session.new() -> Session { Session { rig: Rig.new(rig.default_job) } }
 
 // Carries out a command, and returns the reply without its last newline. It uses no port, so no
@@ -25,7 +32,7 @@ pub fn Session.new() -> Session { Session { rig: Rig.new(rig.default_job) } }
 pub fn Session.answer(edit self, command: Command) -> Text uses nothing {
   // **Refusals.** A command that isn't answered OK changes nothing, and nor does a question.
   claim result.starts_with("OK") or result.starts_with("ERR ") and identical(self, old self)
-  claim if command is :status | :profile(_) | :ready | :plan { identical(self, old self) }
+  claim if command is :status | :profile(_) | :ready | :plan | :escape { identical(self, old self) }
 
   // **Ready.** READY is answered OK exactly when the hole is ready, and gives the true deadline.
   claim if command is :ready { result.starts_with("OK") == is_ready(@rig) }
@@ -47,7 +54,7 @@ pub fn Session.answer(edit self, command: Command) -> Text uses nothing {
   }
 
   claim if command is :plan | :auto and planner.is_ready_once_lifted(old @rig) {
-    result.starts_with("OK")
+    result.starts_with("OK") == (@working(:reel) == 1)
   }
 
   // AUTO stays on its course until it gets there, unless the client takes over.
@@ -60,12 +67,22 @@ pub fn Session.answer(edit self, command: Command) -> Text uses nothing {
     result.starts_with("OK") and @pilot.legs_left() > 0
   }
 
+  // Only a breakdown that takes the reel, or something that's running, ends it early.
   claim if old @pilot.legs_left() > 0 and command is :wait(seconds) and result.starts_with("OK") {
-    if @pilot.legs_left() > 0 {
-      @rig.now == old @rig.now + seconds and result.ends_with(" halt=none")
+    if not @spares(old @rig.plant) {
+      @pilot.legs_left() == 0 and @rig.hoist.motion is none
+    } else if @pilot.legs_left() > 0 {
+      @rig.now == (old self).end_of_wait(seconds) and @reports(result, none, old @rig.now)
     } else {
-      identical((old @pilot).destination(old @rig), @rig) and result.ends_with(" halt=arrived")
+      identical((old @pilot).destination(old @rig), @rig)
+        and @reports(result, :arrived, old @rig.now)
     }
+  }
+
+  // BREAK schedules what it's given, and does nothing yet.
+  claim if command is :break(breakdown) {
+    identical((@rig, @pilot), (old @rig, old @pilot))
+      and (result != "OK" or @schedule.breakdowns.has(breakdown))
   }
 
   // STOP, REEL and WAIT are the steps by which claims say that a plan is followed, and they're only
@@ -78,7 +95,7 @@ pub fn Session.answer(edit self, command: Command) -> Text uses nothing {
     if result == "OK" {
       identical(by_hand.reeling(old @rig, motion), @rig) and @pilot.legs_left() == 0
     } else {
-      by_hand.reeling(old @rig, motion) is none
+      by_hand.reeling(old @rig, motion) is none or @working(:reel) == 0
     }
   }
 
@@ -87,11 +104,26 @@ pub fn Session.answer(edit self, command: Command) -> Text uses nothing {
   }
 
   claim if command is :wait(seconds) and old @pilot.legs_left() == 0 and result.starts_with("OK") {
-    by_hand.waited(old @rig, seconds) is some((after, halt))
-      and identical(@rig, after)
-      and result.ends_with(" halt={halt?.name else "none"}")
+    by_hand.waited(old @rig, (old self).end_of_wait(seconds) - old @rig.now) is some((after, halt))
       and @pilot.legs_left() == 0
+      and if @working(:reel) == 0 and after.hoist.motion is not none {
+        identical(@rig, by_hand.with_plant(by_hand.stopped(after), @rig.plant))
+          and @reports(result, :broken, old @rig.now)
+      } else {
+        identical(@rig, by_hand.with_plant(after, @rig.plant))
+          and @reports(result, halt, old @rig.now)
+      }
   }
+
+  // A wait never runs past an alarm. Then idle units fail first, and repairs restart nothing.
+  claim if command is :wait(seconds) and result.starts_with("OK") {
+    @rig.now <= (old self).end_of_wait(seconds)
+      and @rig.plant.heaters == min(old @rig.plant.heaters, @working(:heaters))
+      and @rig.plant.pumps == min(old @rig.plant.pumps, @working(:pumps))
+  }
+
+  // Only BREAK and HOLE change what's going to break.
+  claim if command is not :break(_) | :hole(_) { identical(@schedule, old @schedule) }
 
   // **Deadline.** Short of starting a new hole, no command makes a deadline untrue.
   claim if command is not :hole(_) { rig.keeps_prediction(@rig, old @rig) }
@@ -103,6 +135,7 @@ pub fn Session.answer(edit self, command: Command) -> Text uses nothing {
       and @rig.plant == Plant { heaters: 0, pumps: 0 }
       and @rig.hoist.is_parked()
       and @pilot.legs_left() == 0
+      and @schedule.breakdowns.is_empty()
   }
 
   // The head, the ice and the clock stand still between waits.
@@ -112,16 +145,34 @@ pub fn Session.answer(edit self, command: Command) -> Text uses nothing {
       and @rig.now == old @rig.now
   }
 
-  // The heaters and pumps are set as asked, and that only stops the reel under AUTO.
-  claim if command is :heaters(count) { @rig.plant == Plant { ..old @rig.plant, heaters: count } }
-  claim if command is :pumps(count) { @rig.plant == Plant { ..old @rig.plant, pumps: count } }
+  // The heaters and pumps are set as asked if enough are working, and that only stops the reel
+  // under AUTO.
+  claim if command is :heaters(count) {
+    if count <= @working(:heaters) {
+      @rig.plant == Plant { ..old @rig.plant, heaters: count }
+    } else {
+      result == "ERR broken working={@working(:heaters)}"
+    }
+  }
+
+  claim if command is :pumps(count) {
+    if count <= @working(:pumps) {
+      @rig.plant == Plant { ..old @rig.plant, pumps: count }
+    } else {
+      result == "ERR broken working={@working(:pumps)}"
+    }
+  }
+
+  claim if command is :reel(_) | :plan | :auto and @working(:reel) == 0 {
+    result == "ERR broken working=0"
+  }
+
   claim if command is :heaters(_) | :pumps(_) and old @pilot.legs_left() == 0 {
     @rig.hoist == old @rig.hoist
   }
 
-  if needs(command) is some((part, count)) {
-    working = @schedule.working(part, @rig.now)
-    if count > working { return "ERR broken working={working}" }
+  if needs(command) is some((part, count)) and count > @working(part) {
+    return "ERR broken working={@working(part)}"
   }
 
   match command {
@@ -152,6 +203,27 @@ pub fn Session.answer(edit self, command: Command) -> Text uses nothing {
   "OK"
 }
 
+fn Session.working(self, part: Part) -> Size { @schedule.working(part, @rig.now) }
+
+// What's broken now includes neither the reel nor anything that this plant runs.
+spec fn Session.spares(self, plant: Plant) -> Bool {
+  @working(:reel) == 1 and plant.heaters <= @working(:heaters) and plant.pumps <= @working(:pumps)
+}
+
+// When a wait would end, if the reel didn't halt.
+spec fn Session.end_of_wait(self, seconds: SeasonTime) -> Int {
+  @schedule.next_alarm(@rig.now, min(@rig.now + seconds, units.season))
+}
+
+// The reply to a wait that began at `start` ends with this halt, and with any alarm that's new.
+spec fn Session.reports(self, reply: Str, halt: Halt?, start: SeasonTime) -> Bool {
+  if @rig.now > start and @schedule.alarm(@rig.now) is some(alarm) {
+    reply.ends_with(" halt={halt?.name else "none"} alarm={alarm.name}")
+  } else {
+    reply.ends_with(" halt={halt?.name else "none"}")
+  }
+}
+
 // The part that has to be working for a command, and how many of it.
 fn needs(command: Command) -> (Part, Size)? {
   match command {
@@ -174,6 +246,8 @@ fn Session.stop(edit self) {
 
 // The pilot's speeds are only right for the plant that they were planned with.
 fn Session.set_plant(edit self, plant: Plant) {
+  proved require plant.heaters <= @working(:heaters) and plant.pumps <= @working(:pumps)
+
   if plant != @rig.plant and @pilot.legs_left() > 0 { @stop() }
   @rig.plant = plant
 }
