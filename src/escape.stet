@@ -1,6 +1,8 @@
 // How long the head can stay where it is, if the reel stops now and no more heat arrives.
-import ./hoist { Motion, head_width }
+import ./by_hand { waited }
+import ./hoist { Halt, Motion, head_width }
 import ./hole { section_at }
+import ./ice
 import ./rig { Rig }
 import ./units { Depth, Seconds, millimeters_per_meter }
 
@@ -16,12 +18,35 @@ type Start = Seconds where it <= too_late
 // stopped if it began a second later, or in `trapped` if it began now.
 pub type Escape = any_time | by(Seconds, Depth) | trapped(Depth)
 
+// If the hose came in at 200 mm/s from `start`, with no more heat, each section from the head's up
+// would still be 300 mm wide when the hose had risen to its top.
+pub spec fn has_way_out(drill: Rig, start: Int) -> Bool {
+  0 <= start <= too_late and every index, section in drill.hole.sections {
+    if index * 1000 < drill.hoist.head {
+      section.width(start + seconds_to_top(drill, index)) >= 300_000
+    }
+  }
+}
+
+spec fn seconds_to_top(drill: Rig, index: Int) -> Int {
+  (drill.hoist.hose - index * 1000).ceil_div(200)
+}
+
 pub fn predict(drill: Rig) -> Escape {
+  claim (result is :any_time) == (drill.hoist.head <= 0)
+  claim (result is :trapped(_)) == not has_way_out(drill, drill.now)
+  claim if result is :by(last, _) {
+    drill.now <= last < too_late and has_way_out(drill, last) and not has_way_out(drill, last + 1)
+  }
+
   if drill.hoist.head <= 0 { return :any_time }
   if not is_in_time(drill, drill.now) { return :trapped(stopping_depth(drill, drill.now)) }
 
   var early: Start = drill.now, late: Start = too_late
   while late - early > 1 {
+    // The last second is always between the two.
+    invariant early < late and has_way_out(drill, early) and not has_way_out(drill, late)
+
     middle = (early + late) / 2
     if is_in_time(drill, middle) { early = middle } else { late = middle }
   }
@@ -32,6 +57,8 @@ pub fn predict(drill: Rig) -> Escape {
 // A section is at its narrowest as the head leaves it, which is when the hose reaches its top.
 // Going by the hose counts the time that slack takes.
 fn is_in_time(drill: Rig, start: Start) -> Bool {
+  claim result == has_way_out(drill, start)
+
   for index in 0..section_at(drill.hoist.head) + 1 {
     leaves = start + (drill.hoist.hose - index * millimeters_per_meter).ceil_div(lift.speed)
     if drill.hole.sections[index].width(leaves) < head_width { return false }
@@ -49,6 +76,86 @@ fn stopping_depth(drill: Rig, start: Start) -> Depth {
     if lifted.step(drill.hole, now) is some(halt) {
       if halt is not :narrow { panic("the lift began too late") }
       return lifted.head
+    }
+  }
+}
+
+// **The escape time holds.** If every step since ESCAPE has kept the prediction, and neither the
+// hose nor the head is lower, there's a way out at every second until the time that it gave.
+pub proof fn escape_time_holds(asked: Rig, answer: Escape, drill: Rig) {
+  require answer == predict(asked)
+  require rig.keeps_prediction(drill, asked)
+  require drill.hoist.hose <= asked.hoist.hose, drill.hoist.head <= asked.hoist.head
+
+  claim if answer is :any_time or answer is :by(last, _) and drill.now <= last {
+    has_way_out(drill, drill.now)
+  }
+
+  if answer is :by(last, _) and drill.now <= last {
+    // The head leaves each section no later than it would have, and heat has only widened it.
+    prove every index, section in drill.hole.sections {
+      if index * 1000 < drill.hoist.head {
+        section.width(drill.now + seconds_to_top(drill, index)) >= 300_000
+      }
+    } by {
+      spec leaves = drill.now + seconds_to_top(drill, index)
+      ice.only_narrows(asked.hole.sections[index], leaves, last + seconds_to_top(asked, index))
+      prove section.width(leaves) >= asked.hole.sections[index].width(leaves)
+    }
+  }
+}
+
+// `REEL -1 200` is under way, and isn't late.
+pub spec fn is_escaping(drill: Rig) -> Bool {
+  drill.hoist.motion == Motion { to: -1000, speed: 200 } and has_way_out(drill, drill.now)
+}
+
+// The head will move down in the next second.
+pub spec fn is_sinking(drill: Rig) -> Bool {
+  waited(drill, 1) is some((next, _)) and next.hoist.head > drill.hoist.head
+}
+
+// The head has reached the tower, or else has been coming up at full speed and still isn't late.
+pub spec fn gets_out(before: Rig, after: Rig, halt: Halt?) -> Bool {
+  if halt is none {
+    is_escaping(after) and after.hoist.hose == before.hoist.hose - 200 * (after.now - before.now)
+  } else {
+    halt == :arrived and after.hoist.head == -1000 and after.hoist.motion is none
+  }
+}
+
+// **Escape.** Whatever the plant does, no interlock stops a lift that isn't late.
+pub proof fn lift_gets_out(drill: Rig, seconds: Int) {
+  claim if is_escaping(drill) and not is_sinking(drill) {
+    if waited(drill, seconds) is some((after, halt)) {
+      // After the first second, there's too little slack left for the head to sink.
+      gets_out(drill, after, halt) and (seconds <= 0 or after.hoist.hose - after.hoist.head < 200)
+    }
+  }
+
+  if seconds <= 0 or not is_escaping(drill) or is_sinking(drill) { return }
+  lift_gets_out(drill, seconds - 1)
+  if waited(drill, seconds - 1) is some((earlier, none)) { second_of_lift(earlier) }
+}
+
+proof fn second_of_lift(drill: Rig) {
+  require is_escaping(drill)
+
+  claim if drill.hoist.hose - drill.hoist.head <= 200 { not is_sinking(drill) }
+  claim if not is_sinking(drill) and waited(drill, 1) is some((after, halt)) {
+    gets_out(drill, after, halt) and after.hoist.hose - after.hoist.head < 200
+  }
+
+  if waited(drill, 1) is some((after, _)) {
+    prove rig.keeps_prediction(after, drill) and after.now == drill.now + 1
+
+    // A section that will be wide enough when the head leaves it is wide enough before then.
+    prove every index, section in after.hole.sections {
+      if index * 1000 < drill.hoist.head { section.width(after.now) >= 300_000 }
+    } by {
+      spec leaves = drill.now + seconds_to_top(drill, index)
+      ice.only_narrows(drill.hole.sections[index], after.now, leaves)
+      prove section.width(after.now) >= drill.hole.sections[index].width(after.now)
     }
   }
 }

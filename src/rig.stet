@@ -2,6 +2,7 @@
 import ./by_hand { waited, waits_add_up }
 import ./hoist { Halt, Hoist, Motion, is_clear }
 import ./hole { Hole, Meters, RequiredWidth, is_wide }
+import ./ice
 import ./plant { Plant }
 import ./units { SeasonTime, Seconds, season }
 
@@ -57,12 +58,10 @@ spec fn stays_wide(rig: Rig, until: Int) -> Bool {
   }
 }
 
-// The hole is still for the same job, and will be wide enough whenever it was going to be.
+// The hole is still for the same job, and no section will be narrower than it was going to be.
 pub spec fn keeps_prediction(rig: Rig, before: Rig) -> Bool {
-  rig.job == before.job and rig.now >= before.now and every time: Seconds {
-    if time >= rig.now and is_wide(before.hole, rig.job.width, time) {
-      is_wide(rig.hole, rig.job.width, time)
-    }
+  rig.job == before.job and rig.now >= before.now and every index in 0..rig.job.meters {
+    ice.is_no_narrower(rig.hole.sections[index], before.hole.sections[index], rig.now)
   }
 }
 

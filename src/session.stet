@@ -1,6 +1,7 @@
 // One client's drill, and the reply to each of its commands. Nothing here waits.
 import ./breakdowns { Part, Schedule }
 import ./by_hand
+import ./escape
 import ./hoist { Halt }
 import ./pilot { Pilot }
 import ./planner { Plan }
@@ -125,7 +126,23 @@ pub fn Session.answer(edit self, command: Command) -> Text uses nothing {
   // Only BREAK and HOLE change what's going to break.
   claim if command is not :break(_) | :hole(_) { identical(@schedule, old @schedule) }
 
-  // **Deadline.** Short of starting a new hole, no command makes a deadline untrue.
+  // **Escape.** ESCAPE gives the true time, and a lift that isn't late carries on through any wait.
+  claim if command is :escape {
+    match escape.predict(@rig) {
+      :any_time => result == "OK by=any"
+      :by(last, _) => result.starts_with("OK by={last} ")
+      :trapped(_) => result.starts_with("ERR trapped ")
+    }
+  }
+
+  claim if command is :wait(_) and result.starts_with("OK") and old @pilot.legs_left() == 0 {
+    if escape.is_escaping(old @rig) and not escape.is_sinking(old @rig) and @working(:reel) == 1 {
+      escape.gets_out(old @rig, @rig, if @rig.hoist.motion is none { :arrived } else { none })
+    }
+  }
+
+  // **Deadline.** Short of starting a new hole, no command makes a deadline or an escape time
+  // untrue.
   claim if command is not :hole(_) { rig.keeps_prediction(@rig, old @rig) }
 
   // HOLE starts again, on the job that was asked for, and that's what READY goes by.
@@ -257,6 +274,7 @@ fn Session.wait(edit self, seconds: SeasonTime) -> Text {
 
   start = @rig.now
   end = @schedule.next_alarm(start, start + seconds)
+  proof escape.lift_gets_out(@rig, end - start)
   halt = @pilot.run(edit @rig, end - start)
   alarm = if @rig.now > start { @schedule.alarm(@rig.now) } else { none }
   failure = shut_down_broken(edit @rig, edit @pilot, @schedule)
