@@ -299,3 +299,15 @@ fn shut_down_broken(edit drill: Rig, edit pilot: Pilot, schedule: Schedule) -> H
   pilot = Pilot.idle()
   :broken
 }
+
+// **Surprise.** Between waits, only BREAK's reply depends on more of the schedule than what's
+// broken now.
+pub fn replies_alike(take first: Session, take second: Session, command: Command) -> Bool {
+  proved require identical((first.rig, first.pilot), (second.rig, second.pilot))
+  proved require every part: Part { first.working(part) == second.working(part) }
+  proved require command is not :wait(_) | :break(_)
+
+  claim result
+
+  first.answer(command) == second.answer(command)
+}
