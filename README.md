@@ -3,7 +3,7 @@
 A TCP server that simulates a hot water drill, for control software to practice on. A client runs
 the heaters, the pumps and the hose reel. The server tracks the width of each meter of the hole as
 it melts and refreezes, recommends speeds, and reports the fuel used and the deadline for lowering
-the sensors.
+the sensors. The equipment can be made to break down, to practice getting the drill out.
 
     stet build
     tmp/main --listen 127.0.0.1:9000
@@ -36,6 +36,47 @@ the client sends. It reels too fast, lands on the ice, and then takes the server
     > READY
     OK time=9139 deadline=15145 fuel=1391.2
 
+## A breakdown and a recovery
+Here every heater dies with the head 134 m down, which ends `AUTO`. `ESCAPE` says that the head has
+to start up by second 26852, or be trapped in the narrow tip of the hole. Backing off 9 m buys over
+9 hours more. The repair comes in time, but restarts nothing, so the client lights the heaters again
+and asks for a new plan.
+
+    > HOLE 200 450 24
+    OK
+    > PUMPS 4
+    OK
+    > HEATERS 35
+    OK
+    > BREAK heaters 35 3000 30000
+    OK
+    > AUTO
+    OK legs=4 parked=9138 deadline=15629 fuel=1391.0
+    > WAIT 86400
+    OK time=3000 depth=133.975 halt=broken alarm=breakdown
+    > HEATERS 35
+    ERR broken working=0
+    > ESCAPE
+    OK by=26852 depth=133.175
+    > REEL 125 200
+    OK
+    > WAIT 60
+    OK time=3045 depth=125 halt=arrived
+    > ESCAPE
+    OK by=60125 depth=0.2
+    > WAIT 86400
+    OK time=30000 depth=125 halt=none alarm=repair
+    > HEATERS 35
+    OK
+    > AUTO
+    OK legs=3 parked=36497 deadline=41543 fuel=1805.7
+    > WAIT 86400
+    OK time=36497 depth=-1 halt=arrived
+    > READY
+    OK time=36497 deadline=41543 fuel=1805.7
+
+Had the repair not come by second 60125, the client would have sent `REEL -1 200` then.
+
 ## The protocol
 A command is one line. The reply is `OK` with `name=value` fields, or `ERR` with a word, and
 `OK lines=n` is followed by n more lines. A refused command changes nothing.
@@ -46,28 +87,47 @@ liters, flow in liters a minute, tension in newtons and temperatures in °C.
 
 | Command | What it does | Refusals |
 |-|-|-|
-| `HOLE depth width hours` | Starts again, with the plant off, on a hole of 1 to 2800 m that has to stay `width` (1 to 2000) wide for a deployment of 1 to 240 hours. A connection begins with `HOLE 2450 450 24` | |
-| `HEATERS n` | Runs 0 to 35 heaters of 125 kW | |
-| `PUMPS n` | Runs 0 to 4 pumps of 190 liters a minute | |
-| `REEL depth speed` | Starts the reel toward a depth, at 1 to 200 mm/s | `resting`, `below_bottom` |
+| `HOLE depth width hours` | Starts again, with the plant off and no breakdowns, on a hole of 1 to 2800 m that has to stay `width` (1 to 2000) wide for a deployment of 1 to 240 hours. A connection begins with `HOLE 2450 450 24` | |
+| `HEATERS n` | Runs 0 to 35 heaters of 125 kW | `broken` |
+| `PUMPS n` | Runs 0 to 4 pumps of 190 liters a minute | `broken` |
+| `REEL depth speed` | Starts the reel toward a depth, at 1 to 200 mm/s | `broken`, `resting`, `below_bottom` |
 | `STOP` | Stops the reel | |
-| `WAIT seconds` | Passes time, and ends early if the reel halts. `halt` is `none`, `arrived`, `resting` (on ice) or `narrow` (the head can't be lifted further) | `season_over`, if it would pass day 100 |
+| `WAIT seconds` | Passes time, and ends early if the reel halts, or a breakdown begins or ends. `halt` is `none`, `arrived`, `resting` (on ice), `narrow` (the head can't be lifted further) or `broken` | `season_over`, if it would pass day 100 |
 | `STATUS` | Reads the gauges, which are listed below | |
 | `PROFILE step` | Lists each `step` meters, with the narrowest `width` and the coldest `ice` | |
-| `PLAN` | Recommends the legs that finish the hole from here, with the plant as it's set. To follow them, `STOP`, and then for each `WAIT`, `REEL`, and `WAIT` until it arrives | `no_plan` |
-| `AUTO` | Makes that plan, and follows it as time passes. Until it ends, `PLAN` and `AUTO` give the rest of the same plan | `no_plan` |
+| `PLAN` | Recommends the legs that finish the hole from here, with the plant as it's set. To follow them, `STOP`, and then for each `WAIT`, `REEL`, and `WAIT` until it arrives. If an alarm cuts a wait short, wait out the rest | `broken`, `no_plan` |
+| `AUTO` | Makes that plan, and follows it as time passes. Until it ends, `PLAN` and `AUTO` give the rest of the same plan | `broken`, `no_plan` |
 | `READY` | Declares the hole ready, with the `deadline`, which is the last second at which lowering can begin | `drill_not_parked`, or `too_narrow` with the first `depth` that wouldn't last and the `width` that it would end at |
+| `BREAK part count from until` | Schedules a breakdown of 1 to 35 `heaters`, 1 to 4 `pumps` or 1 `reel`. They fail as the clock reaches `from`, and are repaired as it reaches `until`, which is later, and 8640000 at most | `past`, if `from` isn't later than now, or `too_many`, if 100 have yet to end |
+| `ESCAPE` | Says how long the head can stay where it is, if the reel stops now and no more heat arrives. `by` is the last second at which `REEL -1 200` could begin and reach the tower, and `depth` is where the head would be stopped if it began a second later. At depth 0 or above, the reply is `OK by=any` | `trapped`, if even now is too late, with the `depth` where it would be stopped |
 
 `STATUS` has the `time`, the head's `depth`, the `hose` that's paid out (as a depth), the reel's
 `speed` (negative going up), the `tension`, the tension of a freely `hanging` head, the `heaters`,
 `pumps` and `flow`, the water's temperature at the `supply` and the `nozzle`, the `fuel` used, the
-`deadline` if no more heat arrived (or `none`), and the `legs` that AUTO has left.
+`deadline` if no more heat arrived (or `none`), the `legs` that AUTO has left, and the
+`broken_heaters`, `broken_pumps` and `broken_reel` that are out now.
 
 Bad arguments get `ERR usage`. Under overload, plans and long waits take turns, and one that the
 server drops, as it may when it shuts down, gets `ERR busy`. The server closes the connection after
 `ERR unknown_command`, `ERR line_too_long` (over 256 bytes), `ERR full` (too many clients), an hour
 of silence, a minute of silence in the middle of a line, or a minute in which it can't send because
 the client isn't reading. A last line with no newline is ignored.
+
+### Breakdowns
+- Overlapping breakdowns add up, to at most all of that part. In one second, repairs come first.
+- Idle units fail first, so the number running only drops as far as the number still working. A
+  broken reel stops. Repairs restart nothing.
+- `HEATERS` or `PUMPS` above the number working gets `ERR broken working=n`. While the reel is broken,
+  `REEL`, `PLAN` and `AUTO` get `ERR broken working=0`, ahead of any refusal but usage.
+- A breakdown that takes the reel, or a running heater or pump, ends `AUTO` and stops its reel. Other
+  breakdowns, repairs, `BREAK` and `ESCAPE` leave it on course. Without `AUTO`, losing heaters or
+  pumps leaves the reel turning.
+- When a breakdown begins or ends, `WAIT`'s reply gains a last field: `alarm=breakdown` if any began,
+  and otherwise `alarm=repair`. It says `halt=broken` if the breakdown ended `AUTO` or stopped the
+  reel, unless that second would have given another halt anyway.
+- Breakdowns come as a surprise, and plans are made as if none were coming.
+- `ESCAPE` answers as if the reel worked, so it also says how long a repair of the reel may take.
+  Like the deadline, its time may be past the season's end.
 
 ## The model
 - The water leaves the heaters at up to 88 °C, and cools along the hose, faster at a low flow.
@@ -103,10 +163,13 @@ These hold for the simulated hole, whatever commands a client gives.
 | Resting | The reel is never paying out while the tension is 500 N or more below the hanging weight, which is when the hose is 50 mm or more slack. It's never as much as 250 mm slack. | The exact figures for the tension and the hanging weight are only tested. |
 | Ready | `READY` is answered `OK` exactly when the drill is parked, and every meter is predicted to stay wide enough at every second of a deployment that begins now. That goes by the depth, width and hours that `HOLE` gave. The reply has the true time and deadline. | Its fuel, and what a refusal says, are only tested. |
 | Deadline | The deadline is the last second for which that prediction holds. Every meter then does stay wide enough until that deployment's end, through any commands but `HOLE`. | How `STATUS` prints it is only tested. |
-| Plans | A client that follows a plan at once, with the plant left as it is, has no `REEL` refused and trips no interlock. It ends with a ready hole, at the plan's time, deadline and fuel. There's always a plan if `REEL -1 200` would leave a ready hole. | See below. How `PLAN` prints its legs and figures is only tested. |
-| AUTO | However the time is cut into waits, no interlock stops `AUTO`. Unless the client ends it, it parks the drill at the time that it gave, with a ready hole and the deadline that it gave. Meanwhile `PLAN` and `AUTO` never get `no_plan`, and don't change its course. | See below. The fuel that it gives, and that setting the plant to what it already is doesn't end it, are only tested. |
-| Refusals | A command that's refused, even by `ERR busy`, changes nothing, and nor do `STATUS`, `PROFILE`, `PLAN` and `READY`. Apart from `ERR busy`, `REEL` and `WAIT` are only refused for the reasons listed. | That a line with bad arguments changes nothing, and the word after `ERR`, are only tested. |
-| The plant | `HEATERS` and `PUMPS` set what they say, and leave the reel alone unless `AUTO` is on. | |
+| Plans | A client that follows a plan at once, with the plant left as it is, and no breakdown taking the reel or anything that's running, has no `REEL` refused and trips no interlock. It ends with a ready hole, at the plan's time, deadline and fuel. While the reel works, there's always a plan if `REEL -1 200` would leave a ready hole. | See below. How `PLAN` prints its legs and figures is only tested. |
+| AUTO | However the time is cut into waits, no interlock stops `AUTO`. Unless the client ends it, or a breakdown takes the reel or something that's running, it parks the drill at the time that it gave, with a ready hole and the deadline that it gave. Meanwhile `PLAN` and `AUTO` never get `no_plan`, and don't change its course. | See below. The fuel that it gives, and that setting the plant to what it already is doesn't end it, are only tested. |
+| Refusals | A command that's refused, even by `ERR busy`, changes nothing, and nor do `STATUS`, `PROFILE`, `PLAN`, `READY` and `ESCAPE`. Apart from `ERR busy`, `REEL` and `WAIT` are only refused for the reasons listed. | That a line with bad arguments changes nothing, and the word after `ERR` unless it's `broken` or `trapped`, are only tested. |
+| The plant | `HEATERS` and `PUMPS` set what they say if that many are working, and leave the reel alone unless `AUTO` is on. | |
+| Breakdowns | No more heaters or pumps run than are working, and a broken reel never turns. A `WAIT` never runs past the beginning or end of a breakdown. Idle units fail first, and repairs restart nothing. | Just how overlaps add up, which alarm sounds, and the `halt` when a breakdown ends `AUTO`, are only tested. |
+| Surprise | No reply but `WAIT`'s and `BREAK`'s depends on any more of the breakdowns than what's broken now. | That those two give nothing else away is only tested. |
+| Escape | A `REEL -1 200` that begins by `ESCAPE`'s time comes up at full speed and reaches the tower, whatever the heaters and pumps do, unless the reel breaks or the hose or head has moved down since. A second later, with no more heat, some meter would be under 300 mm before the head had left it. `trapped` means that this is so already. | That the interlock then stops the lift is checked on every call, on a copy of the hoist. The `depth` is only tested. |
 | Ice | Heat never narrows a section, and without heat it never widens. Of two that are otherwise alike, the one in colder ice is never the wider. | How much melts and freezes is only tested. |
 
 The proofs begin with a parsed command, and end with the text of its reply. They use the simulation's

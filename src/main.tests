@@ -71,6 +71,7 @@ test "clients that drill, plan and hang up at once each get the replies they'd g
     "HOLE 20 450 10\nPUMPS 4\nHEATERS 35\nAUTO\nWAIT 9999\nREADY",
     "HOLE 10 600 24\nPUMPS 2\nHEATERS 9\nREEL 10 200\nWAIT 700\nPLAN\nSTATUS",
     "HOLE 5 300 1\nREEL 6 1\nWAIT 800\nAUTO\nSTOP\nPROFILE 2",
+    "HOLE 9 450 10\nPUMPS 4\nHEATERS 35\nBREAK reel 1 99 900\nAUTO\nWAIT 9999\nESCAPE\nPLAN",
   ]
 
   with_server(() => simulate(only: [], () => {
@@ -163,5 +164,31 @@ test "a client lands on the ice, and then follows a plan to a ready hole" with s
       "OK time=9139 depth=-1 halt=arrived",
       "OK time=9139 deadline=15145 fuel=1391.2",
     ]
+  })
+}
+
+test "a client loses the heaters, backs off, and finishes the hole after the repair"
+    with scenarios {
+  with_server(() => {
+    dialog = [
+      ("HOLE 200 450 24", "OK"),
+      ("PUMPS 4", "OK"),
+      ("HEATERS 35", "OK"),
+      ("BREAK heaters 35 3000 30000", "OK"),
+      ("AUTO", "OK legs=4 parked=9138 deadline=15629 fuel=1391.0"),
+      ("WAIT 86400", "OK time=3000 depth=133.975 halt=broken alarm=breakdown"),
+      ("HEATERS 35", "ERR broken working=0"),
+      ("ESCAPE", "OK by=26852 depth=133.175"),
+      ("REEL 125 200", "OK"),
+      ("WAIT 60", "OK time=3045 depth=125 halt=arrived"),
+      ("ESCAPE", "OK by=60125 depth=0.2"),
+      ("WAIT 86400", "OK time=30000 depth=125 halt=none alarm=repair"),
+      ("HEATERS 35", "OK"),
+      ("AUTO", "OK legs=3 parked=36497 deadline=41543 fuel=1805.7"),
+      ("WAIT 86400", "OK time=36497 depth=-1 halt=arrived"),
+      ("READY", "OK time=36497 deadline=41543 fuel=1805.7"),
+    ]
+
+    for (line, reply) in dialog { expect send("a", "{line}\n") == "{reply}\n" }
   })
 }
