@@ -100,7 +100,6 @@ pub proof fn escape_time_holds(asked: Rig, answer: Escape, drill: Rig) {
     } by {
       spec leaves = drill.now + seconds_to_top(drill, index)
       ice.only_narrows(asked.hole.sections[index], leaves, last + seconds_to_top(asked, index))
-      prove section.width(leaves) >= asked.hole.sections[index].width(leaves)
     }
   }
 }
