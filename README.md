@@ -169,7 +169,7 @@ These hold for the simulated hole, whatever commands a client gives.
 | The plant | `HEATERS` and `PUMPS` set what they say if that many are working, and leave the reel alone unless `AUTO` is on. | |
 | Breakdowns | No more heaters or pumps run than are working, and a broken reel never turns. A `WAIT` never runs past the beginning or end of a breakdown. Idle units fail first, and repairs restart nothing. | Just how overlaps add up, which alarm sounds, and the `halt` when a breakdown ends `AUTO`, are only tested. |
 | Surprise | No reply but `WAIT`'s and `BREAK`'s depends on any more of the breakdowns than what's broken now. | That those two give nothing else away is only tested. |
-| Escape | A `REEL -1 200` that begins by `ESCAPE`'s time comes up at full speed and reaches the tower, whatever the heaters and pumps do, unless the reel breaks or the hose or head has moved down since. A second later, with no more heat, some meter would be under 300 mm before the head had left it. `trapped` means that this is so already. | That the interlock then stops the lift is checked on every call, on a copy of the hoist. The `depth` is only tested. |
+| Escape | A `REEL -1 200` that begins by `ESCAPE`'s time comes up at full speed and reaches the tower, whatever the heaters and pumps do, unless the reel breaks, the season ends, or the hose or head has moved down since. A second later, with no more heat, some meter would be under 300 mm before the head had left it. `trapped` means that this is so already. | That the interlock then stops the lift is checked on every call, on a copy of the hoist. The `depth` is only tested. |
 | Ice | Heat never narrows a section, and without heat it never widens. Of two that are otherwise alike, the one in colder ice is never the wider. | How much melts and freezes is only tested. |
 
 The proofs begin with a parsed command, and end with the text of its reply. They use the simulation's

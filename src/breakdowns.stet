@@ -68,6 +68,8 @@ pub fn Schedule.working(self, part: Part, time: SeasonTime) -> Size {
 
 // The alarm that sounds as the clock reaches this time.
 pub fn Schedule.alarm(self, time: SeasonTime) -> Alarm? {
+  claim (result is none) == @breakdowns.all(each => each.from != time and each.until != time)
+
   if @breakdowns.any(breakdown => breakdown.from == time) { return :breakdown }
   if @breakdowns.any(breakdown => breakdown.until == time) { :repair } else { none }
 }

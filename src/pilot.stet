@@ -48,6 +48,8 @@ pub fn Pilot.run(edit self, edit drill: Rig, seconds: SeasonTime) -> Halt? {
 
   claim (@legs_left() > 0) == (old @legs_left() > 0 and result is none)
   claim if result is none { drill.now == old drill.now + seconds }
+  claim if result == :arrived { drill.hoist.motion is none }
+  claim drill.plant == old drill.plant and drill.now <= old drill.now + seconds
   claim @has_control(drill)
   claim rig.keeps_prediction(drill, old drill)
 

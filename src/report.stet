@@ -13,7 +13,20 @@ fn meters(depth: Depth) -> Text { WrittenDepth.units(depth).text().without_trail
 // This rounds down, so that a hole is never reported to be wider than it is.
 fn millimeters(width: Micrometers) -> Int { width / units.micrometers_per_millimeter }
 
+// A reply's last fields are this halt, and this alarm if there is one.
+pub spec fn ends_wait(reply: Str, halt: Halt?, alarm: Alarm?) -> Bool {
+  opaque
+
+  if alarm is some(cause) {
+    reply.ends_with(" halt={halt?.name else "none"} alarm={cause.name}")
+  } else {
+    reply.ends_with(" halt={halt?.name else "none"}")
+  }
+}
+
 pub fn waited(rig: Rig, halt: Halt?, alarm: Alarm?) -> Text {
+  claim result.starts_with("OK") and ends_wait(result, halt, alarm)
+
   text = "OK time={rig.now} depth={meters(rig.hoist.head)} halt={halt?.name else "none"}"
   if alarm is some(cause) { "{text} alarm={cause.name}" } else { text }
 }

@@ -234,11 +234,7 @@ spec fn Session.end_of_wait(self, seconds: SeasonTime) -> Int {
 
 // The reply to a wait that began at `start` ends with this halt, and with any alarm that's new.
 spec fn Session.reports(self, reply: Str, halt: Halt?, start: SeasonTime) -> Bool {
-  if @rig.now > start and @schedule.alarm(@rig.now) is some(alarm) {
-    reply.ends_with(" halt={halt?.name else "none"} alarm={alarm.name}")
-  } else {
-    reply.ends_with(" halt={halt?.name else "none"}")
-  }
+  report.ends_wait(reply, halt, if @rig.now > start { @schedule.alarm(@rig.now) } else { none })
 }
 
 // The part that has to be working for a command, and how many of it.
@@ -283,6 +279,13 @@ fn Session.wait(edit self, seconds: SeasonTime) -> Text {
 
 // Stops whatever is running but broken. There's a halt if that ends AUTO or stops the reel.
 fn shut_down_broken(edit drill: Rig, edit pilot: Pilot, schedule: Schedule) -> Halt? {
+  // Besides the plant, it changes nothing unless it halts, and then it does what STOP would.
+  claim if result is none {
+    identical((drill, pilot), (by_hand.with_plant(old drill, drill.plant), old pilot))
+  } else {
+    identical(drill, by_hand.with_plant(by_hand.stopped(old drill), drill.plant))
+  }
+
   // Idle units fail first.
   left = Plant {
     heaters: min(drill.plant.heaters, schedule.working(:heaters, drill.now)),
@@ -300,14 +303,15 @@ fn shut_down_broken(edit drill: Rig, edit pilot: Pilot, schedule: Schedule) -> H
   :broken
 }
 
-// **Surprise.** Between waits, only BREAK's reply depends on more of the schedule than what's
-// broken now.
-pub fn replies_alike(take first: Session, take second: Session, command: Command) -> Bool {
+// **Surprise.** Apart from WAIT and BREAK, no command's reply, or what it does to the drill,
+// depends on more of the schedule than what's broken now.
+pub fn act_alike(take first: Session, take second: Session, command: Command) -> ProofOnly<Bool> {
   proved require identical((first.rig, first.pilot), (second.rig, second.pilot))
   proved require every part: Part { first.working(part) == second.working(part) }
   proved require command is not :wait(_) | :break(_)
 
   claim result
 
-  first.answer(command) == second.answer(command)
+  replies = (first.answer(command), second.answer(command))
+  proof_only(identical((replies.0, first.rig, first.pilot), (replies.1, second.rig, second.pilot)))
 }
