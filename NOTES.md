@@ -1,21 +1,31 @@
 # Notes
 
 ## Open questions
-None.
+- **What should NEED do while AUTO is on?** The ticket only says that a REEL carries on. AUTO's speeds
+  were chosen for the old figures, so carrying on could park the drill over a hole that isn't ready,
+  or whose deadline is earlier than AUTO said, against rule 5. So a NEED that changes either figure
+  ends AUTO and stops its reel, as a change to the plant does, and another AUTO plans for the new
+  figures. That goes for easier figures too, though the old plan would still do for those. Would you
+  rather that it carried on then?
 
 ## Rules that must always hold
 1. The drill is never pulled, or lowered, into a section narrower than its head.
 2. The reel stops paying out when the hose tension shows that the head is resting on ice.
 3. A hole is declared ready only if the drill is out of it, and every depth is predicted to stay
    wide enough for the whole deployment.
-4. If I begin lowering the sensors by the deadline, the hole doesn't close in on them.
+4. If I begin lowering the sensors by the deadline, the hole doesn't close in on them. A deadline is
+   for the width and hours that were set when it was given.
 5. If I follow the recommended speeds, the drill comes back without a stop and the hole is ready, as
-   the plan said, unless a breakdown takes the reel or something that's running.
+   the plan said, unless a breakdown takes the reel or something that's running. A plan is for the
+   width and hours that were set when it was made, and AUTO never follows one for other figures.
 6. Nothing that another client does changes my drill.
 7. If I begin `REEL -1 200` by the escape time, the drill gets out whatever the heaters and pumps do,
    unless the reel breaks or the hose or head has moved down since I asked.
 8. Nothing that's broken ever runs.
 9. Apart from `ERR too_many`, no reply gives away a breakdown that hasn't begun, or when one will end.
+10. After NEED, READY and the deadline are just what they'd be on the same ice if HOLE had given those
+    figures.
+11. NEED takes no time, and never moves the head or changes the ice.
 
 ## Other rules
 - Commands, and BREAK's part, may be in either case. A blank line gets no reply.
@@ -25,8 +35,9 @@ None.
 - A head whose own meter has frozen narrower than it is moves neither way until it's melted free.
 - Heaters burn nothing without a pump, and each pump burns 12 liters an hour. The plant keeps running
   until it's turned off, even after AUTO has parked the drill.
-- STOP, an accepted REEL, HOLE or an interlock ends AUTO. So does a change to the heaters or pumps,
-  or a breakdown that takes the reel or a running heater or pump, and those stop the reel too.
+- STOP, an accepted REEL, HOLE or an interlock ends AUTO. So does a change to the heaters, the pumps,
+  the width or the hours, or a breakdown that takes the reel or a running heater or pump, and those
+  stop the reel too.
 - A WAIT under AUTO runs on through every leg but the last. So a breakdown that ends AUTO just as an
   earlier leg arrives gives `halt=broken`, and as the last one arrives, `halt=arrived`.
 - While AUTO is on, PLAN gives the rest of its legs, and another AUTO carries on with them.
