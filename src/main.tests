@@ -192,3 +192,20 @@ test "a client loses the heaters, backs off, and finishes the hole after the rep
     for (line, reply) in dialog { expect send("a", "{line}\n") == "{reply}\n" }
   })
 }
+
+test "a NEED with bad arguments changes nothing, and HOLE sets the figures afresh" with scenarios {
+  with_server(() => {
+    start = "HOLE 200 450 24\nPUMPS 4\nHEATERS 35\nAUTO\n"
+    started = "OK\nOK\nOK\nOK legs=4 parked=9138 deadline=15629 fuel=1391.0\n"
+    expect send("a", start) == started
+    expect send("a", "WAIT 86400\n") == "OK time=9138 depth=-1 halt=arrived\n"
+
+    for arguments in ["", " 450", " 200 450 24", " 0 24", " 2001 24", " 450 0", " 450 241"] {
+      expect send("a", "NEED{arguments}\n") == "ERR usage NEED mm(1..2000) hours(1..240)\n"
+    }
+
+    expect send("a", "READY\n") == "OK time=9138 deadline=15629 fuel=1391.0\n"
+    expect send("a", "NEED 2000 240\n") == "OK deadline=none\n"
+    expect send("a", start) == started
+  })
+}

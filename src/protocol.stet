@@ -1,7 +1,7 @@
 // Parses a line into a command. Every number's range is checked here.
 import ./breakdowns { Breakdown, Part }
 import ./hoist { Motion, Speed }
-import ./hole { Meters }
+import ./hole { Meters, RequiredWidth }
 import ./plant { Heaters, Pumps }
 import ./rig { Job }
 import ./units { Depth, SeasonTime, max_meters, micrometers_per_millimeter }
@@ -14,6 +14,7 @@ pub type WrittenDepth = Decimal(3)
 
 pub type Command =
   | hole(Job)
+  | need(width: RequiredWidth, deployment: SeasonTime)
   | heaters(Heaters)
   | pumps(Pumps)
   | reel(Motion)
@@ -32,7 +33,7 @@ pub fn Command.may_take_long(self) -> Bool {
     :wait(seconds) => seconds > 600
     :plan | :auto => true
     :hole(_) | :heaters(_) | :pumps(_) | :reel(_) | :stop | :status | :profile(_) | :ready => false
-    :break(_) | :escape => false
+    :need(_, _) | :break(_) | :escape => false
   }
 }
 
@@ -40,6 +41,7 @@ pub type ParseError = unknown_command | usage(Verb)
 
 pub table Verb | usage: Str {
   hole         | "HOLE meters(1..{max_meters}) mm(1..{max_width_millimeters}) hours(1..{max_deployment_hours})"
+  need         | "NEED mm(1..{max_width_millimeters}) hours(1..{max_deployment_hours})"
   heaters      | "HEATERS count(0..{plant.max_heaters})"
   pumps        | "PUMPS count(0..{plant.max_pumps})"
   reel         | "REEL meters(-1..{max_meters}) mm/s(1..{hoist.max_speed})"
@@ -73,6 +75,10 @@ pub fn parse(line: [u8]) -> Command fails ParseError {
 fn parse_arguments(verb: Verb, arguments: [Str]) -> Command? {
   match (verb, arguments) {
     (:hole, [meters, millimeters, hours]) => :hole(try parse_job(meters, millimeters, hours))
+    (:need, [millimeters, hours]) => {
+      (width, deployment) = try parse_need(millimeters, hours)
+      :need(width, deployment)
+    }
     (:heaters, [count]) => :heaters(try Heaters.of(try count.to_int()))
     (:pumps, [count]) => :pumps(try Pumps.of(try count.to_int()))
     (:reel, [depth, speed]) => :reel(try parse_motion(depth, speed))
@@ -90,17 +96,18 @@ fn parse_arguments(verb: Verb, arguments: [Str]) -> Command? {
 }
 
 fn parse_job(meters: Str, millimeters: Str, hours: Str) -> Job? {
+  (width, deployment) = try parse_need(millimeters, hours)
+  Job { meters: try Meters.of(try meters.to_int()), width, deployment }
+}
+
+fn parse_need(millimeters: Str, hours: Str) -> (RequiredWidth, SeasonTime)? {
   width = try millimeters.to_int()
   deployment = try hours.to_int()
   if not (1 <= width <= max_width_millimeters and 1 <= deployment <= max_deployment_hours) {
     return none
   }
 
-  Job {
-    meters: try Meters.of(try meters.to_int()),
-    width: width * micrometers_per_millimeter,
-    deployment: deployment * 3600,
-  }
+  (width * micrometers_per_millimeter, deployment * 3600)
 }
 
 fn parse_motion(depth: Str, speed: Str) -> Motion? {

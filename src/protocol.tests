@@ -12,6 +12,11 @@ test "a job may be at either end of each range" {
   expect parse(each("HOLE 1 2001 1", "HOLE 1 1 0")) fails :usage(:hole)
 }
 
+test "NEED has HOLE's ranges and units" {
+  expect parse("NEED 1 1") == :need(1000, 3600)
+  expect parse("need 2000 240") == :need(2_000_000, 864_000)
+}
+
 test "a known command with bad arguments gets its usage" {
   expect parse(each("HEATERS", "HEATERS 36", "HEATERS -1", "HEATERS x")) fails :usage(:heaters)
   expect parse(each("PUMPS 5", "PUMPS 1 1", "PUMPS 99999999999999999999")) fails :usage(:pumps)

@@ -35,19 +35,22 @@ pub fn status(rig: Rig, legs_left: Size, schedule: Schedule) -> Text {
   claim result.starts_with("OK")
 
   head = rig.hoist.head
-  deadline = rig.deadline().map(time => "{time}") else "none"
   [
     "OK time={rig.now} depth={meters(head)} hose={meters(rig.hoist.hose)} speed={velocity(rig)}",
     "tension={rig.hoist.tension()} hanging={hoist.hanging_newtons(rig.hoist.hose)}",
     "heaters={rig.plant.heaters} pumps={rig.plant.pumps} flow={rig.plant.liters_per_minute()}",
     "supply={rig.plant.supply_celsius().to_fixed(1)}",
     "nozzle={rig.plant.nozzle_celsius(head).to_fixed(1)}",
-    "fuel={rig.fuel_liters.to_fixed(1)} deadline={deadline} legs={legs_left}",
+    "fuel={rig.fuel_liters.to_fixed(1)} deadline={deadline_or_none(rig)} legs={legs_left}",
     "broken_heaters={schedule.broken(:heaters, rig.now)}",
     "broken_pumps={schedule.broken(:pumps, rig.now)}",
     "broken_reel={schedule.broken(:reel, rig.now)}",
   ].join(" ")
 }
+
+pub fn need_set(rig: Rig) -> Text { "OK deadline={deadline_or_none(rig)}" }
+
+fn deadline_or_none(rig: Rig) -> Text { rig.deadline().map(time => "{time}") else "none" }
 
 // The reel's speed, which is negative on the way up.
 fn velocity(rig: Rig) -> Int {

@@ -36,6 +36,10 @@ pub type Rig {
 
 pub fn Rig.new(job: Job) -> Rig { Rig { job, hole: Hole.new(job.meters) } }
 
+pub fn Rig.set_need(edit self, width: RequiredWidth, deployment: SeasonTime) {
+  @job = Job { ..@job, width, deployment }
+}
+
 pub fn Rig.reel(edit self, motion: Motion) fails ReelRefusal {
   claim fails
     == (motion.to > @job.meters * 1000

@@ -3,6 +3,7 @@ import ./breakdowns { Part, Schedule }
 import ./by_hand
 import ./escape
 import ./hoist { Halt }
+import ./hole { RequiredWidth }
 import ./pilot { Pilot }
 import ./planner { Plan }
 import ./plant { Plant }
@@ -194,6 +195,10 @@ pub fn Session.answer(edit self, command: Command) -> Text uses nothing {
 
   match command {
     :hole(job) => self = Session { rig: Rig.new(job) }
+    :need(width, deployment) => {
+      @set_need(width, deployment)
+      return report.need_set(@rig)
+    }
     :heaters(count) => @set_plant(Plant { ..@rig.plant, heaters: count })
     :pumps(count) => @set_plant(Plant { ..@rig.plant, pumps: count })
     :reel(motion) => {
@@ -243,7 +248,8 @@ fn needs(command: Command) -> (Part, Size)? {
     :heaters(count) => (:heaters, count)
     :pumps(count) => (:pumps, count)
     :reel(_) | :plan | :auto => (:reel, 1)
-    :hole(_) | :stop | :wait(_) | :status | :profile(_) | :ready | :break(_) | :escape => none
+    :hole(_) | :need(_, _) | :stop | :wait(_) | :break(_) => none
+    :status | :profile(_) | :ready | :escape => none
   }
 }
 
@@ -263,6 +269,13 @@ fn Session.set_plant(edit self, plant: Plant) {
 
   if plant != @rig.plant and @pilot.legs_left() > 0 { @stop() }
   @rig.plant = plant
+}
+
+// Nor are they right for any width or deployment but the ones that they were planned for.
+fn Session.set_need(edit self, width: RequiredWidth, deployment: SeasonTime) {
+  is_changed = width != @rig.job.width or deployment != @rig.job.deployment
+  if is_changed and @pilot.legs_left() > 0 { @stop() }
+  @rig.set_need(width, deployment)
 }
 
 fn Session.wait(edit self, seconds: SeasonTime) -> Text {

@@ -465,6 +465,78 @@ test "the season's end refuses a wait that a breakdown would have cut short" {
   expect session.say("BREAK reel 1 5 9\nWAIT 1\nWAIT 8640000") == "ERR season_over left=8639999"
 }
 
+fn finished_hole() -> Session {
+  var session = Session.new()
+  expect session.say("HOLE 200 450 24\n{full_power}\nAUTO")
+    == "OK legs=4 parked=9138 deadline=15629 fuel=1391.0"
+  expect session.say("WAIT 86400") == "OK time=9138 depth=-1 halt=arrived"
+  session
+}
+
+test "NEED moves the deadline both ways, and AUTO reams the hole for a longer deployment" {
+  var session = finished_hole()
+  expect session.say("NEED 450 25") == "OK deadline=12029"
+  expect session.say("READY") == "OK time=9138 deadline=12029 fuel=1391.0"
+  expect session.say("NEED 450 30") == "OK deadline=none"
+  expect session.say("READY") == "ERR too_narrow depth=0 width=425"
+  expect session.say("NEED 450 24") == "OK deadline=15629"
+
+  expect session.say("NEED 450 30") == "OK deadline=none"
+  expect session.say("AUTO") == "OK legs=4 parked=11148 deadline=19972 fuel=1697.0"
+  expect session.say("WAIT 86400") == "OK time=11148 depth=-1 halt=arrived"
+  expect session.say("READY") == "OK time=11148 deadline=19972 fuel=1697.0"
+}
+
+test "a slimmer string saves a late hole" {
+  var session = finished_hole()
+  expect session.say("HEATERS 0\nPUMPS 0\nWAIT 10862") == "OK time=20000 depth=-1 halt=none"
+  expect session.say("READY") == "ERR too_narrow depth=0 width=449"
+  expect session.say("need 420 24") == "OK deadline=29049"
+  expect session.gauges("deadline") == "29049"
+  expect session.say("READY") == "OK time=20000 deadline=29049 fuel=1391.0"
+}
+
+test "NEED leaves a REEL, the plant, a breakdown and the escape time as they were" {
+  var session = Session.new()
+  _ = session.say("HOLE 200 450 24\n{full_power}\nBREAK reel 1 2000 3000\nREEL 200 40")
+  expect session.say("WAIT 1000") == "OK time=1000 depth=39 halt=none"
+  expect session.say("ESCAPE") == "OK by=34458 depth=38.2"
+  expect session.say("NEED 600 48") == "OK deadline=none"
+  expect session.say("ESCAPE") == "OK by=34458 depth=38.2"
+  expect session.say("WAIT 5000") == "OK time=2000 depth=79 halt=broken alarm=breakdown"
+  expect session.say("NEED 500 30") == "OK deadline=none"
+  expect session.say("WAIT 5000") == "OK time=3000 depth=79 halt=none alarm=repair"
+  expect session.gauges("heaters pumps fuel") == "35 4 456.7"
+}
+
+test "NEED before drilling gives the plan that HOLE would" {
+  var session = Session.new()
+  expect session.say("{full_power}\nNEED 450 30") == "OK deadline=none"
+  plan = session.say("AUTO")
+  expect plan == "OK legs=50 parked=135886 deadline=144239 fuel=20684.9"
+  expect session.say("HOLE 2450 450 30\n{full_power}\nAUTO") == plan
+}
+
+test "a new width or deployment ends AUTO and stops its reel, and the next AUTO plans for it" {
+  var session = started()
+  first = session.say("AUTO")
+
+  // That's before the reel has started, on the way down, in the pause at the bottom, and going up.
+  _ = session.say("WAIT {each(0, 100, 2260, 3000)}")
+  _ = session.say("NEED {each("500 10", "450 20", "400 10", "450 5")}")
+  expect session.gauges("speed legs heaters pumps") == "0 0 35 4"
+
+  second = session.say("AUTO")
+  expect outcome(second) != outcome(first)
+  expect session.say("WAIT 99999\nREADY") == "OK time={outcome(second)}"
+}
+
+test "AUTO carries on through a NEED that repeats the figures" {
+  var session = started()
+  plan = session.say("AUTO")
+  expect session.say("WAIT 100\nNEED 450 10\nWAIT 99999\nREADY") == "OK time={outcome(plan)}"
+}
+
 // The rules for breakdowns, a second at a time. Its session is never told of one, so a reply that
 // matches can't have given one away. `out` counts each part's failures, less its repairs.
 type Model { plain: Session, breakdowns: List<Breakdown> = [], out: [Int; 3] = [0, 0, 0] }
