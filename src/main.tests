@@ -72,6 +72,7 @@ test "clients that drill, plan and hang up at once each get the replies they'd g
     "HOLE 10 600 24\nPUMPS 2\nHEATERS 9\nREEL 10 200\nWAIT 700\nPLAN\nSTATUS",
     "HOLE 5 300 1\nREEL 6 1\nWAIT 800\nAUTO\nSTOP\nPROFILE 2",
     "HOLE 9 450 10\nPUMPS 4\nHEATERS 35\nBREAK reel 1 99 900\nAUTO\nWAIT 9999\nESCAPE\nPLAN",
+    "HOLE 20 450 10\nPUMPS 4\nHEATERS 35\nAUTO\nNEED 500 30\nAUTO\nWAIT 9999\nNEED 400 5\nREADY",
   ]
 
   with_server(() => simulate(only: [], () => {

@@ -607,6 +607,7 @@ type Mishap =
   | wait_long
   | auto
   | stop
+  | need(u8, u8)
 
 // Times are multiples of 5 s, so that they often coincide.
 fn Mishap.line(self, now: Int) -> Text {
@@ -622,6 +623,7 @@ fn Mishap.line(self, now: Int) -> Text {
     :wait_long => "WAIT 500"
     :auto => "AUTO"
     :stop => "STOP"
+    :need(width, hours) => "NEED {Int(width) % 4 * 100 + 300} {Int(hours) % 2 * 9 + 1}"
   }
 }
 
@@ -637,6 +639,29 @@ test "breakdowns do just what a plain model says, and give nothing away" (mishap
       expect session.answer(command) == model.answer(command)
     }
   }
+}
+
+// The twin is never sent NEED. It's worked by hand, since AUTO would drill the two differently.
+test "after NEED, a session is just as if HOLE had given the figures" (
+  mishaps: List<Mishap>,
+  width: u16,
+  hours: u8,
+) {
+  figures = "{Int(width) % 2000 + 1} {Int(hours) % 240 + 1}"
+  drilling = "{full_power}\nREEL 4 5\nWAIT 9999\nREEL -1 5\nWAIT 9999"
+  var session = Session.new(), twin = Session.new()
+  _ = session.say("HOLE 4 400 1\n{drilling}")
+  _ = twin.say("HOLE 4 {figures}\n{drilling}")
+
+  for mishap in mishaps.first_items(30).filter(mishap => mishap is not :auto) {
+    line = mishap.line(session.rig.now)
+    reply = session.say(line)
+    if mishap is not :need(_, _) { expect reply == twin.say(line) }
+  }
+
+  expect session.say("NEED {figures}") == "OK deadline={twin.gauges("deadline")}"
+  expect session.say("READY") == twin.say("READY")
+  expect session == twin
 }
 
 test "no commands make a session panic, and a refused one changes nothing" (

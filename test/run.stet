@@ -57,6 +57,16 @@ fn plan_deepest_hole_with_each_plant(port: net.Port) {
   check(fewest_heaters.join(" "), "none 14 13 13")
 }
 
+// The least and the most that NEED can ask of the deepest hole.
+fn change_need_of_deepest_hole(port: net.Port) {
+  client = net.connect("127.0.0.1", port)
+  _ = ask(client, ["HOLE 2800 450 24", "PUMPS 4", "HEATERS 35", "AUTO", "WAIT 8640000"], 5)
+  replies = ask(client, ["NEED 1 1", "NEED 2000 240", "NEED 450 24"], 3)
+  check(replies[0], "OK deadline=491786")
+  check(replies[1], "OK deadline=none")
+  check(replies[2], "OK deadline=143555")
+}
+
 // This is the longest wait, and it melts the widest hole that a client can.
 fn heat_one_spot_all_season(port: net.Port) {
   client = net.connect("127.0.0.1", port)
@@ -105,6 +115,7 @@ fn main() {
 
   drill_deepest_holes_at_once(port)
   plan_deepest_hole_with_each_plant(port)
+  change_need_of_deepest_hole(port)
   heat_one_spot_all_season(port)
   break_down_all_season(port)
 
