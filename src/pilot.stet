@@ -51,7 +51,7 @@ pub fn Pilot.run(edit self, edit drill: Rig, seconds: SeasonTime) -> Halt? {
   claim if result == :arrived { drill.hoist.motion is none }
   claim drill.plant == old drill.plant and drill.now <= old drill.now + seconds
   claim @has_control(drill)
-  claim rig.keeps_prediction(drill, old drill)
+  claim drill.job == old drill.job and rig.keeps_prediction(drill, old drill)
 
   end = drill.now + seconds
   while not @legs.is_empty() {
@@ -88,7 +88,7 @@ fn run_leg(edit leg: Leg, edit drill: Rig, end: SeasonTime) -> Halt? {
   }
 
   claim if result == :arrived { drill.now <= end and drill.hoist.motion is none }
-  claim rig.keeps_prediction(drill, old drill)
+  claim drill.job == old drill.job and rig.keeps_prediction(drill, old drill)
 
   pause = min(leg.wait, end - drill.now)
   leg.wait -= pause

@@ -62,11 +62,13 @@ spec fn stays_wide(rig: Rig, until: Int) -> Bool {
   }
 }
 
-// The hole is still for the same job, and no section will be narrower than it was going to be.
+// The hole is as deep as it was, and no section will be narrower than it was going to be.
 pub spec fn keeps_prediction(rig: Rig, before: Rig) -> Bool {
-  rig.job == before.job and rig.now >= before.now and every index in 0..rig.job.meters {
-    ice.is_no_narrower(rig.hole.sections[index], before.hole.sections[index], rig.now)
-  }
+  rig.job.meters == before.job.meters
+    and rig.now >= before.now
+    and every index in 0..rig.job.meters {
+      ice.is_no_narrower(rig.hole.sections[index], before.hole.sections[index], rig.now)
+    }
 }
 
 // The drill is out and staying out, and a deployment that began now would be safe.
@@ -144,7 +146,7 @@ pub fn run(edit rig: Rig, seconds: SeasonTime) -> Halt? {
     if rig.now <= deadline + rig.job.deployment { is_wide(rig.hole, rig.job.width, rig.now) }
   }
 
-  claim keeps_prediction(rig, old rig)
+  claim rig.job == old rig.job and keeps_prediction(rig, old rig)
 
   for elapsed in 0..seconds {
     invariant waited(old rig, elapsed) is some((after, none)) and identical(rig, after)

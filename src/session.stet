@@ -146,6 +146,9 @@ pub fn Session.answer(edit self, command: Command) -> Text uses nothing {
   // untrue.
   claim if command is not :hole(_) { rig.keeps_prediction(@rig, old @rig) }
 
+  // Only HOLE and NEED change what the hole is for.
+  claim if command is not :hole(_) | :need(_, _) { @rig.job == old @rig.job }
+
   // HOLE starts again, on the job that was asked for, and that's what READY goes by.
   claim if command is :hole(job) {
     @rig.job == job
@@ -154,6 +157,26 @@ pub fn Session.answer(edit self, command: Command) -> Text uses nothing {
       and @rig.hoist.is_parked()
       and @pilot.legs_left() == 0
       and @schedule.breakdowns.is_empty()
+  }
+
+  // **Need.** NEED sets the two figures that READY goes by, and gives the true deadline for them.
+  claim if command is :need(width, deployment) {
+    @rig.job == rig.Job { meters: old @rig.job.meters, width, deployment }
+      and @rig.plant == old @rig.plant
+      and identical(@rig.fuel_liters, old @rig.fuel_liters)
+      and match @rig.deadline() {
+        some(deadline) => result == "OK deadline={deadline}"
+        none => result == "OK deadline=none"
+      }
+  }
+
+  // New figures end AUTO, as STOP would. Otherwise NEED leaves the reel alone.
+  claim if command is :need(_, _) {
+    if old @pilot.legs_left() > 0 and @rig.job != old @rig.job {
+      @pilot.legs_left() == 0 and @rig.hoist == by_hand.stopped(old @rig).hoist
+    } else {
+      @pilot == old @pilot and @rig.hoist == old @rig.hoist
+    }
   }
 
   // The head, the ice and the clock stand still between waits.
