@@ -77,6 +77,31 @@ and asks for a new plan.
 
 Had the repair not come by second 60125, the client would have sent `REEL -1 200` then.
 
+## A change to the deployment
+`NEED` changes the width and hours, and keeps the hole. Here the crew turns out to need 30 hours,
+which the finished hole wouldn't last, so the client reams it.
+
+    > HOLE 200 450 24
+    OK
+    > PUMPS 4
+    OK
+    > HEATERS 35
+    OK
+    > AUTO
+    OK legs=4 parked=9138 deadline=15629 fuel=1391.0
+    > WAIT 86400
+    OK time=9138 depth=-1 halt=arrived
+    > NEED 450 30
+    OK deadline=none
+    > READY
+    ERR too_narrow depth=0 width=425
+    > AUTO
+    OK legs=4 parked=11148 deadline=19972 fuel=1697.0
+    > WAIT 86400
+    OK time=11148 depth=-1 halt=arrived
+    > READY
+    OK time=11148 deadline=19972 fuel=1697.0
+
 ## The protocol
 A command is one line. The reply is `OK` with `name=value` fields, or `ERR` with a word, and
 `OK lines=n` is followed by n more lines. A refused command changes nothing.
@@ -88,6 +113,7 @@ liters, flow in liters a minute, tension in newtons and temperatures in °C.
 | Command | What it does | Refusals |
 |-|-|-|
 | `HOLE depth width hours` | Starts again, with the plant off and no breakdowns, on a hole of 1 to 2800 m that has to stay `width` (1 to 2000) wide for a deployment of 1 to 240 hours. A connection begins with `HOLE 2450 450 24` | |
+| `NEED width hours` | Changes the present hole's width and hours, within `HOLE`'s limits, and replies with the `deadline` that `STATUS` would now give. The ice, the clock, the plant and the breakdowns are as they were, and a `REEL` carries on. If either figure changes while `AUTO` is on, that ends it and stops its reel, so send `AUTO` again. A plan that's being followed by hand is still for the old figures, so ask for another | |
 | `HEATERS n` | Runs 0 to 35 heaters of 125 kW | `broken` |
 | `PUMPS n` | Runs 0 to 4 pumps of 190 liters a minute | `broken` |
 | `REEL depth speed` | Starts the reel toward a depth, at 1 to 200 mm/s | `broken`, `resting`, `below_bottom` |
@@ -161,9 +187,10 @@ These hold for the simulated hole, whatever commands a client gives.
 |-|-|-|
 | Clearance | The head never moves, up or down, into or through a meter that's narrower than its 300 mm. Where the way is clear, it follows the reel at the speed that was asked for. | |
 | Resting | The reel is never paying out while the tension is 500 N or more below the hanging weight, which is when the hose is 50 mm or more slack. It's never as much as 250 mm slack. | The exact figures for the tension and the hanging weight are only tested. |
-| Ready | `READY` is answered `OK` exactly when the drill is parked, and every meter is predicted to stay wide enough at every second of a deployment that begins now. That goes by the depth, width and hours that `HOLE` gave. The reply has the true time and deadline. | Its fuel, and what a refusal says, are only tested. |
-| Deadline | The deadline is the last second for which that prediction holds. Every meter then does stay wide enough until that deployment's end, through any commands but `HOLE`. | How `STATUS` prints it is only tested. |
-| Plans | A client that follows a plan at once, with the plant left as it is, and no breakdown taking the reel or anything that's running, has no `REEL` refused and trips no interlock. It ends with a ready hole, at the plan's time, deadline and fuel. While the reel works, there's always a plan if `REEL -1 200` would leave a ready hole. | See below. How `PLAN` prints its legs and figures is only tested. |
+| Ready | `READY` is answered `OK` exactly when the drill is parked, and every meter is predicted to stay wide enough at every second of a deployment that begins now. That goes by the depth that `HOLE` gave, and the width and hours of the latest `HOLE` or `NEED`. The reply has the true time and deadline. | Its fuel, and what a refusal says, are only tested. |
+| Deadline | The deadline is the last second for which that prediction holds. Every meter then does stay wide enough until that deployment's end, through any commands but `HOLE`. That's for the width and hours that were set when it was given. | How `STATUS` prints it is only tested. |
+| Need | `NEED` sets the width and hours, and replies with the true deadline for them. It doesn't change the clock, the head, the hose, the ice, the fuel, the plant or the breakdowns. New figures end `AUTO` and stop its reel, and otherwise it leaves the reel and `AUTO` alone. | That the whole of `READY`'s reply is what it would be had `HOLE` given the figures, and that `ESCAPE`'s `depth` stays the same, are only tested. |
+| Plans | A client that follows a plan at once, with the plant, the width and the hours left as they are, and no breakdown taking the reel or anything that's running, has no `REEL` refused and trips no interlock. It ends with a ready hole, at the plan's time, deadline and fuel. While the reel works, there's always a plan if `REEL -1 200` would leave a ready hole. | See below. How `PLAN` prints its legs and figures is only tested. |
 | AUTO | However the time is cut into waits, no interlock stops `AUTO`. Unless the client ends it, or a breakdown takes the reel or something that's running, it parks the drill at the time that it gave, with a ready hole and the deadline that it gave. Meanwhile `PLAN` and `AUTO` never get `no_plan`, and don't change its course. | See below. The fuel that it gives, and that setting the plant to what it already is doesn't end it, are only tested. |
 | Refusals | A command that's refused, even by `ERR busy`, changes nothing, and nor do `STATUS`, `PROFILE`, `PLAN`, `READY` and `ESCAPE`. Apart from `ERR busy`, `REEL` and `WAIT` are only refused for the reasons listed. | That a line with bad arguments changes nothing, and the word after `ERR` unless it's `broken` or `trapped`, are only tested. |
 | The plant | `HEATERS` and `PUMPS` set what they say if that many are working, and leave the reel alone unless `AUTO` is on. | |
