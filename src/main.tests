@@ -72,7 +72,6 @@ test "clients that drill, plan and hang up at once each get the replies they'd g
     "HOLE 10 600 24\nPUMPS 2\nHEATERS 9\nREEL 10 200\nWAIT 700\nPLAN\nSTATUS",
     "HOLE 5 300 1\nREEL 6 1\nWAIT 800\nAUTO\nSTOP\nPROFILE 2",
     "HOLE 9 450 10\nPUMPS 4\nHEATERS 35\nBREAK reel 1 99 900\nAUTO\nWAIT 9999\nESCAPE\nPLAN",
-    "HOLE 20 450 10\nPUMPS 4\nHEATERS 35\nAUTO\nNEED 500 30\nAUTO\nWAIT 9999\nNEED 400 5\nREADY",
   ]
 
   with_server(() => simulate(only: [], () => {
@@ -88,6 +87,19 @@ test "clients that drill, plan and hang up at once each get the replies they'd g
     var fresh = Session.new()
     expect send("newcomer", "STATUS\n") == "{fresh.answer(:status)}\n"
   }))
+}
+
+test "clients that send NEED at once each go by their own figures" with scenarios {
+  with_server(() => {
+    replies = simulate(only: [], () => tasks.map_index(2, i => {
+      _ = send("client-{i}", "HOLE 200 450 24\nPUMPS 4\nHEATERS 35\nAUTO\nWAIT 86400\n")
+      _ = send("client-{i}", "NEED 450 {25 + 5 * i}\n")
+      send("client-{i}", "READY\n")
+    }))
+
+    expect replies[0] == "OK time=9138 deadline=12029 fuel=1391.0\n"
+    expect replies[1] == "ERR too_narrow depth=0 width=425\n"
+  })
 }
 
 test "a silent client keeps its drill for an hour, and no longer" with scenarios {
