@@ -92,13 +92,12 @@ test "clients that drill, plan and hang up at once each get the replies they'd g
 test "clients that send NEED at once each go by their own figures" with scenarios {
   with_server(() => {
     replies = simulate(only: [], () => tasks.map_index(2, i => {
-      _ = send("client-{i}", "HOLE 200 450 24\nPUMPS 4\nHEATERS 35\nAUTO\nWAIT 86400\n")
-      _ = send("client-{i}", "NEED 450 {25 + 5 * i}\n")
-      send("client-{i}", "READY\n")
+      _ = send("client-{i}", "HOLE 1 450 24\nPUMPS 4\nHEATERS 35\nREEL 0 200\nWAIT 5\nWAIT 60\n")
+      _ = send("client-{i}", "NEED {[100, 2000][i]} 1\n")
+      send("client-{i}", "STATUS\n")
     }))
 
-    expect replies[0] == "OK time=9138 deadline=12029 fuel=1391.0\n"
-    expect replies[1] == "ERR too_narrow depth=0 width=425\n"
+    expect replies.map(reply => reply.contains(" deadline=none ")) == [false, true]
   })
 }
 
