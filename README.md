@@ -181,38 +181,42 @@ and not for planning a real hole.
   season, another's `PLAN` took 12 s on 4 cores, though its short commands weren't held up.
 
 ## What's proved
-These hold for the simulated hole, whatever commands a client gives.
+These hold for the simulated hole, whatever commands a client gives. The proofs take the simulation's
+own formula for a width as given. They begin once a command has been parsed, and they cover only the
+parts of a reply that are named here.
 
-| Rule | What's proved | Where the proof stops |
+| Rule | What's proved | What's only tested |
 |-|-|-|
 | Clearance | The head never moves, up or down, into or through a meter that's narrower than its 300 mm. Where the way is clear, it follows the reel at the speed that was asked for. | |
-| Resting | The reel is never paying out while the tension is 500 N or more below the hanging weight, which is when the hose is 50 mm or more slack. It's never as much as 250 mm slack. | The exact figures for the tension and the hanging weight are only tested. |
-| Ready | `READY` is answered `OK` exactly when the drill is parked, and every meter is predicted to stay wide enough at every second of a deployment that begins now. That goes by the depth that `HOLE` gave, and the width and hours of the latest `HOLE` or `NEED`. The reply has the true time and deadline. | Its fuel, and what a refusal says, are only tested. |
-| Deadline | The deadline is the last second for which that prediction holds. Every meter then does stay wide enough until that deployment's end, through any commands but `HOLE`. That's for the width and hours that were set when it was given. | How `STATUS` prints it is only tested. |
-| Need | `NEED` sets the width and hours, and replies with the true deadline for them. It doesn't change the clock, the head, the hose, the ice, the fuel, the plant or the breakdowns. New figures end `AUTO` and stop its reel, and otherwise it leaves the reel and `AUTO` alone. | That the whole of `READY`'s reply is what it would be had `HOLE` given the figures, and that `ESCAPE`'s `depth` stays the same, are only tested. |
-| Plans | A client that follows a plan at once, with the plant, the width and the hours left as they are, and no breakdown taking the reel or anything that's running, has no `REEL` refused and trips no interlock. It ends with a ready hole, at the plan's time, deadline and fuel. While the reel works, there's always a plan if `REEL -1 200` would leave a ready hole. | See below. How `PLAN` prints its legs and figures is only tested. |
-| AUTO | However the time is cut into waits, no interlock stops `AUTO`. Unless the client ends it, or a breakdown takes the reel or something that's running, it parks the drill at the time that it gave, with a ready hole and the deadline that it gave. Meanwhile `PLAN` and `AUTO` never get `no_plan`, and don't change its course. | See below. The fuel that it gives, and that setting the plant to what it already is doesn't end it, are only tested. |
-| Refusals | A command that's refused, even by `ERR busy`, changes nothing, and nor do `STATUS`, `PROFILE`, `PLAN`, `READY` and `ESCAPE`. Apart from `ERR busy`, `REEL` and `WAIT` are only refused for the reasons listed. | That a line with bad arguments changes nothing, and the word after `ERR` unless it's `broken` or `trapped`, are only tested. |
+| Resting | The reel is never paying out while the tension is 500 N or more below the hanging weight, which is when the hose is 50 mm or more slack. It's never as much as 250 mm slack. | The exact tension and hanging weight. |
+| Ready | `READY` is answered `OK` exactly when the drill is parked, and every meter is predicted to stay wide enough at every second of a deployment that begins now. That goes by the depth that `HOLE` gave, and the width and hours of the latest `HOLE` or `NEED`. The reply has the true time and deadline. | |
+| Deadline | The deadline is the last second at which such a deployment could begin. Every meter then does stay wide enough until it ends, through any commands but `HOLE`. That's for the width and hours that were set when the deadline was given. | |
+| Need | `NEED` sets the width and hours, and replies with the true deadline for them. It doesn't change the clock, the head, the hose, the ice, the fuel, the plant or the breakdowns. New figures end `AUTO` and stop its reel. Otherwise it leaves the reel and `AUTO` alone. | That the whole of `READY`'s reply is what it would be had `HOLE` given the figures. |
+| Plans | A client that follows a plan at once has no `REEL` refused and trips no interlock. It ends with a ready hole, at the plan's time, deadline and fuel. That's unless it changes the plant, the width or the hours, or a breakdown takes the reel or something that's running. While the reel works, there's always some plan if `REEL -1 200` would leave a ready hole. | That there's a plan in any other case, and that a plan is a good one (see below). |
+| AUTO | However the time is cut into waits, no interlock stops `AUTO`. It parks the drill at the time that it gave, with a ready hole and the deadline that it gave. That's unless the client ends it, or a breakdown takes the reel or something that's running. Meanwhile `PLAN` and `AUTO` never get `no_plan`, and don't change its course. | That setting the plant to what it already is doesn't end it. |
+| Refusals | A command that's refused, even by `ERR busy`, changes nothing, and nor do `STATUS`, `PROFILE`, `PLAN`, `READY` and `ESCAPE`. Apart from `ERR busy`, `REEL` and `WAIT` are only refused for the reasons listed. | That a line with bad arguments changes nothing. |
 | The plant | `HEATERS` and `PUMPS` set what they say if that many are working, and leave the reel alone unless `AUTO` is on. | |
-| Breakdowns | No more heaters or pumps run than are working, and a broken reel never turns. A `WAIT` never runs past the beginning or end of a breakdown. Idle units fail first, and repairs restart nothing. | Just how overlaps add up, which alarm sounds, and the `halt` when a breakdown ends `AUTO`, are only tested. |
-| Surprise | No reply but `WAIT`'s and `BREAK`'s depends on any more of the breakdowns than what's broken now. | That those two give nothing else away is only tested. |
-| Escape | A `REEL -1 200` that begins by `ESCAPE`'s time comes up at full speed and reaches the tower, whatever the heaters and pumps do, unless the reel breaks, the season ends, or the hose or head has moved down since. A second later, with no more heat, some meter would be under 300 mm before the head had left it. `trapped` means that this is so already. | That the interlock then stops the lift is checked on every call, on a copy of the hoist. The `depth` is only tested. |
-| Ice | Heat never narrows a section, and without heat it never widens. Of two that are otherwise alike, the one in colder ice is never the wider. | How much melts and freezes is only tested. |
+| Breakdowns | A `BREAK` that gets `OK` is put on the schedule. No more heaters or pumps run than the schedule leaves working, and a broken reel never turns. A `WAIT` never runs past the beginning or end of a scheduled breakdown. Idle units fail first, and repairs restart nothing. | That `BREAK` keeps the earlier breakdowns, and is only refused for the reasons listed. How overlaps add up, which alarm sounds, and the `halt` when a breakdown ends `AUTO`. |
+| Surprise | Apart from `WAIT` and `BREAK`, a reply depends only on what's broken now, and not on what will break or be repaired. | That those two give nothing else away. |
+| Escape | A `REEL -1 200` that begins by `ESCAPE`'s time comes up at full speed and reaches the tower, whatever the heaters and pumps do. That's unless the reel breaks, the season ends, or the hose or head has moved down since `ESCAPE`. A head with over 200 mm of slack can still sink in the lift's first second, which counts as moving down. If the lift began a second later, with no more heat, some meter would be under 300 mm before the head had left it. `trapped` means that this is so already. | |
+| Ice | Heat never narrows a meter, and one that's left alone never widens. Of two that are otherwise alike, the one in colder ice is never the wider. | Which meters melt, how much they melt and freeze, and that none melts with the plant off. |
 
-The proofs begin with a parsed command, and end with the text of its reply. They use the simulation's
-own formula for a width. They cover commands that finish, so that none panics or runs too long is
-only tested, on generated commands and on the largest holes and waits.
+**Checked on every call:**
+- The search for speeds isn't proved, so a plan is only offered after it has been rehearsed on a copy
+  of the drill. The proofs for plans and `AUTO` rest on that check. It's proved to pass exactly the
+  legs that would work by hand, which src/by_hand.stet defines.
+- `ESCAPE` tries the late lift on a copy of the hoist, and checks that the interlock stops it.
 
-**Checked on every call:** the search for speeds isn't proved, so a plan is only offered after it has
-been rehearsed on a copy of the drill. The proofs for plans and `AUTO` rest on that check. It's proved
-to pass exactly the legs that would work by hand, which src/by_hand.stet defines.
-
-**Only tested:**
-- That a plan is found where more heat is needed, leaves time before its deadline, isn't wasteful and
-  keeps the way back open, and that another heater doesn't take it away. With a weak plant, a plan
-  can be missed, or be slower than it need be. "Known limits" has examples.
+**Also only tested:**
+- The rest of each reply. That includes `WAIT`'s `time` and `depth`, `ESCAPE`'s `depth`, every `fuel`,
+  all that `STATUS`, `PROFILE` and `PLAN` print, and the reason after `ERR` unless it's `broken` or
+  `trapped`.
+- That a plan leaves time before its deadline, isn't wasteful and keeps the way back open, and that
+  another heater doesn't take it away. With a weak plant, a plan can be missed, or take weeks where
+  hours would do. "Known limits" and REVIEWS.md have examples.
+- That no command panics or runs too long, since the proofs only cover commands that finish. The tests
+  use generated commands, and the largest holes and waits.
 - The physical formulas and the fuel.
-- Reading and parsing lines, sending replies, and the text of `STATUS` and `PROFILE`.
-- The timeouts, and what a full server does.
+- Reading and parsing lines, sending replies, the timeouts, and what a full server does.
 - That clients don't affect each other. The compiler does check that carrying out a command uses
   nothing but that client's drill.
