@@ -537,6 +537,33 @@ test "AUTO carries on through a NEED that repeats the figures" {
   expect session.say("WAIT 100\nNEED 450 10\nWAIT 99999\nREADY") == "OK time={outcome(plan)}"
 }
 
+// The default hole, when all but 7 heaters have just failed on the way up.
+fn weakened(time: Int, depth: Str) -> Session {
+  var session = Session.new()
+  expect session.say("{full_power}\nBREAK heaters 28 {time} 3000000\nAUTO\nWAIT 86400")
+    == "OK time={time} depth={depth} halt=broken alarm=breakdown"
+  session
+}
+
+test "a weak plant lifts the drill out in 3 hours, and doesn't spend 19 days on a margin" {
+  var session = weakened(71_000, "2271.842")
+  expect session.say("NEED 320 12") == "OK deadline=76942"
+  expect session.say("AUTO") == "OK legs=1 parked=82365 deadline=84411 fuel=11275.0"
+  expect session.say("WAIT 86400") == "OK time=82365 depth=-1 halt=arrived"
+  expect session.say("READY") == "OK time=82365 deadline=84411 fuel=11275.0"
+}
+
+test "a margin is worth 2 hours more than the lift, but not 60" {
+  var session = weakened(76_000, "1949.24")
+  expect session.say("NEED 269 18\nPLAN").lines()[0]
+    == "OK lines=20 parked=92004 deadline=96976 fuel=12226.8"
+
+  expect session.say("NEED 270 18") == "OK deadline=80357"
+  plan = session.say("PLAN")
+  expect plan == "OK lines=1 parked=85752 deadline=88321 fuel=11969.8\nwait=0 to=-1 speed=200"
+  expect session.follow(plan) == "OK time={outcome(plan)}"
+}
+
 // The rules for breakdowns, a second at a time. Its session is never told of one, so a reply that
 // matches can't have given one away. `out` counts each part's failures, less its repairs.
 type Model { plain: Session, breakdowns: List<Breakdown> = [], out: [Int; 3] = [0, 0, 0] }
