@@ -28,10 +28,18 @@ pub spec fn works(plan: Plan, drill: Rig) -> Bool {
     and identical(end.fuel_liters, plan.fuel_liters)
 }
 
-// `STOP`, `REEL -1 200` and a wait would end with a ready hole.
+// The drill after `STOP`, `REEL -1 200` and a wait, unless it wouldn't get out.
+spec fn lifted(drill: Rig) -> Rig? {
+  after_leg(stopped(drill), Leg { wait: 0, motion: Motion { to: -1000, speed: 200 } })
+}
+
 pub spec fn is_ready_once_lifted(drill: Rig) -> Bool {
-  lift = Leg { wait: 0, motion: Motion { to: -1000, speed: 200 } }
-  after_leg(stopped(drill), lift) is some(end) and is_ready(end)
+  lifted(drill) is some(end) and is_ready(end)
+}
+
+// If lifting the drill straight out would leave a ready hole, this is at most 8 hours after that.
+pub spec fn is_prompt(parked: Int, drill: Rig) -> Bool {
+  if lifted(drill) is some(end) and is_ready(end) { parked <= end.now + 8 * 3600 }
 }
 
 // The way down leaves the hole at least `width` wide until the drill is parked.
@@ -46,6 +54,9 @@ pub fn plan(drill: Rig) -> Plan? {
 
   // A client is never told to give up on a hole that it could finish by pulling the drill out.
   claim if is_ready_once_lifted(drill) { result is not none }
+
+  // Nor is it told to spend much longer on one.
+  claim if result is some(plan) { is_prompt(plan.parked, drill) }
 
   // If the slowest reaming couldn't make up the rest, the way down makes the full width. Even that
   // can leave too much for the way up, so the slowest gives the way down all the heat it can.

@@ -59,6 +59,15 @@ pub fn Session.answer(edit self, command: Command) -> Text uses nothing {
     result.starts_with("OK") == (@working(:reel) == 1)
   }
 
+  // A new plan never parks over 8 hours after a lift that would leave a ready hole.
+  claim if command is :plan and result.starts_with("OK") and @pilot.legs_left() == 0 {
+    @plan() is some(plan) and planner.is_prompt(plan.parked, @rig)
+  }
+
+  claim if command is :auto and result.starts_with("OK") and old @pilot.legs_left() == 0 {
+    @pilot.destination(@rig) is some(end) and planner.is_prompt(end.now, old @rig)
+  }
+
   // AUTO stays on its course until it gets there, unless the client takes over.
   claim if old @pilot.legs_left() > 0 and @pilot.legs_left() > 0 {
     identical(@pilot.destination(@rig), (old @pilot).destination(old @rig))
