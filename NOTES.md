@@ -26,6 +26,8 @@
 10. After NEED, READY and the deadline are just what they'd be on the same ice if HOLE had given those
     figures.
 11. NEED takes no time, and never moves the head or changes the ice.
+12. If lifting the drill straight out would leave a ready hole, a new plan never parks more than 8 hours
+    after that lift would.
 
 ## Other rules
 - Commands, and BREAK's part, may be in either case. A blank line gets no reply.
@@ -50,8 +52,9 @@
   deadline on a typical hole. It doesn't go down for that margin alone, but once it has to go down, it
   goes deep enough to give it to every meter, unless that would add over 8 hours. Without the margin,
   the deadline can be seconds after parking.
-- If no other plan is found, but lifting the drill straight out would leave a ready hole, that's the
-  plan.
+- If lifting the drill straight out would leave a ready hole, that's the plan, in one leg, unless one
+  with a margin is found that parks at most 8 hours later. The rest of a plan that AUTO is following
+  isn't a new plan, so it isn't compared with the lift again.
 - A REEL to where the hose already is arrives after one second. A parked drill stays parked meanwhile.
 - READY changes nothing, and is judged afresh each time, so it's refused once the deadline has passed.
 - Reported widths are rounded down.

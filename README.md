@@ -192,7 +192,7 @@ parts of a reply that are named here.
 | Ready | `READY` is answered `OK` exactly when the drill is parked, and every meter is predicted to stay wide enough at every second of a deployment that begins now. That goes by the depth that `HOLE` gave, and the width and hours of the latest `HOLE` or `NEED`. The reply has the true time and deadline. | |
 | Deadline | The deadline is the last second at which such a deployment could begin. Every meter then does stay wide enough until it ends, through any commands but `HOLE`. That's for the width and hours that were set when the deadline was given. | |
 | Need | `NEED` sets the width and hours, and replies with the true deadline for them. It doesn't change the clock, the head, the hose, the ice, the fuel, the plant or the breakdowns. New figures end `AUTO` and stop its reel. Otherwise it leaves the reel and `AUTO` alone. | That the whole of `READY`'s reply is what it would be had `HOLE` given the figures. |
-| Plans | A client that follows a plan at once has no `REEL` refused and trips no interlock. It ends with a ready hole, at the plan's time, deadline and fuel. That's unless it changes the plant, the width or the hours, or a breakdown takes the reel or something that's running. While the reel works, there's always some plan if `REEL -1 200` would leave a ready hole. | That there's a plan in any other case, and that a plan is a good one (see below). |
+| Plans | A client that follows a plan at once has no `REEL` refused and trips no interlock. It ends with a ready hole, at the plan's time, deadline and fuel. That's unless it changes the plant, the width or the hours, or a breakdown takes the reel or something that's running. While the reel works, there's always some plan if `STOP` and `REEL -1 200` would leave a ready hole, and a new one parks at most 8 hours after that lift would. | That there's a plan in any other case, when the plan is the lift itself, and that a plan is a good one (see below). |
 | AUTO | However the time is cut into waits, no interlock stops `AUTO`. It parks the drill at the time that it gave, with a ready hole and the deadline that it gave. That's unless the client ends it, or a breakdown takes the reel or something that's running. Meanwhile `PLAN` and `AUTO` never get `no_plan`, and don't change its course. | That setting the plant to what it already is doesn't end it. |
 | Refusals | A command that's refused, even by `ERR busy`, changes nothing, and nor do `STATUS`, `PROFILE`, `PLAN`, `READY` and `ESCAPE`. Apart from `ERR busy`, `REEL` and `WAIT` are only refused for the reasons listed. | That a line with bad arguments changes nothing. |
 | The plant | `HEATERS` and `PUMPS` set what they say if that many are working, and leave the reel alone unless `AUTO` is on. | |

@@ -11,8 +11,8 @@ import ./units { Depth, Micrometers, SeasonTime, Seconds, millimeters_per_meter 
 // The speed changes at every 100 m.
 const leg_length = 100 * millimeters_per_meter
 
-// The most time that's spent on going deeper for a margin. It's enough to pay out the whole hose
-// and reel it in again.
+// The most time that's spent on a margin, by going deeper or by not lifting the drill straight out.
+// It's enough to pay out the whole hose and reel it in again.
 const max_detour = 8 * 3600
 
 // The figures are exactly what the drill will report once it has followed the legs.
@@ -58,6 +58,20 @@ pub fn plan(drill: Rig) -> Plan? {
   // Nor is it told to spend much longer on one.
   claim if result is some(plan) { is_prompt(plan.parked, drill) }
 
+  // The forecast insists on a margin, which a finished hole may not have, and which a weak plant
+  // may take weeks to make.
+  straight_up = Leg { wait: 0, motion: Motion { to: units.tower, speed: hoist.max_speed } }
+  lift = rehearse(copy drill, [straight_up]) else return plan_with_margin(drill)
+  if plan_with_margin(drill) is some(plan) and plan.parked - lift.parked <= max_detour {
+    return plan
+  }
+
+  lift
+}
+
+fn plan_with_margin(drill: Rig) -> Plan? {
+  claim if result is some(plan) { works(plan, drill) }
+
   // If the slowest reaming couldn't make up the rest, the way down makes the full width. Even that
   // can leave too much for the way up, so the slowest gives the way down all the heat it can.
   wide_descent = Descent { width: max(drill.job.width, hoist.head_width) }
@@ -69,9 +83,7 @@ pub fn plan(drill: Rig) -> Plan? {
     }
   }
 
-  // The forecast insists on a margin, which a finished hole may not have, or the heat to make.
-  lift = Leg { wait: 0, motion: Motion { to: units.tower, speed: hoist.max_speed } }
-  rehearse(copy drill, [lift])
+  none
 }
 
 // Follows the legs on a copy of the drill, with its real interlocks.

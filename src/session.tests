@@ -564,6 +564,14 @@ test "a margin is worth 2 hours more than the lift, but not 60" {
   expect session.follow(plan) == "OK time={outcome(plan)}"
 }
 
+test "a margin is worth exactly 8 hours more than the lift, and not a second more" {
+  (depth, parked) = each(("86.717", 5224 + 8 * 3600), ("86.718", 5224))
+  var session = Session.new()
+  _ = session.say("HOLE 87 506 2\n{full_power}\nREEL {depth} 38\nWAIT 9999\nWAIT 60")
+  expect field(session.say("PUMPS 3\nHEATERS 1\nWAIT 2416\nPLAN"), "parked") == "{parked}"
+  expect session.say("REEL -1 200\nWAIT 9999\nREADY").starts_with("OK time=5224 ")
+}
+
 // The rules for breakdowns, a second at a time. Its session is never told of one, so a reply that
 // matches can't have given one away. `out` counts each part's failures, less its repairs.
 type Model { plain: Session, breakdowns: List<Breakdown> = [], out: [Int; 3] = [0, 0, 0] }
