@@ -572,6 +572,42 @@ test "a margin is worth exactly 8 hours more than the lift, and not a second mor
   expect session.say("REEL -1 200\nWAIT 9999\nREADY").starts_with("OK time=5224 ")
 }
 
+// Expects a plan that parks by that second, and that ends as it says by hand and under AUTO.
+fn Session.expect_to_finish(edit self, by: Int) {
+  plan = @say("PLAN")
+  expect plan.starts_with("OK")
+  expect field(plan, "parked").to_int() is some(parked) and parked <= by
+
+  var automatic = copy self
+  expect automatic.say("AUTO\nWAIT 86400\nREADY") == "OK time={outcome(plan)}"
+  expect @follow(plan) == "OK time={outcome(plan)}"
+}
+
+test "a deep hole has a plan at the second when a meter shuts just ahead of the nozzle" {
+  var session = Session.new()
+  expect session.say("HOLE 2450 300 24\n{full_power}\nAUTO\nWAIT 86400")
+    == "OK time=80581 depth=-1 halt=arrived"
+  expect session.say("WAIT 252610") == "OK time=333191 depth=-1 halt=none"
+  session.expect_to_finish(by: 405_000)
+}
+
+test "a shallow hole doesn't get a crawl at the second when a meter shuts just ahead of the nozzle" {
+  (hole, delay, time, by) =
+    each(("20 450 24", 327_183, 328_150, 329_250), ("5 300 24", 241_999, 242_200, 242_450))
+
+  var session = Session.new()
+  expect session.say("HOLE {hole}\n{full_power}\nAUTO\nWAIT 86400\nWAIT {delay}")
+    == "OK time={time} depth=-1 halt=none"
+  session.expect_to_finish(by)
+}
+
+test "a trapped head has a plan when a meter above it would shut while it melts itself free" {
+  var session = Session.new()
+  _ = session.say("HOLE 8 300 24\n{full_power}\nAUTO\nWAIT 9999\nHEATERS 0\nREEL 8 200\nWAIT 99")
+  _ = session.say("WAIT 241778\nHEATERS 35")
+  session.expect_to_finish(by: session.rig.now + 300)
+}
+
 // The rules for breakdowns, a second at a time. Its session is never told of one, so a reply that
 // matches can't have given one away. `out` counts each part's failures, less its repairs.
 type Model { plain: Session, breakdowns: List<Breakdown> = [], out: [Int; 3] = [0, 0, 0] }
