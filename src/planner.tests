@@ -257,6 +257,57 @@ test "whatever a client has done, full power can finish the hole" (mishaps: List
   expect_to_work(drill, some_plan(drill))
 }
 
+// The first second at which a meter will have frozen shut, if no more heat arrives.
+fn shuts_at(drill: Rig, index: Int) -> Int {
+  var open = drill.now, shut = units.season
+  while shut - open > 1 {
+    middle = (open + shut) / 2
+    if drill.hole.sections[index].width(middle) > 0 { open = middle } else { shut = middle }
+  }
+
+  shut
+}
+
+// How long full power would take to finish the hole, from each of the last seconds before `time`.
+fn durations_before(take drill: Rig, time: Int) -> List<Int> {
+  _ = rig.run(edit drill, time - 120 - drill.now)
+  var durations = List<Int>()
+  while drill.now <= time {
+    drill.plant = full_power
+    durations.push(some_plan(drill).parked - drill.now)
+    drill.plant = Plant {}
+    _ = rig.run(edit drill, 1)
+  }
+
+  durations
+}
+
+type SlimMillimeters = Int where 1 <= it <= 600
+type FewHours = Int where 1 <= it <= 48
+
+// A drawn wait would hardly ever end in the minutes that matter, so this finds them.
+test "as a meter freezes shut, no plan is much slower than both an earlier and a later one" (
+  meters: FewMeters,
+  width: SlimMillimeters,
+  hours: FewHours,
+  watched: u8,
+) {
+  ready = finished(running_rig(Job { meters, width: width * 1000, deployment: hours * hour }))
+  for head in [units.tower, meters * 500, meters * 1000] {
+    var drill = copy ready
+    drill.plant = Plant {}
+    drill.reel(Motion { to: head, speed: 200 })
+    expect rig.run(edit drill, 99) == :arrived
+
+    durations = durations_before(drill, shuts_at(drill, Int(watched) % meters))
+    for second in 1..durations.size - 1 {
+      earlier = durations[..second].min() else panic("there's an earlier second")
+      later = durations[second + 1..].min() else panic("there's a later second")
+      expect durations[second] <= max(earlier, later) * 11 / 10
+    }
+  }
+}
+
 test "the rehearsal passes whatever is proposed, with any plant" (plant: Plant, meters: Shallow) {
   drill = running_rig(Job { ..rig.default_job, meters }, plant)
   if propose(drill, narrow_descent) is some(legs) { expect rehearse(drill, legs) is not none }
