@@ -141,6 +141,13 @@ fn Forecast.after(self, index: Int, leg: Leg, distance: Int) -> Section? {
 
   watts = @plant.nozzle_watts((index + 1) * millimeters_per_meter) / hole.heated_sections
   var section = @sections[index]
+
+  // The nozzle may come a second after `begins`. If the section has shut by then, it's opened in
+  // fresh ice, which closes far faster.
+  if not @is_near(index) and section.width(begins + 1) == 0 {
+    section = Section.solid(section.cold)
+  }
+
   section.melt(watts * seconds, try SeasonTime.of(begins))
   section
 }
