@@ -55,6 +55,8 @@
 - If lifting the drill straight out would leave a ready hole, that's the plan, in one leg, unless one
   with a margin is found that parks at most 8 hours later. The rest of a plan that AUTO is following
   isn't a new plan, so it isn't compared with the lift again.
+- At any second as a hole freezes shut, its plan is about as quick as the slower of those a second
+  earlier and a second later.
 - A REEL to where the hose already is arrives after one second. A parked drill stays parked meanwhile.
 - READY changes nothing, and is judged afresh each time, so it's refused once the deadline has passed.
 - Reported widths are rounded down.

@@ -212,8 +212,8 @@ parts of a reply that are named here.
   all that `STATUS`, `PROFILE` and `PLAN` print, and the reason after `ERR` unless it's `broken` or
   `trapped`.
 - That a plan leaves time before its deadline, isn't wasteful and keeps the way back open, and that
-  another heater doesn't take it away. With a weak plant, a plan can be missed, or take weeks where
-  hours would do. "Known limits" and REVIEWS.md have examples.
+  neither another heater nor the second at which a meter freezes shut takes it away. A plan can be
+  missed, or be far slower than it need be. "Known limits" has examples.
 - That no command panics or runs too long, since the proofs only cover commands that finish. The tests
   use generated commands, and the largest holes and waits.
 - The physical formulas and the fuel.

@@ -64,25 +64,38 @@ pub fn Forecast.add_leg(
   true
 }
 
-// The speed is chosen for the sections that the nozzle has yet to reach. Those beside it may need
-// more heat than they'd get in passing, as they do when it turns around, and the wait is for them.
+// The speed is chosen for the sections that the nozzle has yet to reach.
 fn Forecast.quickest_leg(self, to: Depth, goal: Goal, top_speed: Speed) -> Leg? {
-  near = @heated_by(to).filter(index => @is_near(index))
   far = @heated_by(to).filter(index => not @is_near(index))
-
-  slowdown = try least(top_speed - 1, slowdown => {
-    leg = Leg { wait: 0, motion: Motion { to, speed: top_speed - slowdown } }
-    far.all(index => @serves(index, leg, goal, margin))
+  speed = try fastest(top_speed, speed => {
+    @serves_all(far, Leg { wait: 0, motion: Motion { to, speed } }, goal, margin)
   })
 
-  motion = Motion { to, speed: top_speed - slowdown }
+  leg = try @with_wait(Motion { to, speed }, goal)
+  if leg.wait == 0 or @serves_all(far, leg, goal, least_margin) { return leg }
+
+  // They go on freezing during the wait, and one that shuts meanwhile needs much more heat.
+  slower = try fastest(speed, slower => {
+    @with_wait(Motion { to, speed: slower }, goal) is some(delayed)
+      and @serves_all(far, delayed, goal, margin)
+  })
+
+  @with_wait(Motion { to, speed: slower }, goal)
+}
+
+// The sections beside the nozzle may need more heat than they'd get in passing, as they do when it
+// turns around, and the wait is for them.
+fn Forecast.with_wait(self, motion: Motion, goal: Goal) -> Leg? {
+  near = @heated_by(motion.to).filter(index => @is_near(index))
 
   // With the whole margin, rounding would put a short wait before most legs.
-  wait = try least(max_wait, wait => {
-    near.all(index => @serves(index, Leg { wait, motion }, goal, least_margin))
-  })
-
+  wait = try least(max_wait, wait => @serves_all(near, Leg { wait, motion }, goal, least_margin))
   Leg { wait, motion }
+}
+
+fn fastest(top_speed: Speed, is_slow_enough: fn(Speed) -> Bool) -> Speed? {
+  slowdown = try least(top_speed - 1, slowdown => is_slow_enough(top_speed - slowdown))
+  top_speed - slowdown
 }
 
 // The least number in 0..=most that's enough, supposing that all those above it are too.
@@ -110,6 +123,10 @@ fn Forecast.is_near(self, index: Int) -> Bool { (index - section_at(@head)).abs(
 fn Forecast.distance_to(self, index: Int, leg: Leg) -> Int {
   top = index * millimeters_per_meter
   if leg.motion.to > @head { top - @head } else { @head - (top + millimeters_per_meter) }
+}
+
+fn Forecast.serves_all(self, indexes: [Int], leg: Leg, goal: Goal, spare: Micrometers) -> Bool {
+  indexes.all(index => @serves(index, leg, goal, spare))
 }
 
 // Whether the head will fit into a section when it gets there, and leave it wide enough for the

@@ -282,30 +282,41 @@ fn durations_before(take drill: Rig, time: Int) -> List<Int> {
   durations
 }
 
-type SlimMillimeters = Int where 1 <= it <= 600
-type FewHours = Int where 1 <= it <= 48
-
 // A drawn wait would hardly ever end in the minutes that matter, so this finds them.
-test "as a meter freezes shut, no plan is much slower than both an earlier and a later one" (
-  meters: FewMeters,
-  width: SlimMillimeters,
-  hours: FewHours,
-  watched: u8,
-) {
-  ready = finished(running_rig(Job { meters, width: width * 1000, deployment: hours * hour }))
-  for head in [units.tower, meters * 500, meters * 1000] {
+fn expect_steady_plans_as_it_shuts(job: Job, index: Int) {
+  ready = finished(running_rig(job))
+  for head in [units.tower, job.meters * 500, job.meters * 1000] {
     var drill = copy ready
     drill.plant = Plant {}
     drill.reel(Motion { to: head, speed: 200 })
     expect rig.run(edit drill, 99) == :arrived
 
-    durations = durations_before(drill, shuts_at(drill, Int(watched) % meters))
+    durations = durations_before(drill, shuts_at(drill, index))
     for second in 1..durations.size - 1 {
       earlier = durations[..second].min() else panic("there's an earlier second")
       later = durations[second + 1..].min() else panic("there's a later second")
       expect durations[second] <= max(earlier, later) * 11 / 10
     }
   }
+}
+
+type SlimMillimeters = Int where 1 <= it <= 600
+type FewHours = Int where 1 <= it <= 48
+
+test "as a meter freezes shut, no plan is much slower than both an earlier and a later one" (
+  meters: FewMeters,
+  width: SlimMillimeters,
+  hours: FewHours,
+  watched: u8,
+) {
+  set_time_limit(120s)
+  job = Job { meters, width: width * 1000, deployment: hours * hour }
+  expect_steady_plans_as_it_shuts(job, Int(watched) % meters)
+}
+
+test "plans are steady as the top meter freezes shut, on holes where they once weren't" {
+  (meters, width, hours) = each((1, 246, 16), (3, 351, 11))
+  expect_steady_plans_as_it_shuts(Job { meters, width: width * 1000, deployment: hours * hour }, 0)
 }
 
 test "the rehearsal passes whatever is proposed, with any plant" (plant: Plant, meters: Shallow) {
