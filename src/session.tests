@@ -608,6 +608,36 @@ test "a trapped head has a plan when a meter above it would shut while it melts 
   session.expect_to_finish(by: session.rig.now + 300)
 }
 
+fn under_auto() -> Session {
+  var session = Session.new()
+  expect session.say("HOLE 200 450 24\n{full_power}\nAUTO\nWAIT 3000")
+    == "OK time=3000 depth=133.975 halt=none"
+  session
+}
+
+test "NEED says when it ends AUTO" {
+  var session = under_auto()
+  expect session.say("NEED 450 24") == "OK deadline=none"
+  expect session.say("NEED 450 23") == "OK deadline=none auto=ended"
+  expect session.gauges("speed legs") == "0 0"
+  expect session.say("AUTO") == "OK legs=3 parked=8933 deadline=15396 fuel=1359.8"
+  expect session.say("WAIT 86400") == "OK time=8933 depth=-1 halt=arrived"
+  expect session.say("READY") == "OK time=8933 deadline=15396 fuel=1359.8"
+  expect session.say("NEED 450 22") == "OK deadline=18996"
+}
+
+test "HEATERS and PUMPS say when they end AUTO, and STOP doesn't" {
+  var session = under_auto()
+  expect session.say("HEATERS 35") == "OK"
+  expect session.say("PUMPS 4") == "OK"
+  expect session.say("HEATERS 34") == "OK auto=ended"
+  expect session.say("HEATERS 35") == "OK"
+  expect session.say("AUTO\nPUMPS 3") == "OK auto=ended"
+  expect session.say("AUTO\nSTOP") == "OK"
+  expect session.say("REEL 100 50\nHEATERS 20") == "OK"
+  expect session.gauges("speed") == "-50"
+}
+
 // The rules for breakdowns, a second at a time. Its session is never told of one, so a reply that
 // matches can't have given one away. `out` counts each part's failures, less its repairs.
 type Model { plain: Session, breakdowns: List<Breakdown> = [], out: [Int; 3] = [0, 0, 0] }
