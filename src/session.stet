@@ -174,8 +174,8 @@ pub fn Session.answer(edit self, command: Command) -> Text uses nothing {
       and @rig.plant == old @rig.plant
       and identical(@rig.fuel_liters, old @rig.fuel_liters)
       and match @rig.deadline() {
-        some(deadline) => result == "OK deadline={deadline}"
-        none => result == "OK deadline=none"
+        some(deadline) => result == "OK deadline={deadline}{@notice(old self)}"
+        none => result == "OK deadline=none{@notice(old self)}"
       }
   }
 
@@ -186,6 +186,12 @@ pub fn Session.answer(edit self, command: Command) -> Text uses nothing {
     } else {
       @pilot == old @pilot and @rig.hoist == old @rig.hoist
     }
+  }
+
+  // **No silent stop.** AUTO only ends if the client takes over, or in a wait, which gives its
+  // halt, or with a reply that says so.
+  claim if old @pilot.legs_left() > 0 and @pilot.legs_left() == 0 {
+    command is :stop | :reel(_) | :hole(_) | :wait(_) or result.ends_with(" auto=ended")
   }
 
   // The head, the ice and the clock stand still between waits.
@@ -199,7 +205,7 @@ pub fn Session.answer(edit self, command: Command) -> Text uses nothing {
   // under AUTO.
   claim if command is :heaters(count) {
     if count <= @working(:heaters) {
-      @rig.plant == Plant { ..old @rig.plant, heaters: count }
+      @rig.plant == Plant { ..old @rig.plant, heaters: count } and result == "OK{@notice(old self)}"
     } else {
       result == "ERR broken working={@working(:heaters)}"
     }
@@ -207,7 +213,7 @@ pub fn Session.answer(edit self, command: Command) -> Text uses nothing {
 
   claim if command is :pumps(count) {
     if count <= @working(:pumps) {
-      @rig.plant == Plant { ..old @rig.plant, pumps: count }
+      @rig.plant == Plant { ..old @rig.plant, pumps: count } and result == "OK{@notice(old self)}"
     } else {
       result == "ERR broken working={@working(:pumps)}"
     }
@@ -272,6 +278,11 @@ spec fn Session.end_of_wait(self, seconds: SeasonTime) -> Int {
 // The reply to a wait that began at `start` ends with this halt, and with any alarm that's new.
 spec fn Session.reports(self, reply: Str, halt: Halt?, start: SeasonTime) -> Bool {
   report.ends_wait(reply, halt, if @rig.now > start { @schedule.alarm(@rig.now) } else { none })
+}
+
+// What the reply to NEED, HEATERS or PUMPS ends with, given the session before it.
+spec fn Session.notice(self, before: Session) -> Str {
+  if before.pilot.legs_left() > 0 and @pilot.legs_left() == 0 { " auto=ended" } else { "" }
 }
 
 // The part that has to be working for a command, and how many of it.
