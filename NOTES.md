@@ -1,12 +1,7 @@
 # Notes
 
 ## Open questions
-- **What should NEED do while AUTO is on?** The ticket only says that a REEL carries on. AUTO's speeds
-  were chosen for the old figures, so carrying on could park the drill over a hole that isn't ready,
-  or whose deadline is earlier than AUTO said, against rule 5. So a NEED that changes either figure
-  ends AUTO and stops its reel, as a change to the plant does, and another AUTO plans for the new
-  figures. That goes for easier figures too, though the old plan would still do for those. Would you
-  rather that it carried on then?
+None.
 
 ## Rules that must always hold
 1. The drill is never pulled, or lowered, into a section narrower than its head.
@@ -28,6 +23,7 @@
 11. NEED takes no time, and never moves the head or changes the ice.
 12. If lifting the drill straight out would leave a ready hole, a new plan never parks more than 8 hours
     after that lift would.
+13. NEED, HEATERS and PUMPS say `auto=ended` exactly when they end AUTO.
 
 ## Other rules
 - Commands, and BREAK's part, may be in either case. A blank line gets no reply.

@@ -113,7 +113,7 @@ liters, flow in liters a minute, tension in newtons and temperatures in °C.
 | Command | What it does | Refusals |
 |-|-|-|
 | `HOLE depth width hours` | Starts again, with the plant off and no breakdowns, on a hole of 1 to 2800 m that has to stay `width` (1 to 2000) wide for a deployment of 1 to 240 hours. A connection begins with `HOLE 2450 450 24` | |
-| `NEED width hours` | Changes the present hole's width and hours, within `HOLE`'s limits, and replies with the `deadline` that `STATUS` would now give. The ice, the clock, the plant and the breakdowns are as they were, and a `REEL` carries on. If either figure changes while `AUTO` is on, that ends it and stops its reel, so send `AUTO` again. A plan that's being followed by hand is still for the old figures, so ask for another | |
+| `NEED width hours` | Changes the present hole's width and hours, within `HOLE`'s limits, and replies with the `deadline` that `STATUS` would now give. The ice, the clock, the plant and the breakdowns are as they were, and a `REEL` carries on. If either figure changes while `AUTO` is on, even to an easier one, that ends it and stops its reel. A plan that's being followed by hand is still for the old figures, so ask for another | |
 | `HEATERS n` | Runs 0 to 35 heaters of 125 kW | `broken` |
 | `PUMPS n` | Runs 0 to 4 pumps of 190 liters a minute | `broken` |
 | `REEL depth speed` | Starts the reel toward a depth, at 1 to 200 mm/s | `broken`, `resting`, `below_bottom` |
@@ -126,6 +126,9 @@ liters, flow in liters a minute, tension in newtons and temperatures in °C.
 | `READY` | Declares the hole ready, with the `deadline`, which is the last second at which lowering can begin | `drill_not_parked`, or `too_narrow` with the first `depth` that wouldn't last and the `width` that it would end at |
 | `BREAK part count from until` | Schedules a breakdown of 1 to 35 `heaters`, 1 to 4 `pumps` or 1 `reel`. They fail as the clock reaches `from`, and are repaired as it reaches `until`, which is later, and 8640000 at most | `past`, if `from` isn't later than now, or `too_many`, if 100 have yet to end |
 | `ESCAPE` | Says how long the head can stay where it is, if the reel stops now and no more heat arrives. `by` is the last second at which `REEL -1 200` could begin and reach the tower, and `depth` is where the head would be stopped if it began a second later. At depth 0 or above, the reply is `OK by=any` | `trapped`, if even now is too late, with the `depth` where it would be stopped |
+
+A `NEED`, `HEATERS` or `PUMPS` that changes anything under `AUTO` ends it and stops its reel. The reply
+then has a last field, `auto=ended`, and the drill stands still until it's sent `AUTO` or `REEL`.
 
 `STATUS` has the `time`, the head's `depth`, the `hose` that's paid out (as a depth), the reel's
 `speed` (negative going up), the `tension`, the tension of a freely `hanging` head, the `heaters`,
@@ -193,7 +196,7 @@ parts of a reply that are named here.
 | Deadline | The deadline is the last second at which such a deployment could begin. Every meter then does stay wide enough until it ends, through any commands but `HOLE`. That's for the width and hours that were set when the deadline was given. | |
 | Need | `NEED` sets the width and hours, and replies with the true deadline for them. It doesn't change the clock, the head, the hose, the ice, the fuel, the plant or the breakdowns. New figures end `AUTO` and stop its reel. Otherwise it leaves the reel and `AUTO` alone. | That the whole of `READY`'s reply is what it would be had `HOLE` given the figures. |
 | Plans | A client that follows a plan at once has no `REEL` refused and trips no interlock. It ends with a ready hole, at the plan's time, deadline and fuel. That's unless it changes the plant, the width or the hours, or a breakdown takes the reel or something that's running. While the reel works, there's always some plan if `STOP` and `REEL -1 200` would leave a ready hole, and a new one parks at most 8 hours after that lift would. | That there's a plan in any other case, when the plan is the lift itself, and that a plan is a good one (see below). |
-| AUTO | However the time is cut into waits, no interlock stops `AUTO`. It parks the drill at the time that it gave, with a ready hole and the deadline that it gave. That's unless the client ends it, or a breakdown takes the reel or something that's running. Meanwhile `PLAN` and `AUTO` never get `no_plan`, and don't change its course. | That setting the plant to what it already is doesn't end it. |
+| AUTO | However the time is cut into waits, no interlock stops `AUTO`. It parks the drill at the time that it gave, with a ready hole and the deadline that it gave. That's unless the client ends it, or a breakdown takes the reel or something that's running. Meanwhile `PLAN` and `AUTO` never get `no_plan`, and don't change its course. `NEED`, `HEATERS` and `PUMPS` say `auto=ended` exactly when they end it, and besides those only `STOP`, `REEL`, `HOLE` and `WAIT` can end it. | That setting the plant to what it already is doesn't end it, and that no other command has that field. |
 | Refusals | A command that's refused, even by `ERR busy`, changes nothing, and nor do `STATUS`, `PROFILE`, `PLAN`, `READY` and `ESCAPE`. Apart from `ERR busy`, `REEL` and `WAIT` are only refused for the reasons listed. | That a line with bad arguments changes nothing. |
 | The plant | `HEATERS` and `PUMPS` set what they say if that many are working, and leave the reel alone unless `AUTO` is on. | |
 | Breakdowns | A `BREAK` that gets `OK` is put on the schedule. No more heaters or pumps run than the schedule leaves working, and a broken reel never turns. A `WAIT` never runs past the beginning or end of a scheduled breakdown. Idle units fail first, and repairs restart nothing. | That `BREAK` keeps the earlier breakdowns, and is only refused for the reasons listed. How overlaps add up, which alarm sounds, and the `halt` when a breakdown ends `AUTO`. |

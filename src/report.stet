@@ -48,7 +48,15 @@ pub fn status(rig: Rig, legs_left: Size, schedule: Schedule) -> Text {
   ].join(" ")
 }
 
-pub fn need_set(rig: Rig) -> Text { "OK deadline={deadline_or_none(rig)}" }
+pub fn need_set(rig: Rig, ends_auto: Bool) -> Text {
+  "OK deadline={deadline_or_none(rig)}{auto_field(ends_auto)}"
+}
+
+pub fn plant_set(ends_auto: Bool) -> Text { "OK{auto_field(ends_auto)}" }
+
+fn auto_field(ends_auto: Bool) -> Str {
+  if ends_auto { " auto=ended" } else { "" }
+}
 
 fn deadline_or_none(rig: Rig) -> Text { rig.deadline().map(time => "{time}") else "none" }
 

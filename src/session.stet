@@ -234,11 +234,11 @@ pub fn Session.answer(edit self, command: Command) -> Text uses nothing {
   match command {
     :hole(job) => self = Session { rig: Rig.new(job) }
     :need(width, deployment) => {
-      @set_need(width, deployment)
-      return report.need_set(@rig)
+      ends_auto = @set_need(width, deployment)
+      return report.need_set(@rig, ends_auto)
     }
-    :heaters(count) => @set_plant(Plant { ..@rig.plant, heaters: count })
-    :pumps(count) => @set_plant(Plant { ..@rig.plant, pumps: count })
+    :heaters(count) => return report.plant_set(@set_plant(Plant { ..@rig.plant, heaters: count }))
+    :pumps(count) => return report.plant_set(@set_plant(Plant { ..@rig.plant, pumps: count }))
     :reel(motion) => {
       @rig.reel(motion) catch refusal { return "ERR {refusal.name}" }
       @pilot = Pilot.idle()
@@ -306,19 +306,24 @@ fn Session.stop(edit self) {
   @pilot = Pilot.idle()
 }
 
-// The pilot's speeds are only right for the plant that they were planned with.
-fn Session.set_plant(edit self, plant: Plant) {
+// The pilot's speeds are only right for the plant that they were planned with. Returns true if
+// this ends AUTO.
+fn Session.set_plant(edit self, plant: Plant) -> Bool {
   proved require plant.heaters <= @working(:heaters) and plant.pumps <= @working(:pumps)
 
-  if plant != @rig.plant and @pilot.legs_left() > 0 { @stop() }
+  ends_auto = plant != @rig.plant and @pilot.legs_left() > 0
+  if ends_auto { @stop() }
   @rig.plant = plant
+  ends_auto
 }
 
 // Nor are they right for any width or deployment but the ones that they were planned for.
-fn Session.set_need(edit self, width: RequiredWidth, deployment: SeasonTime) {
+fn Session.set_need(edit self, width: RequiredWidth, deployment: SeasonTime) -> Bool {
   is_changed = width != @rig.job.width or deployment != @rig.job.deployment
-  if is_changed and @pilot.legs_left() > 0 { @stop() }
+  ends_auto = is_changed and @pilot.legs_left() > 0
+  if ends_auto { @stop() }
   @rig.set_need(width, deployment)
+  ends_auto
 }
 
 fn Session.wait(edit self, seconds: SeasonTime) -> Text {

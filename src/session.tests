@@ -742,6 +742,18 @@ test "breakdowns do just what a plain model says, and give nothing away" (mishap
   }
 }
 
+test "only a NEED, HEATERS or PUMPS that ends AUTO has the field `auto`" (mishaps: List<Mishap>) {
+  var session = Session.new()
+  _ = session.say("HOLE 3 400 1\nPUMPS 3\nHEATERS 25\nAUTO")
+  for mishap in mishaps.first_items(30) {
+    was_on = session.gauges("legs") != "0"
+    reply = session.say(mishap.line(session.rig.now))
+    has_ended = was_on and session.gauges("legs") == "0"
+    expect reply.contains("auto=")
+      == (has_ended and mishap is :need(_, _) | :heaters(_) | :pumps(_))
+  }
+}
+
 // The twin is never sent NEED. It's worked by hand, since AUTO would drill the two differently.
 test "after NEED, a session is just as if HOLE had given the figures" (
   mishaps: List<Mishap>,
