@@ -20,12 +20,29 @@ test "commands are answered in order, and blank lines are skipped" with scenario
   })
 }
 
-test "a bad argument keeps the connection, and an unknown command closes it" with scenarios {
+test "a bad argument keeps the connection" with scenarios {
   with_server(() => {
     expect send("a", "PUMPS 9\nPUMPS 1\n") == "ERR usage PUMPS count(0..4)\nOK\n"
     expect send("a", "PUMPS 9\nSTATUS\n").contains(" pumps=1 ")
+  })
+}
 
-    reply = write_bytes("a", "DIG\nSTATUS\n", 1s)
+test "a typing slip doesn't lose the hole" with scenarios {
+  with_server(() => {
+    _ = send("a", "HOLE 200 450 24\nPUMPS 4\nHEATERS 35\nAUTO\nWAIT 3000\n")
+    expect send("a", "WIAT 86400\n") == "ERR unknown_command\n"
+    expect send("a", "WAIT 86400\n") == "OK time=9138 depth=-1 halt=arrived\n"
+    expect send("a", "REDY\n") == "ERR unknown_command\n"
+    expect send("a", "READY\n") == "OK time=9138 deadline=15629 fuel=1391.0\n"
+  })
+}
+
+test "an unknown command closes a connection that has had no OK" with scenarios {
+  with_server(() => {
+    expect send("a", "PUMPS 1\n") == "OK\n"  // Another client's doesn't count.
+    expect send("b", "PUMPS 9\n") == "ERR usage PUMPS count(0..4)\n"
+
+    reply = write_bytes("b", "REDY\nSTATUS\n", 1s)
     expect reply.bytes() == "ERR unknown_command\n"
     expect reply.is_closed()
   })
