@@ -48,6 +48,50 @@ test "an unknown command closes a connection that has had no OK" with scenarios 
   })
 }
 
+// Lines that get OK, that are refused, that have bad arguments, and that aren't commands.
+table Line | text: Str {
+  hole     | "HOLE 2 450 1"
+  pumps    | "PUMPS 4"
+  heaters  | "HEATERS 35"
+  auto     | "AUTO"
+  wait     | "WAIT 20"
+  ready    | "READY"
+  too_deep | "REEL 2800 1"
+  too_many | "PUMPS 9"
+  slip     | "STAUTS"
+  request  | "GET / HTTP/1.1"
+}
+
+type Lines = List<Line> where it.size <= 12
+
+test "once a line has got OK, no unknown command closes the connection or changes the drill" (
+  lines: Lines,
+  noise: List<u8>,
+) with scenarios {
+  with_server(() => {
+    expect send("a", "\n") == ""  // The listener itself would drop an HTTP request that came first.
+
+    // This session is only given the commands.
+    var model = Session.new(), has_had_ok = false
+    for line in lines {
+      expected = model.answer(protocol.parse(line.text)) catch e { "ERR {e.reply()}" }
+      reply = write_bytes("a", "{line.text}\n", 1s)
+      expect reply.bytes() == "{expected}\n"
+      expect reply.is_closed() == (expected == "ERR unknown_command" and not has_had_ok)
+      if reply.is_closed() { return }
+      if expected.starts_with("OK") { has_had_ok = true }
+    }
+
+    status = "{model.answer(:status)}\n"
+    expect send("a", "STATUS\n") == status
+
+    unknown = concat(["?".bytes, noise.first_items(255).filter(byte => byte != '\n'), "\n".bytes])
+    refusal = write_bytes("a", unknown, 1s)
+    expect refusal.bytes() == "ERR unknown_command\n" and not refusal.is_closed()
+    expect send("a", "STATUS\n") == status
+  })
+}
+
 test "an argument that isn't UTF-8 is just a bad argument" with scenarios {
   with_server(() => {
     expect send("a", "PUMPS 3\n") == "OK\n"
