@@ -24,6 +24,7 @@ None.
 12. If lifting the drill straight out would leave a ready hole, a new plan never parks more than 8 hours
     after that lift would.
 13. NEED, HEATERS and PUMPS say `auto=ended` exactly when they end AUTO.
+14. Once a command of mine has got OK, an unknown command never costs me my drill, or changes it.
 
 ## Other rules
 - Commands, and BREAK's part, may be in either case. A blank line gets no reply.

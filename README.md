@@ -136,9 +136,11 @@ then has a last field, `auto=ended`, and the drill stands still until it's sent 
 `deadline` if no more heat arrived (or `none`), the `legs` that AUTO has left, and the
 `broken_heaters`, `broken_pumps` and `broken_reel` that are out now.
 
-Bad arguments get `ERR usage`. Under overload, plans and long waits take turns, and one that the
-server drops, as it may when it shuts down, gets `ERR busy`. The server closes the connection after
-`ERR unknown_command`, `ERR line_too_long` (over 256 bytes), `ERR full` (too many clients), an hour
+Bad arguments get `ERR usage`, and an unknown command gets `ERR unknown_command`. Under overload, plans
+and long waits take turns, and one that the server drops, as it may when it shuts down, gets `ERR busy`.
+
+The server closes the connection after `ERR unknown_command` only if no command on it has yet got `OK`.
+It also closes it after `ERR line_too_long` (over 256 bytes), `ERR full` (too many clients), an hour
 of silence, a minute of silence in the middle of a line, or a minute in which it can't send because
 the client isn't reading. A last line with no newline is ignored.
 
@@ -220,6 +222,7 @@ parts of a reply that are named here.
 - That no command panics or runs too long, since the proofs only cover commands that finish. The tests
   use generated commands, and the largest holes and waits.
 - The physical formulas and the fuel.
-- Reading and parsing lines, sending replies, the timeouts, and what a full server does.
+- Reading and parsing lines, sending replies, the timeouts, and what a full server does. That includes
+  keeping the connection and the drill through an unknown command.
 - That clients don't affect each other. The compiler does check that carrying out a command uses
   nothing but that client's drill.

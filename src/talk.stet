@@ -19,7 +19,7 @@ pub const options: listener.Options = listener.Options {
 }
 
 pub fn handle_connection(edit connection: listener.Connection) {
-  var session = Session.new()
+  var session = Session.new(), has_had_ok = false
   loop {
     connection.mark_idle()  // A shutdown doesn't wait for a connection that is between requests.
     line = connection.read_line(max_line_size)
@@ -28,12 +28,14 @@ pub fn handle_connection(edit connection: listener.Connection) {
     command = protocol.parse(line) catch e {
       connection.send("ERR {e.reply()}\n")
 
-      // The client may be speaking some other protocol.
-      if e is :unknown_command { return }
+      // Until a command has worked, the client may be speaking some other protocol.
+      if e is :unknown_command and not has_had_ok { return }
       continue
     }
 
-    connection.send("{answer(edit connection, edit session, command)}\n")
+    reply = answer(edit connection, edit session, command)
+    if reply.starts_with("OK") { has_had_ok = true }
+    connection.send("{reply}\n")
   }
 }
 
