@@ -1,7 +1,9 @@
 # Notes
 
 ## Open questions
-None.
+- **Should an HTTP request get a reply?** The ticket has a first line of `GET / HTTP/1.1` get
+  `ERR unknown_command` and a close, and calls that today's behavior, but the server used to close with
+  no reply. It now replies, as the ticket's case says. Would you rather that it stayed silent?
 
 ## Rules that must always hold
 1. The drill is never pulled, or lowered, into a section narrower than its head.
@@ -28,6 +30,8 @@ None.
 
 ## Other rules
 - Commands, and BREAK's part, may be in either case. A blank line gets no reply.
+- A connection that begins as TLS or STUN does is closed with no reply.
+- A line of over 256 bytes closes the connection whatever it says, even after an OK.
 - A resting head can't be lowered, but it can be lifted, since that's how to get off the ice.
 - A halted reel stays stopped until it's commanded again. A resting head still sinks by its slack
   when the ice under it melts.

@@ -48,6 +48,34 @@ test "an unknown command closes a connection that has had no OK" with scenarios 
   })
 }
 
+test "an HTTP request is an unknown command, so its body is never read" with scenarios {
+  with_server(() => {
+    request = each("GET / HTTP/1.1\n", "POST / HTTP/1.1\r\nHost: drill\r\n\r\nSTATUS\n")
+    reply = write_bytes("a", request, 1s)
+    expect reply.bytes() == "ERR unknown_command\n"
+    expect reply.is_closed()
+  })
+}
+
+const tls_hello: List<u8> = [0x16, 3, 1, 0, 80, 1, 0, 0, 76, 3, 3]
+const stun_request: List<u8> = [0, 1, 0, 0, 0x21, 0x12, 0xa4, 0x42, 1, 2, 3, 4]
+
+test "TLS and STUN are turned away at once, though they send no newline" with scenarios {
+  with_server(() => {
+    reply = write_bytes("a", each(tls_hello, stun_request), 1s)
+    expect reply.bytes().is_empty() and reply.is_closed()
+  })
+}
+
+test "a client may take an hour over its first command too" with scenarios {
+  with_server(() => {
+    expect send("a", "") == ""
+    (delay, is_closed) = each((59m, false), (61m, true))
+    wait(delay)
+    expect write_bytes("a", "", 1s).is_closed() == is_closed
+  })
+}
+
 // Lines that get OK, that are refused, that have bad arguments, and that aren't commands.
 table Line | text: Str {
   hole     | "HOLE 2 450 1"
@@ -69,8 +97,6 @@ test "once a line has got OK, no unknown command closes the connection or change
   noise: List<u8>,
 ) with scenarios {
   with_server(() => {
-    expect send("a", "\n") == ""  // The listener itself would drop an HTTP request that came first.
-
     // This session is only given the commands.
     var model = Session.new(), has_had_ok = false
     for line in lines {

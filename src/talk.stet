@@ -16,9 +16,20 @@ pub const options: listener.Options = listener.Options {
   limits: tasks.Limits { cpu: :per_slice(10s), memory: 8 << 20 },
   files_per_connection: 0,
   memory_per_connection: 256 << 10,
+  // An HTTP request is an unknown command, which the listener would drop with no reply.
+  http: true,
+}
+
+// These begin with no line to refuse, and would wait for a reply.
+fn is_tls_or_stun(first_bytes: [u8]) -> Bool {
+  first_bytes.be16(0) == 0x1603 or first_bytes.be32(4) == 0x2112_a442
 }
 
 pub fn handle_connection(edit connection: listener.Connection) {
+  connection.mark_idle()
+  connection.fill_buffer()
+  if is_tls_or_stun(connection.buffered()) { return }
+
   var session = Session.new(), has_had_ok = false
   loop {
     connection.mark_idle()  // A shutdown doesn't wait for a connection that is between requests.
