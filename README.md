@@ -179,9 +179,22 @@ and not for planning a real hole.
   - `HOLE 3 1285 171`, 3 pumps and 8 heaters, by also pausing at the surface.
   - `HOLE 1 2000 24`, 4 pumps and 1 heater, by pausing for longer than a plan's 6 hours.
 - **A plan is the first that's found, and not always the quickest.** At 1 to 3 mm/s a whole step of
-  speed matters. `HOLE 344 1272 60` with 4 pumps takes 18% longer with 12 heaters than with 11. A
-  client that follows a plan by hand and asks again partway can get one that ends 24% later, or
-  rarely none.
+  speed matters. `HOLE 344 1272 60` with 4 pumps takes 18% longer with 12 heaters than with 11.
+- **A plan that's made down the hole can be far slower than it need be.** Neither of these costs has a
+  bound. When such a plan looks slow, try lifting the drill out with `REEL -1 200`, and asking for a new
+  plan from the tower.
+  - Asking again partway, after `STOP` or while following a plan by hand, can get a plan that ends
+    later, or rarely none. `HOLE 131 1089 24` with 1 pump and 23 heaters parks at 97570 under `AUTO`.
+    After `WAIT 11426` and `STOP`, `AUTO` parks at 150311, which is 54% later.
+  - A plan never lifts the drill out to start again, even where that's quicker. After
+    `HOLE 2220 450 137`, 4 pumps, 35 heaters, `AUTO`, `WAIT 153132` and `HEATERS 20`, `PLAN` parks at
+    2101920. After `REEL -1 200` and `WAIT 86400`, `AUTO` parks at 954719, which is 13 days sooner.
+- **A plan can leave only seconds before its deadline,** so compare its `deadline` with its `parked`.
+  After `HOLE 200 450 24`, 4 pumps, 35 heaters, `AUTO`, `WAIT 8750`, `STOP` and `WAIT 6495`, `AUTO` gets
+  `parked=15625 deadline=15629`.
+- **A plan that would end in the season's last half hour or so can be missed.** After `HOLE 200 450 24`,
+  `WAIT 8629300`, 4 pumps and 35 heaters, `AUTO` gets `no_plan`. That hole's usual plan, followed by hand,
+  leaves it ready with 26 minutes of the season left.
 - **Clients have no limit on their share of the processor.** While 100 connections each waited out a
   season, another's `PLAN` took 12 s on 4 cores, though its short commands weren't held up.
 

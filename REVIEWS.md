@@ -1,4 +1,6 @@
 # Reviews
+Each review describes the commit that it names. Both bugs below have since been fixed, and so have the
+silent stop and the mistyped command. README.md has the gaps that remain.
 
 ## 2027-01-09, after NEED (3f6a3cc)
 One bug was found, in the plans. No safety rule was broken, and nothing panicked.

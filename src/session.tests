@@ -162,7 +162,8 @@ fn Session.follow(edit self, plan: Str) -> Text {
   _ = @say("STOP")
   for leg in plan.lines()[1..] {
     reel = "REEL {field(leg, "to")} {field(leg, "speed")}"
-    expect @say("WAIT {field(leg, "wait")}\n{reel}\nWAIT 99999").ends_with("halt=arrived")
+    expect @say("WAIT {field(leg, "wait")}\n{reel}") == "OK"
+    expect @say("WAIT {min(99_999, @rig.seconds_left())}").ends_with("halt=arrived")
   }
 
   @say("READY")
@@ -636,6 +637,37 @@ test "HEATERS and PUMPS say when they end AUTO, and STOP doesn't" {
   expect session.say("AUTO\nSTOP") == "OK"
   expect session.say("REEL 100 50\nHEATERS 20") == "OK"
   expect session.gauges("speed") == "-50"
+}
+
+// These four keep the figures in README.md's known limits true.
+test "asking again partway can end 54% later" {
+  var session = Session.new()
+  expect field(session.say("HOLE 131 1089 24\nPUMPS 1\nHEATERS 23\nAUTO"), "parked") == "97570"
+  plan = session.say("WAIT 11426\nSTOP\nAUTO")
+  expect field(plan, "parked") == "150311"
+  expect session.say("WAIT 999999\nREADY") == "OK time={outcome(plan)}"
+}
+
+test "a plan from down the hole can take 13 days longer than lifting out and planning afresh" {
+  var session = Session.new()
+  slow = session.say("HOLE 2220 450 137\n{full_power}\nAUTO\nWAIT 153132\nHEATERS 20\nPLAN")
+  expect field(slow, "parked") == "2101920"
+  afresh = session.say("REEL -1 200\nWAIT 86400\nAUTO")
+  expect field(afresh, "parked") == "954719"
+  expect session.say("WAIT 999999\nREADY") == "OK time={outcome(afresh)}"
+}
+
+test "a plan can leave 4 seconds before its deadline" {
+  var session = Session.new()
+  plan = session.say("HOLE 200 450 24\n{full_power}\nAUTO\nWAIT 8750\nSTOP\nWAIT 6495\nAUTO")
+  expect plan.contains(" parked=15625 deadline=15629 ")
+}
+
+test "a plan that would end 26 minutes before the season does can be missed" {
+  var session = Session.new()
+  usual = session.say("HOLE 200 450 24\n{full_power}\nPLAN")
+  expect session.say("HOLE 200 450 24\nWAIT 8629300\n{full_power}\nAUTO") == "ERR no_plan"
+  expect session.follow(usual).starts_with("OK time={units.season - 26 * 60 - 2} ")
 }
 
 // The rules for breakdowns, a second at a time. Its session is never told of one, so a reply that
