@@ -1,6 +1,6 @@
 // These tests run the real main on a simulated network and clock.
 import tasks
-import server/scenarios { checkpoint, close, send_sigterm, wait, write_bytes }
+import server/scenarios { checkpoint, close, send_sigterm, wait, write_bytes, write_bytes_until }
 import ./protocol
 import ./session { Session }
 
@@ -12,6 +12,28 @@ fn with_server(scenario: fn()) {
 fn send(connection: Str, text: Str) -> Text {
   write_bytes(connection, text, 1s).bytes().utf8_lossy()
 }
+
+// What a client has heard, and whether the server has closed its connection.
+data Outcome { heard: Text, is_closed: Bool }
+
+const turned_away = Outcome { heard: "", is_closed: true }
+
+// Sends the pieces a tenth of a second apart on a new connection, and listens for a second more.
+fn send_pieces(pieces: [List<u8>]) -> Outcome {
+  var heard = ""
+  for piece in pieces {
+    reply = write_bytes("a", piece, 100ms)
+    heard.add(reply.bytes().utf8_lossy())
+    if reply.is_closed() { return Outcome { heard, is_closed: true } }
+  }
+
+  last = write_bytes_until("a", "", 900ms, reply => reply.is_closed())
+  Outcome { heard: heard + last.bytes().utf8_lossy(), is_closed: last.is_closed() }
+}
+
+fn cut_in_two(bytes: [u8], at: Int) -> List<List<u8>> { [copy bytes[..at], copy bytes[at..]] }
+
+fn one_by_one(bytes: [u8]) -> List<List<u8>> { bytes.map(byte => [byte]) }
 
 test "commands are answered in order, and blank lines are skipped" with scenarios {
   with_server(() => {
@@ -64,6 +86,29 @@ test "TLS and STUN are turned away at once, though they send no newline" with sc
   with_server(() => {
     reply = write_bytes("a", each(tls_hello, stun_request), 1s)
     expect reply.bytes().is_empty() and reply.is_closed()
+  })
+}
+
+test "TLS and STUN are turned away when they come in pieces" with scenarios {
+  with_server(() => {
+    pieces = each(
+      cut_in_two(tls_hello, 1),
+      one_by_one(tls_hello),
+      cut_in_two(concat([tls_hello, "\n".bytes]), 1),
+      cut_in_two(stun_request, 4),
+      one_by_one(stun_request),
+    )
+    expect send_pieces(pieces) == turned_away
+  })
+}
+
+// This is TURN's Connect request, whose type ends in a newline's byte.
+const stun_connect: List<u8> = [0, 0x0a, 0, 8, 0x21, 0x12, 0xa4, 0x42, 1, 2, 3, 4]
+const tls_hello_of_522: List<u8> = [0x16, 3, 1, 2, 0x0a, 1, 0, 2, 6, 3, 3]
+
+test "a newline's byte in a TLS or STUN header doesn't make it a line" with scenarios {
+  with_server(() => {
+    expect send_pieces(one_by_one(each(stun_connect, tls_hello_of_522))) == turned_away
   })
 }
 
