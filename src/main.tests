@@ -35,6 +35,17 @@ fn cut_in_two(bytes: [u8], at: Int) -> List<List<u8>> { [copy bytes[..at], copy 
 
 fn one_by_one(bytes: [u8]) -> List<List<u8>> { bytes.map(byte => [byte]) }
 
+// Starts a new piece at each of these offsets.
+fn cut_at(bytes: [u8], offsets: [u8]) -> List<List<u8>> {
+  var pieces: List<List<u8>> = [[]]
+  for offset, byte in bytes {
+    if offsets.any(cut => Int(cut) == offset) { pieces.push([]) }
+    pieces[pieces.size - 1].push(byte)
+  }
+
+  pieces
+}
+
 test "commands are answered in order, and blank lines are skipped" with scenarios {
   with_server(() => {
     expect send("a", "PUMPS 4\r\n\nHEATERS 35\n") == "OK\nOK\n"
@@ -109,6 +120,37 @@ const tls_hello_of_522: List<u8> = [0x16, 3, 1, 2, 0x0a, 1, 0, 2, 6, 3, 3]
 test "a newline's byte in a TLS or STUN header doesn't make it a line" with scenarios {
   with_server(() => {
     expect send_pieces(one_by_one(each(stun_connect, tls_hello_of_522))) == turned_away
+  })
+}
+
+type TlsMinorVersion = u8 where it <= 4
+type StunClassAndMethod = u8 where it <= 3
+
+// The fields that vary in each protocol's header. Over TCP, STUN may have its size in front.
+type Greeting =
+  | tls(minor: TlsMinorVersion, size_high: u8, size_low: u8)
+  | stun(type_high: StunClassAndMethod, type_low: u8, size_low: u8)
+  | framed_stun(size_low: u8)
+
+fn Greeting.bytes(self) -> List<u8> {
+  match self {
+    :tls(minor, high, low) => [0x16, 3, minor, high, low, 1, 0, high, low -% 4, 3, 3]
+    :stun(high, low, size) => [high, low, 0, size, 0x21, 0x12, 0xa4, 0x42]
+    :framed_stun(size) => [0, size +% 20, 0, 1, 0, size, 0x21, 0x12, 0xa4, 0x42]
+  }
+}
+
+test "any greeting is turned away, however it's cut, and no command after it is answered" (
+  greeting: Greeting,
+  offsets: List<u8>,
+  has_command: Bool,
+) with scenarios {
+  with_server(() => {
+    bytes = concat([greeting.bytes(), if has_command { "\nPUMPS 1\n" } else { "" }])
+    for pieces in [[bytes], cut_at(bytes, offsets), one_by_one(bytes)] {
+      expect send_pieces(pieces) == turned_away
+      close("a")
+    }
   })
 }
 
