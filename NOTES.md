@@ -30,7 +30,7 @@
 
 ## Other rules
 - Commands, and BREAK's part, may be in either case. A blank line gets no reply.
-- A connection that begins as TLS or STUN does is closed with no reply.
+- A connection that begins as TLS or STUN does is closed with no reply, even if it comes in pieces.
 - A line of over 256 bytes closes the connection whatever it says, even after an OK.
 - A resting head can't be lowered, but it can be lifted, since that's how to get off the ice.
 - A halted reel stays stopped until it's commanded again. A resting head still sinks by its slack

@@ -154,6 +154,39 @@ test "any greeting is turned away, however it's cut, and no command after it is 
   })
 }
 
+test "any other first line is answered, whole or in pieces" with scenarios {
+  with_server(() => {
+    refused = Outcome { heard: "ERR unknown_command\n", is_closed: true }
+    (line, outcome) = each(
+      ("REDY\n", refused),
+      ("SSH-2.0-x\r\n", refused),
+      ("\u{16}\n", refused),
+      ("\u{0}\n", refused),
+      ("\u{0}\u{1}\u{2}\nPUMPS 1\n", refused),
+      ("PUMPS 1\n", Outcome { heard: "OK\n", is_closed: false }),
+    )
+    expect send_pieces(each([copy line.bytes], one_by_one(line))) == outcome
+  })
+}
+
+test "what follows an OK isn't screened, even where a STUN header would have its cookie"
+    with scenarios {
+  with_server(() => {
+    bytes = concat(["STOP\r\n".bytes, stun_request[4..], "\n".bytes])
+    outcome = send_pieces(each([bytes], one_by_one(bytes)))
+    expect outcome == Outcome { heard: "OK\nERR unknown_command\n", is_closed: false }
+  })
+}
+
+test "a client may pause for a minute in its first line too" with scenarios {
+  with_server(() => {
+    expect send("a", "PUM") == ""
+    (delay, is_closed) = each((55s, false), (65s, true))
+    wait(delay)
+    expect write_bytes("a", "", 1s).is_closed() == is_closed
+  })
+}
+
 test "a client may take an hour over its first command too" with scenarios {
   with_server(() => {
     expect send("a", "") == ""

@@ -6,6 +6,8 @@ import ./plant { Heaters, Pumps }
 import ./rig { Job }
 import ./units { Depth, SeasonTime, max_meters, micrometers_per_millimeter }
 
+pub const max_line_size = 256
+
 const max_width_millimeters = 2000
 const max_deployment_hours = 240
 

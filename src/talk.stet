@@ -3,10 +3,12 @@ import cores
 import net
 import tasks
 import server/listener
-import ./protocol { Command }
+import ./opening
+import ./protocol { Command, max_line_size }
 import ./session { Session }
 
-const max_line_size = 256
+// How long a line that could be the start of a STUN header waits for each further piece.
+const stun_pause = 500ms
 
 pub const options: listener.Options = listener.Options {
   // The drill is lost with its connection, so leave time to sit in a debugger.
@@ -16,19 +18,11 @@ pub const options: listener.Options = listener.Options {
   limits: tasks.Limits { cpu: :per_slice(10s), memory: 8 << 20 },
   files_per_connection: 0,
   memory_per_connection: 256 << 10,
-  // An HTTP request is an unknown command, which the listener would drop with no reply.
-  http: true,
-}
-
-// These begin with no line to refuse, and would wait for a reply.
-fn is_tls_or_stun(first_bytes: [u8]) -> Bool {
-  first_bytes.be16(0) == 0x1603 or first_bytes.be32(4) == 0x2112_a442
+  http: true,  // This turns the listener's screen off, since opening.stet does that job.
 }
 
 pub fn handle_connection(edit connection: listener.Connection) {
-  connection.mark_idle()
-  connection.fill_buffer()
-  if is_tls_or_stun(connection.buffered()) { return }
+  if speaks_other_protocol(edit connection) { return }
 
   var session = Session.new(), has_had_ok = false
   loop {
@@ -48,6 +42,27 @@ pub fn handle_connection(edit connection: listener.Connection) {
     if reply.starts_with("OK") { has_had_ok = true }
     connection.send("{reply}\n")
   }
+}
+
+// Waits for enough of the first bytes to tell, and leaves them all to be read.
+fn speaks_other_protocol(edit connection: listener.Connection) -> Bool {
+  connection.mark_idle()
+  loop {
+    match opening.judge(connection.buffered()) {
+      :other_protocol => return true
+      :lines => return false
+      :unfinished => connection.fill_buffer()
+      :line_or_stun => if not has_sent_more(edit connection) { return false }
+    }
+  }
+}
+
+fn has_sent_more(edit connection: listener.Connection) -> Bool {
+  connection.read_timeout = stun_pause
+  had = connection.buffered_size()
+  connection.fill_buffer() catch :idle | :closed | :draining {}
+  connection.read_timeout = options.read_timeout
+  connection.buffered_size() > had
 }
 
 fn answer(edit connection: listener.Connection, edit session: Session, command: Command) -> Text {

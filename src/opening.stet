@@ -1,0 +1,35 @@
+// Tells from a connection's first bytes whether its client is speaking some other protocol.
+//
+// The listener's own screen won't do. It never waits to find out, so a greeting that comes in
+// pieces can get a reply first, and it can take the line after a STOP for the rest of a STUN
+// header.
+import ./protocol { max_line_size }
+
+const tls_handshake = 0x1603
+const stun_cookie = 0x2112_a442
+
+// This is up to the end of the cookie, with the two bytes of size that may come first over TCP.
+const stun_header_size = 10
+
+// More bytes never change either of the first two.
+pub type Opening =
+  | other_protocol
+  | lines  // They're to be read as commands, though they may not be good ones.
+  | unfinished
+  | line_or_stun  // It's a whole line, unless its newline is just a byte of a STUN header.
+
+pub fn judge(bytes: [u8]) -> Opening {
+  (line, rest) = bytes.cut('\n')
+
+  // Every STUN message in use starts with one of these bytes, and no command does.
+  may_be_stun = bytes.first() is some(0..=3)
+  if is_tls_or_stun(if may_be_stun { bytes } else { line }) { return :other_protocol }
+
+  if line.size > max_line_size { return :lines }
+  if rest is none { return :unfinished }
+  if may_be_stun and bytes.size < stun_header_size { :line_or_stun } else { :lines }
+}
+
+fn is_tls_or_stun(header: [u8]) -> Bool {
+  header.be16(0) == tls_handshake or header.be32(4) == stun_cookie or header.be32(6) == stun_cookie
+}
