@@ -81,12 +81,22 @@ test "an unknown command closes a connection that has had no OK" with scenarios 
   })
 }
 
-test "an HTTP request is an unknown command, so its body is never read" with scenarios {
+test "an HTTP request is turned away, even if its method is a command" with scenarios {
   with_server(() => {
-    request = each("GET / HTTP/1.1\n", "POST / HTTP/1.1\r\nHost: drill\r\n\r\nSTATUS\n")
-    reply = write_bytes("a", request, 1s)
-    expect reply.bytes() == "ERR unknown_command\n"
-    expect reply.is_closed()
+    request = each(
+      "GET / HTTP/1.1\n",
+      "GET / HTTP/1.1\r\n",
+      "POST / HTTP/1.1\r\nHost: drill\r\n\r\nSTATUS\n",
+      "STOP / HTTP/1.1\r\nHost: drill\r\n\r\nPUMPS 1\n",
+    )
+    expect send_pieces(each([copy request.bytes], one_by_one(request))) == turned_away
+  })
+}
+
+test "an HTTP request is turned away, however long its URL" with scenarios {
+  with_server(() => {
+    request = "GET /{"a".repeat(each(242, 243, 252, 300, 7986, 7987, 20_000))} HTTP/1.1\r\n"
+    expect send_pieces(cut_in_two(request, each(1, 257, request.size - 1))) == turned_away
   })
 }
 
@@ -169,6 +179,18 @@ test "any other first line is answered, whole or in pieces" with scenarios {
   })
 }
 
+test "after an OK, another protocol is just an unknown command" with scenarios {
+  with_server(() => {
+    expect send("a", "PUMPS 3\n") == "OK\n"
+    for line in [copy "GET / HTTP/1.1".bytes, tls_hello, stun_request] {
+      reply = write_bytes("a", concat([line, "\n".bytes]), 1s)
+      expect reply.bytes() == "ERR unknown_command\n" and not reply.is_closed()
+    }
+
+    expect send("a", "STATUS\n").contains(" pumps=3 ")
+  })
+}
+
 test "what follows an OK isn't screened, even where a STUN header would have its cookie"
     with scenarios {
   with_server(() => {
@@ -219,7 +241,12 @@ test "once a line has got OK, no unknown command closes the connection or change
   with_server(() => {
     // This session is only given the commands.
     var model = Session.new(), has_had_ok = false
-    for line in lines {
+    for index, line in lines {
+      if index == 0 and line is :request {
+        expect send_pieces([copy "{line.text}\n".bytes]) == turned_away
+        return
+      }
+
       expected = model.answer(protocol.parse(line.text)) catch e { "ERR {e.reply()}" }
       reply = write_bytes("a", "{line.text}\n", 1s)
       expect reply.bytes() == "{expected}\n"
