@@ -1,7 +1,7 @@
 // These tests run the real main on a simulated network and clock.
 import tasks
 import server/scenarios { checkpoint, close, send_sigterm, wait, write_bytes, write_bytes_until }
-import ./protocol
+import ./protocol { Verb }
 import ./session { Session }
 
 fn with_server(scenario: fn()) {
@@ -136,14 +136,32 @@ test "a newline's byte in a TLS or STUN header doesn't make it a line" with scen
 type TlsMinorVersion = u8 where it <= 4
 type StunClassAndMethod = u8 where it <= 3
 
+type Target = path(padding: u8) | url(padding: u8) | server | authority(padding: u8)
+
+fn Target.text(self) -> Text {
+  match self {
+    :path(padding) => "/{"a".repeat(padding)}"
+    :url(padding) => "http://drill/{"a".repeat(padding)}"
+    :server => "*"
+    :authority(padding) => "{"a".repeat(padding)}.drill:443"
+  }
+}
+
 // The fields that vary in each protocol's header. Over TCP, STUN may have its size in front.
 type Greeting =
+  | http(method: Verb?, target: Target, has_cr: Bool)
   | tls(minor: TlsMinorVersion, size_high: u8, size_low: u8)
   | stun(type_high: StunClassAndMethod, type_low: u8, size_low: u8)
   | framed_stun(size_low: u8)
 
 fn Greeting.bytes(self) -> List<u8> {
   match self {
+    :http(verb, target, has_cr) => {
+      named = verb.map(command => command.name.upper_ascii()) else "OPTIONS"
+      method = if target is :authority(_) { "CONNECT" } else { named }
+      end = if has_cr { "\r\n" } else { "\n" }
+      copy "{method} {target.text()} HTTP/1.1{end}".bytes
+    }
     :tls(minor, high, low) => [0x16, 3, minor, high, low, 1, 0, high, low -% 4, 3, 3]
     :stun(high, low, size) => [high, low, 0, size, 0x21, 0x12, 0xa4, 0x42]
     :framed_stun(size) => [0, size +% 20, 0, 1, 0, size, 0x21, 0x12, 0xa4, 0x42]
