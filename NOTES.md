@@ -1,9 +1,12 @@
 # Notes
 
 ## Open questions
-- **Should an HTTP request get a reply?** The ticket has a first line of `GET / HTTP/1.1` get
-  `ERR unknown_command` and a close, and calls that today's behavior, but the server used to close with
-  no reply. It now replies, as the ticket's case says. Would you rather that it stayed silent?
+- **How long should a first line wait, if it could be the start of a STUN message?** The bytes `00 0a`
+  begin TURN's Connect request, which gets no reply, and are also a whole unknown command, which gets
+  one. Such a line, of at most 9 bytes and starting with a byte from 0 to 3, now waits half a second for
+  each further piece, and then gets `ERR unknown_command` and a close. So a STUN message that stalls for
+  longer, between a byte `0a` and the end of its cookie, gets that reply too. That's the one exception
+  to rule 15. Would you rather that those lines never got a reply?
 
 ## Rules that must always hold
 1. The drill is never pulled, or lowered, into a section narrower than its head.
@@ -26,11 +29,18 @@
 12. If lifting the drill straight out would leave a ready hole, a new plan never parks more than 8 hours
     after that lift would.
 13. NEED, HEATERS and PUMPS say `auto=ended` exactly when they end AUTO.
-14. Once a command of mine has got OK, an unknown command never costs me my drill, or changes it.
+14. Once a command of mine has got OK, an unknown command never costs me my drill, or changes it, even
+    one that looks like another protocol.
+15. A connection that begins as HTTP, TLS or STUN is closed with no reply, however its first bytes are
+    cut into pieces, and nothing on it is carried out.
 
 ## Other rules
 - Commands, and BREAK's part, may be in either case. A blank line gets no reply.
-- A connection that begins as TLS or STUN does is closed with no reply, even if it comes in pieces.
+- TLS is known by its first two bytes, `16 03`, and STUN by its cookie, with or without a size in front.
+- HTTP is known by a whole first line of a method, a target and `HTTP/` with a version. After a blank
+  line or any other, a request line is read as a command.
+- A first line of over 256 bytes that starts with a method and a URL is read to its end, and only gets
+  `ERR line_too_long` if it isn't HTTP. Past 8000 bytes, it's taken for HTTP.
 - A line of over 256 bytes closes the connection whatever it says, even after an OK.
 - A resting head can't be lowered, but it can be lifted, since that's how to get off the ice.
 - A halted reel stays stopped until it's commanded again. A resting head still sinks by its slack

@@ -144,6 +144,10 @@ It also closes it after `ERR line_too_long` (over 256 bytes), `ERR full` (too ma
 of silence, a minute of silence in the middle of a line, or a minute in which it can't send because
 the client isn't reading. A last line with no newline is ignored.
 
+A connection that begins with an HTTP request line, a TLS greeting or a STUN message is closed with no
+reply, whether those bytes come together or in pieces, and nothing on it is carried out. That's only for
+how a connection begins, so later on they're read like any other line.
+
 ### Breakdowns
 - Overlapping breakdowns add up, to at most all of that part. In one second, repairs come first.
 - Idle units fail first, so the number running only drops as far as the number still working. A
@@ -195,6 +199,8 @@ and not for planning a real hole.
 - **A plan that would end in the season's last half hour or so can be missed.** After `HOLE 200 450 24`,
   `WAIT 8629300`, 4 pumps and 35 heaters, `AUTO` gets `no_plan`. That hole's usual plan, followed by hand,
   leaves it ready with 26 minutes of the season left.
+- **A STUN message that stalls can get a reply.** If its first bytes include a newline's, and it then
+  pauses for half a second before its cookie has arrived, it gets `ERR unknown_command` before the close.
 - **Clients have no limit on their share of the processor.** While 100 connections each waited out a
   season, another's `PLAN` took 12 s on 4 cores, though its short commands weren't held up.
 
@@ -236,6 +242,6 @@ parts of a reply that are named here.
   use generated commands, and the largest holes and waits.
 - The physical formulas and the fuel.
 - Reading and parsing lines, sending replies, the timeouts, and what a full server does. That includes
-  keeping the connection and the drill through an unknown command.
+  keeping the connection and the drill through an unknown command, and turning other protocols away.
 - That clients don't affect each other. The compiler does check that carrying out a command uses
   nothing but that client's drill.

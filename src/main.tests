@@ -185,12 +185,18 @@ test "any greeting is turned away, however it's cut, and no command after it is 
 test "any other first line is answered, whole or in pieces" with scenarios {
   with_server(() => {
     refused = Outcome { heard: "ERR unknown_command\n", is_closed: true }
+    too_long = Outcome { heard: "ERR line_too_long\n", is_closed: true }
     (line, outcome) = each(
       ("REDY\n", refused),
       ("SSH-2.0-x\r\n", refused),
       ("\u{16}\n", refused),
       ("\u{0}\n", refused),
       ("\u{0}\u{1}\u{2}\nPUMPS 1\n", refused),
+      ("\r\nGET / HTTP/1.1\r\n", refused),
+      ("GET /{"a".repeat(300)}\n", too_long),
+      ("PUMPS {"0".repeat(252)}", too_long),
+      ("STOP /\n", Outcome { heard: "ERR usage STOP\n", is_closed: false }),
+      ("PUMPS {"0".repeat(250)}\r\n", Outcome { heard: "OK\n", is_closed: false }),
       ("PUMPS 1\n", Outcome { heard: "OK\n", is_closed: false }),
     )
     expect send_pieces(each([copy line.bytes], one_by_one(line))) == outcome
