@@ -100,6 +100,15 @@ fn break_down_all_season(port: net.Port) {
   check(ask(client, ["ESCAPE"], 1)[0], "ERR trapped depth=2798.2")
 }
 
+// The second URL is far longer than the server reads.
+fn send_longest_http_requests(port: net.Port) {
+  for size in [7986, 1 << 20] {
+    client = net.connect("127.0.0.1", port)
+    client.add("STOP /{"a".repeat(size - 1)} HTTP/1.1\r\nHost: drill\r\n\r\nPUMPS 1\n".bytes)
+    if client.next() is not none { panic("an HTTP request got a reply") }
+  }
+}
+
 fn main() {
   program = Env.get("PROGRAM") else panic("PROGRAM isn't set")
   port = settings.port("PORT") else panic("PORT isn't set")
@@ -118,6 +127,7 @@ fn main() {
   change_need_of_deepest_hole(port)
   heat_one_spot_all_season(port)
   break_down_all_season(port)
+  send_longest_http_requests(port)
 
   // On Windows, :term is a kill.
   stopped = exec.stop(server, :term, 10s)
