@@ -127,8 +127,11 @@ liters, flow in liters a minute, tension in newtons and temperatures in °C.
 | `BREAK part count from until` | Schedules a breakdown of 1 to 35 `heaters`, 1 to 4 `pumps` or 1 `reel`. They fail as the clock reaches `from`, and are repaired as it reaches `until`, which is later, and 8640000 at most | `past`, if `from` isn't later than now, or `too_many`, if 100 have yet to end |
 | `ESCAPE` | Says how long the head can stay where it is, if the reel stops now and no more heat arrives. `by` is the last second at which `REEL -1 200` could begin and reach the tower, and `depth` is where the head would be stopped if it began a second later. At depth 0 or above, the reply is `OK by=any` | `trapped`, if even now is too late, with the `depth` where it would be stopped |
 
-A `NEED`, `HEATERS` or `PUMPS` that changes anything under `AUTO` ends it and stops its reel. The reply
-then has a last field, `auto=ended`, and the drill stands still until it's sent `AUTO` or `REEL`.
+`AUTO` ends when it parks the drill, or at `STOP`, `HOLE`, an accepted `REEL` or an interlock. A `NEED`,
+`HEATERS` or `PUMPS` that changes anything ends it too, and stops its reel. The reply then has a last
+field, `auto=ended`, and the drill stands still until it's sent `AUTO` or `REEL`.
+
+`READY` is judged afresh each time, so it's refused once the deadline has passed.
 
 `STATUS` has the `time`, the head's `depth`, the `hose` that's paid out (as a depth), the reel's
 `speed` (negative going up), the `tension`, the tension of a freely `hanging` head, the `heaters`,
