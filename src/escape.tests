@@ -1,25 +1,23 @@
+import ./fixtures { full_power, job_of, reel_to, running_rig }
 import ./hoist { Halt, Speed }
 import ./plant { Heaters, Plant }
-import ./rig { Job }
-
-const full_power = Plant { heaters: 35, pumps: 4 }
 
 type Step = reel(u16, Speed) | reel_to_boundary(u8, Speed) | heat(Heaters) | wait(u16) | freeze(u16)
 
-fn reel_to(edit drill: Rig, to: Depth, speed: Speed) -> Halt? {
-  drill.reel(Motion { to, speed }) catch _ { return none }
-  rig.run(edit drill, drill.seconds_left())
+// A drawn motion may send a resting head further down, which is refused.
+fn reel_unless_resting(edit drill: Rig, to: Depth, speed: Speed) {
+  _ = reel_to(edit drill, to, speed) catch :resting {}
 }
 
 // A hole that's open to 6 m, and is then worked at random. The reel and the plant end up stopped.
 fn after(steps: [Step]) -> Rig {
-  var drill = Rig.new(Job { ..rig.default_job, meters: 12 })
-  drill.plant = full_power
+  var drill = running_rig(job_of(12))
   expect reel_to(edit drill, 6000, 40) == :arrived
   for step in steps.first_items(8) {
     match step {
-      :reel(to, speed) => _ = reel_to(edit drill, Int(to) % 12_001, speed)
-      :reel_to_boundary(meters, speed) => _ = reel_to(edit drill, Int(meters) % 13 * 1000, speed)
+      :reel(to, speed) => reel_unless_resting(edit drill, Int(to) % 12_001, speed)
+      :reel_to_boundary(meters, speed) =>
+        reel_unless_resting(edit drill, Int(meters) % 13 * 1000, speed)
       :heat(heaters) => drill.plant.heaters = heaters
       :wait(seconds) => _ = rig.run(edit drill, Int(seconds) % 600)
       :freeze(seconds) => {
@@ -42,7 +40,7 @@ fn lifted_at(take drill: Rig, start: Seconds) -> (Halt?, Depth) {
 
 test "the prediction is just what the simulation does" (steps: List<Step>, lands: Bool) {
   var drill = after(steps)
-  if lands { _ = reel_to(edit drill, 12_000, 200) }
+  if lands { reel_unless_resting(edit drill, 12_000, 200) }
 
   match predict(drill) {
     :any_time => expect lifted_at(drill, drill.now + 500_000) == (:arrived, -1000)

@@ -1,18 +1,12 @@
+import ./fixtures { full_power, hour, job_of, running_rig }
 import ./pilot { Pilot }
-import ./rig { Job }
 
-const goal = Goal { width: 500_000, time: 10 * 3600 }
-
-fn running_rig(heaters: plant.Heaters) -> Rig {
-  var drill = Rig.new(Job { ..rig.default_job, meters: 30 })
-  drill.plant = Plant { heaters, pumps: 4 }
-  drill
-}
+const goal = Goal { width: 500_000, time: 10 * hour }
 
 expect [0, 3, 9, 10].map(enough => least(9, n => n >= enough)) == [0, 3, 9, none]
 
 test "the simulation bears out the forecast" {
-  var drill = running_rig(each(4, 15, 35))
+  var drill = running_rig(job_of(30), Plant { heaters: each(4, 15, 35), pumps: 4 })
   var forecast = Forecast.new(drill)
   for to in [12_000, 30_000, units.tower] {
     expect forecast.add_leg(to, Goal {
@@ -39,9 +33,9 @@ test "from any state, the forecast has the right time and errs on the narrow sid
   heaters: SomeHeaters,
   stops: List<Meter>,
 ) {
-  var drill = Rig.new(Job { ..rig.default_job, meters: 4 })
+  var drill = Rig.new(job_of(4))
   for (meter, speed, pause) in before.first_items(4) {
-    drill.plant = Plant { heaters: 35, pumps: 4 }
+    drill.plant = full_power
     drill.reel(Motion { to: meter * 1000, speed }) catch _ {}
     _ = rig.run(edit drill, 5000)
     drill.plant = Plant {}
@@ -68,11 +62,11 @@ test "from any state, the forecast has the right time and errs on the narrow sid
 }
 
 test "the nozzle waits at the surface, to open the first meter" {
-  var drill = running_rig(35)
+  var drill = running_rig(job_of(30))
   drill.plant.heaters = 0
   drill.reel(Motion { to: 5000, speed: 100 })
   expect rig.run(edit drill, 60) == :resting
-  drill.plant.heaters = 35
+  drill.plant = full_power
 
   var forecast = Forecast.new(drill)
   expect forecast.add_leg(30_000, goal)
@@ -81,15 +75,14 @@ test "the nozzle waits at the surface, to open the first meter" {
 }
 
 test "the section at the turn gets no more heat than the nozzle will give it" {
-  var drill = Rig.new(Job { ..rig.default_job, meters: 1 })
-  drill.plant = Plant { heaters: 35, pumps: 4 }
+  var drill = running_rig(job_of(1))
   for (to, speed) in [(1000, 10), (units.tower, 200)] {
     drill.reel(Motion { to, speed })
     expect rig.run(edit drill, 999) == :arrived
   }
 
   // Fresh ice would narrow so fast during the legs as to hide any excess.
-  _ = rig.run(edit drill, 10 * 3600)
+  _ = rig.run(edit drill, 10 * hour)
   var forecast = Forecast.new(drill)
   for to in [1000, units.tower] {
     expect forecast.add_leg(to, Goal { width: 1, time: drill.now })
@@ -101,7 +94,7 @@ test "the section at the turn gets no more heat than the nozzle will give it" {
 }
 
 test "no leg melts ice without heat" {
-  var forecast = Forecast.new(running_rig(0))
+  var forecast = Forecast.new(running_rig(job_of(30), Plant { heaters: 0, pumps: 4 }))
   expect not forecast.add_leg(30_000, goal)
   expect forecast.legs.is_empty()
 }

@@ -1,6 +1,5 @@
 import math { pi }
-
-const hour = 3600
+import ./fixtures { hour }
 
 fn melted(cold: Cold, megajoules: Size) -> Section {
   var section = Section.solid(cold)

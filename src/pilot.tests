@@ -1,19 +1,12 @@
-import ./plant { Plant }
-import ./rig { Job }
+import ./fixtures { job_of, running_rig }
 
 const round_trip: List<Leg> = [
   Leg { wait: 7, motion: Motion { to: 4000, speed: 25 } },
   Leg { wait: 30, motion: Motion { to: -1000, speed: 100 } },
 ]
 
-fn running_rig() -> Rig {
-  var drill = Rig.new(Job { ..rig.default_job, meters: 10 })
-  drill.plant = Plant { heaters: 35, pumps: 4 }
-  drill
-}
-
 test "a pilot waits and reels through each leg, and halts after the last" {
-  var drill = running_rig()
+  var drill = running_rig(job_of(10))
   var pilot = Pilot.take_over(edit drill, round_trip)
   expect pilot.run(edit drill, 220) is none
   expect drill.hoist.head == 4000 and pilot.legs_left() == 1
@@ -22,7 +15,7 @@ test "a pilot waits and reels through each leg, and halts after the last" {
 }
 
 test "how the time is cut into waits makes no difference" (step: u8) {
-  var whole = running_rig(), cut = running_rig()
+  var whole = running_rig(job_of(10)), cut = running_rig(job_of(10))
   var first = Pilot.take_over(edit whole, round_trip)
   var second = Pilot.take_over(edit cut, round_trip)
   _ = first.run(edit whole, 9999)
@@ -31,7 +24,7 @@ test "how the time is cut into waits makes no difference" (step: u8) {
 }
 
 test "an interlock ends the pilot's run" {
-  var drill = running_rig()
+  var drill = running_rig(job_of(10))
   drill.plant.heaters = 0
   for _ in 0..2 {  // The head is already resting the second time.
     var pilot = Pilot.take_over(edit drill, round_trip)

@@ -1,15 +1,7 @@
+import ./fixtures { full_power, hour, job_of, reel_to, running_rig }
 import ./hoist { Motion, Speed }
 import ./plant { Heaters, Plant, Pumps }
 import ./rig { Job }
-
-const hour = 3600
-const full_power = Plant { heaters: 35, pumps: 4 }
-
-fn running_rig(job: Job, plant: Plant = full_power) -> Rig {
-  var drill = Rig.new(job)
-  drill.plant = plant
-  drill
-}
 
 fn some_plan(drill: Rig) -> Plan { plan(drill) else panic("there should be a plan") }
 
@@ -18,12 +10,25 @@ fn expect_to_work(take drill: Rig, plan: Plan) {
   drill.stop_reel()
   for leg in plan.legs {
     expect rig.run(edit drill, leg.wait) is none
-    drill.reel(leg.motion)
-    expect rig.run(edit drill, drill.seconds_left()) == :arrived
+    expect reel_to(edit drill, leg.motion.to, leg.motion.speed) == :arrived
   }
 
   expect drill.declare_ready() == plan.deadline
   expect drill.now == plan.parked and drill.fuel_liters == plan.fuel_liters
+}
+
+// The drill as a plan leaves it.
+fn finished(take drill: Rig) -> Rig {
+  var pilot = Pilot.take_over(edit drill, some_plan(drill).legs)
+  expect pilot.run(edit drill, drill.seconds_left()) == :arrived
+  drill
+}
+
+// A finished hole whose deadline passed this long ago.
+fn overdue(take drill: Rig, seconds: SeasonTime) -> Rig {
+  var late = finished(drill)
+  _ = rig.run(edit late, late.declare_ready() - late.now + seconds)
+  late
 }
 
 test "a full-size hole takes about as long and as much fuel as a real one, with little to spare" {
@@ -51,7 +56,7 @@ test "there's no plan if the ice closes faster than the plant can melt it" {
 }
 
 test "a hole that's ready needs no legs, and one that has missed its deadline is reamed again" {
-  var drill = running_rig(Job { ..rig.default_job, meters: 120 })
+  var drill = running_rig(job_of(120))
   var pilot = Pilot.take_over(edit drill, some_plan(drill).legs)
   _ = pilot.run(edit drill, 99 * hour)
   expect some_plan(drill).legs.is_empty()
@@ -61,41 +66,27 @@ test "a hole that's ready needs no legs, and one that has missed its deadline is
   expect_to_work(drill, some_plan(drill))
 }
 
-// The drill as a plan leaves it.
-fn finished(take drill: Rig) -> Rig {
-  var pilot = Pilot.take_over(edit drill, some_plan(drill).legs)
-  expect pilot.run(edit drill, drill.seconds_left()) == :arrived
-  drill
-}
-
-// A finished hole whose deadline passed this long ago.
-fn overdue(take drill: Rig, seconds: SeasonTime) -> Rig {
-  var late = finished(drill)
-  _ = rig.run(edit late, late.declare_ready() - late.now + seconds)
-  late
-}
-
 test "a hole with no margin left needs no legs, even at the last second" {
-  drill = overdue(running_rig(Job { ..rig.default_job, meters: 120 }), 0)
+  drill = overdue(running_rig(job_of(120)), 0)
   expect some_plan(drill).legs.is_empty()
 }
 
 test "a hole that's reamed again leaves time to begin lowering the sensors" {
-  (meters, width, hours, heaters) = each((2181, 136, 36, 35), (2147, 319, 1, 23))
-  job = Job { meters, width: width * 1000, deployment: hours * hour }
+  (meters, millimeters, hours, heaters) = each((2181, 136, 36, 35), (2147, 319, 1, 23))
+  job = job_of(meters, millimeters, hours)
   plan = some_plan(overdue(running_rig(job, Plant { heaters, pumps: 4 }), 1))
   expect plan.deadline - plan.parked > hour / 2
 }
 
 test "a weak plant makes a trip of an hour, when one with a margin would take days" {
-  job = Job { meters: 501, width: 597_000, deployment: 24 * hour }
+  job = job_of(501, 597, 24)
   var drill = overdue(running_rig(job, Plant { heaters: 21, pumps: 4 }), 1)
   drill.plant = Plant { heaters: 4, pumps: 1 }
   expect some_plan(drill).parked - drill.now < 2 * hour
 }
 
 test "a client that asks again and again finishes about as soon as one that asks once" {
-  var drill = running_rig(Job { ..rig.default_job, meters: 150 })
+  var drill = running_rig(job_of(150))
   first = some_plan(drill)
   interval = each(7, 60, 1000)
   loop {
@@ -108,14 +99,14 @@ test "a client that asks again and again finishes about as soon as one that asks
 }
 
 test "a hole that's too wide to ream in one pass is widened on the way down too" {
-  drill = running_rig(Job { meters: 122, width: 2_000_000, deployment: 240 * hour })
+  drill = running_rig(job_of(122, 2000, 240))
   expect propose(drill, narrow_descent) is none
   expect_to_work(drill, some_plan(drill))
   expect some_plan(drill).legs[0].motion.speed > 1
 }
 
 test "a plan pauses for hours, where that's the only way to make the width" {
-  job = Job { meters: 1, width: 2_000_000, deployment: 24 * hour }
+  job = job_of(1, 2000, 24)
   drill = running_rig(job, Plant { heaters: 2, pumps: 4 })
   plan = some_plan(drill)
   expect plan.legs.any(leg => leg.wait > 5 * hour)
@@ -123,10 +114,9 @@ test "a plan pauses for hours, where that's the only way to make the width" {
 }
 
 test "a plan only goes as deep as more heat is needed" {
-  var drill = running_rig(Job { ..rig.default_job, meters: 40 })
+  var drill = running_rig(job_of(40))
   for (to, speed) in [(20_000, 40), (40_000, 5), (20_000, 5), (units.tower, 200)] {
-    drill.reel(Motion { to, speed })
-    expect rig.run(edit drill, drill.seconds_left()) == :arrived
+    expect reel_to(edit drill, to, speed) == :arrived
   }
 
   plan = some_plan(drill)
@@ -143,8 +133,7 @@ fn has_way_back(drill: Rig) -> Bool {
 test "one heater either has no plan, or keeps the way back open all through it" {
   var offered = 0
   for meters in [10, 30, 50, 70, 90] {
-    var drill =
-      running_rig(Job { meters, width: 100_000, deployment: hour }, Plant { heaters: 1, pumps: 4 })
+    var drill = running_rig(job_of(meters, 100, 1), Plant { heaters: 1, pumps: 4 })
     legs = (plan(drill) else continue).legs
     offered += 1
     var pilot = Pilot.take_over(edit drill, legs)
@@ -160,10 +149,10 @@ type Millimeters = Int where 1 <= it <= 2000
 
 test "any shallow hole has a plan at full power" (
   meters: Shallow,
-  width: Millimeters,
+  millimeters: Millimeters,
   hours: Hours,
 ) {
-  drill = running_rig(Job { meters, width: width * 1000, deployment: hours * hour })
+  drill = running_rig(job_of(meters, millimeters, hours))
   expect_to_work(drill, some_plan(drill))
 }
 
@@ -175,18 +164,18 @@ fn expect_width_to_spare(drill: Rig) {
 
 test "a trip down leaves width to spare at every depth, even those that it doesn't reach" (
   meters: Shallow,
-  width: Millimeters,
+  millimeters: Millimeters,
   hours: Hours,
   delay: u16,
 ) {
-  drill = running_rig(Job { meters, width: width * 1000, deployment: hours * hour })
+  drill = running_rig(job_of(meters, millimeters, hours))
   expect_width_to_spare(finished(drill))
   for seconds in [1, 1 + Int(delay)] { expect_width_to_spare(finished(overdue(drill, seconds))) }
 }
 
 // With 18 or 19 heaters, the way down could go at 2 mm/s, which left too much for the way up.
 test "a hole that needs the slowest speed both ways has a plan" {
-  job = Job { meters: 124, width: 1_866_000, deployment: 233 * hour }
+  job = job_of(124, 1866, 233)
   drill = running_rig(job, Plant { heaters: each(17, 18, 19, 20), pumps: 3 })
   expect_to_work(drill, some_plan(drill))
 }
@@ -200,23 +189,18 @@ fn expect_more_heaters_to_keep_a_plan(job: Job, pumps: Pumps) {
 }
 
 test "another heater never takes a plan away, on holes where it once did" {
-  (meters, width, hours, pumps) = each((3, 1112, 136, 3), (5, 1289, 191, 4), (6, 1432, 162, 2))
-  expect_more_heaters_to_keep_a_plan(
-    Job { meters, width: width * 1000, deployment: hours * hour },
-    pumps,
-  )
+  (meters, millimeters, hours, pumps) =
+    each((3, 1112, 136, 3), (5, 1289, 191, 4), (6, 1432, 162, 2))
+  expect_more_heaters_to_keep_a_plan(job_of(meters, millimeters, hours), pumps)
 }
 
 test "another heater never takes a plan away" (
   meters: FewMeters,
-  width: Millimeters,
+  millimeters: Millimeters,
   hours: Hours,
   pumps: Pumps,
 ) {
-  expect_more_heaters_to_keep_a_plan(
-    Job { meters, width: width * 1000, deployment: hours * hour },
-    pumps,
-  )
+  expect_more_heaters_to_keep_a_plan(job_of(meters, millimeters, hours), pumps)
 }
 
 test "any plant has a plan for a hole that it could finish at 1 mm/s with 10 cm to spare" (
@@ -224,11 +208,10 @@ test "any plant has a plan for a hole that it could finish at 1 mm/s with 10 cm 
   hours: Hours,
   plant: Plant,
 ) {
-  job = Job { meters, width: 1, deployment: hours * hour }
+  job = job_of(meters, hours: hours)
   var crawler = running_rig(job, plant)
   for to in [crawler.hole.bottom(), units.tower] {
-    crawler.reel(Motion { to, speed: 1 })
-    if rig.run(edit crawler, crawler.seconds_left()) != :arrived { return }
+    if reel_to(edit crawler, to, 1) != :arrived { return }
   }
 
   end = crawler.now + job.deployment
@@ -240,12 +223,12 @@ test "any plant has a plan for a hole that it could finish at 1 mm/s with 10 cm 
   expect_to_work(drill, some_plan(drill))
 }
 
-type Mishap = set(Heaters, Pumps) | reel(u16, Speed) | pass(u16) | pass_briefly(u8)
+type RigChange = set(Heaters, Pumps) | reel(u16, Speed) | pass(u16) | pass_briefly(u8)
 
-test "whatever a client has done, full power can finish the hole" (mishaps: List<Mishap>) {
-  var drill = running_rig(Job { ..rig.default_job, meters: 20 })
-  for mishap in mishaps.first_items(20) {
-    match mishap {
+test "whatever a client has done, full power can finish the hole" (changes: List<RigChange>) {
+  var drill = running_rig(job_of(20))
+  for change in changes.first_items(20) {
+    match change {
       :set(heaters, pumps) => drill.plant = Plant { heaters, pumps }
       :reel(to, speed) => drill.reel(Motion { to: Int(to) % 21_001 - 1000, speed }) catch _ {}
       :pass(seconds) => _ = rig.run(edit drill, seconds)
@@ -305,27 +288,27 @@ type FewHours = Int where 1 <= it <= 48
 
 test "as a meter freezes shut, no plan is much slower than both an earlier and a later one" (
   meters: FewMeters,
-  width: SlimMillimeters,
+  millimeters: SlimMillimeters,
   hours: FewHours,
   watched: u8,
 ) {
   set_time_limit(120s)
-  job = Job { meters, width: width * 1000, deployment: hours * hour }
+  job = job_of(meters, millimeters, hours)
   expect_steady_plans_as_it_shuts(job, Int(watched) % meters)
 }
 
 test "plans are steady as the top meter freezes shut, on holes where they once weren't" {
-  (meters, width, hours) = each((1, 246, 16), (3, 351, 11))
-  expect_steady_plans_as_it_shuts(Job { meters, width: width * 1000, deployment: hours * hour }, 0)
+  (meters, millimeters, hours) = each((1, 246, 16), (3, 351, 11))
+  expect_steady_plans_as_it_shuts(job_of(meters, millimeters, hours), 0)
 }
 
 test "the rehearsal passes whatever is proposed, with any plant" (plant: Plant, meters: Shallow) {
-  drill = running_rig(Job { ..rig.default_job, meters }, plant)
+  drill = running_rig(job_of(meters), plant)
   if propose(drill, narrow_descent) is some(legs) { expect rehearse(drill, legs) is not none }
 }
 
 test "the rehearsal refuses legs that land on the ice, or leave the hole too narrow" {
-  drill = running_rig(Job { ..rig.default_job, meters: 20 })
+  drill = running_rig(job_of(20))
   down = Leg { wait: 0, motion: Motion { to: 20_000, speed: each(200, 40) } }
   up = Leg { wait: 0, motion: Motion { to: units.tower, speed: 200 } }
   expect rehearse(drill, [down, up]) is none

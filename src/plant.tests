@@ -1,11 +1,11 @@
-const full = Plant { heaters: 35, pumps: 4 }
+import ./fixtures { full_power }
 
 // These were worked out by hand: 4,375 kW in 760 liters a minute, with a decay length of 10.6 km.
-expect full.supply_celsius().to_fixed(1) == "82.5"
-expect full.nozzle_celsius(-1000).to_fixed(1) == "82.5"
-expect full.nozzle_celsius(2_450_000).to_fixed(1) == "65.5"
-expect full.nozzle_watts(2_450_000) / 1000 == 3472
-expect (full.fuel_liters_per_second() * 3600.0).to_fixed(0) == "548"
+expect full_power.supply_celsius().to_fixed(1) == "82.5"
+expect full_power.nozzle_celsius(-1000).to_fixed(1) == "82.5"
+expect full_power.nozzle_celsius(2_450_000).to_fixed(1) == "65.5"
+expect full_power.nozzle_watts(2_450_000) / 1000 == 3472
+expect (full_power.fuel_liters_per_second() * 3600.0).to_fixed(0) == "548"
 
 test "heaters that the flow can't cool throttle back, and burn less" {
   plant = Plant { heaters: 35, pumps: 1 }

@@ -1,22 +1,9 @@
 import math { pi }
-import ./hoist { Speed }
-import ./units { Depth, tower }
-
-const hour = 3600
-
-fn running_rig(meters: Meters) -> Rig {
-  var rig = Rig.new(Job { ..default_job, meters })
-  rig.plant = Plant { heaters: 35, pumps: 4 }
-  rig
-}
-
-fn reel_to(edit rig: Rig, to: Depth, speed: Speed) -> Halt? {
-  rig.reel(Motion { to, speed })
-  run(edit rig, rig.seconds_left())
-}
+import ./fixtures { full_power, hour, job_of, reel_to, running_rig }
+import ./units { tower }
 
 test "a drill at a moderate speed reaches the bottom, and a fast one lands on the ice" {
-  var steady = running_rig(100), hasty = running_rig(100)
+  var steady = running_rig(job_of(100)), hasty = running_rig(job_of(100))
   expect reel_to(edit steady, 100_000, 30) == :arrived
   expect steady.now == 3367
   expect reel_to(edit hasty, 100_000, 100) == :resting
@@ -24,7 +11,7 @@ test "a drill at a moderate speed reaches the bottom, and a fast one lands on th
 }
 
 test "the heat from the nozzle is what melts the hole, less a little that refreezes" {
-  var rig = running_rig(100)
+  var rig = running_rig(job_of(100))
   _ = reel_to(edit rig, 52_000, 25)
   width = F64(rig.hole.sections[50].width(rig.now)) / 1e6
   joules = pi / 4.0 * width * width * 917.0 * (334_000.0 + 2000.0 * 51.0)
@@ -32,7 +19,7 @@ test "the heat from the nozzle is what melts the hole, less a little that refree
 }
 
 test "fuel burns for as long as the plant runs" {
-  var rig = running_rig(100)
+  var rig = running_rig(job_of(100))
   _ = run(edit rig, 2 * hour)
   rig.plant = Plant {}
   _ = run(edit rig, hour)
@@ -40,20 +27,20 @@ test "fuel burns for as long as the plant runs" {
 }
 
 test "a drill that's left without heat is trapped, and can melt its way out" {
-  var rig = running_rig(20)
+  var rig = running_rig(job_of(20))
   _ = reel_to(edit rig, 20_000, 30)
   rig.plant = Plant {}
   _ = run(edit rig, 48 * hour)
   expect reel_to(edit rig, tower, 200) == :narrow
   expect rig.hoist.head == 20_000
 
-  rig.plant = Plant { heaters: 35, pumps: 4 }
+  rig.plant = full_power
   _ = run(edit rig, 60)
   expect reel_to(edit rig, tower, 30) == :arrived
 }
 
 test "a resting head melts the ice around itself, and not around the end of the slack hose" {
-  var rig = running_rig(20)
+  var rig = running_rig(job_of(20))
   expect reel_to(edit rig, 20_000, 200) == :resting
   expect rig.hoist.head == 0 and rig.hoist.hose > 0
   _ = rig.tick()
@@ -61,7 +48,7 @@ test "a resting head melts the ice around itself, and not around the end of the 
 }
 
 test "the water cools down to a resting head, and not down to the end of the slack hose" {
-  var rig = running_rig(20)
+  var rig = running_rig(job_of(20))
   expect reel_to(edit rig, 20_000, 200) == :resting
   rig.plant.pumps = 1
   var hole = copy rig.hole
@@ -74,13 +61,13 @@ test "the water cools down to a resting head, and not down to the end of the sla
 }
 
 test "the reel can't be sent below the bottom" {
-  var rig = running_rig(20)
+  var rig = running_rig(job_of(20))
   expect rig.reel(Motion { to: 20_001, speed: 1 }) fails :below_bottom
 }
 
 // A hole of 20 m that has been drilled and reamed slowly, with the drill parked again.
-fn finished_rig() -> Rig {
-  var rig = running_rig(20)
+fn reamed_by_hand() -> Rig {
+  var rig = running_rig(job_of(20))
   expect reel_to(edit rig, 20_000, 15) == :arrived
   _ = run(edit rig, 120)
   expect reel_to(edit rig, tower, 30) == :arrived
@@ -92,7 +79,7 @@ fn narrowest(rig: Rig) -> Int? {
 }
 
 test "a hole is ready until its deadline, and just lasts a deployment that begins then" {
-  var rig = finished_rig()
+  var rig = reamed_by_hand()
   deadline = rig.declare_ready()
   _ = run(edit rig, deadline - rig.now)
   expect rig.declare_ready() == deadline
@@ -108,7 +95,7 @@ test "a hole is ready until its deadline, and just lasts a deployment that begin
 }
 
 test "a wide hole isn't ready while the drill is in it, or on its way in" {
-  var rig = finished_rig()
+  var rig = reamed_by_hand()
   rig.reel(Motion { to: 5000, speed: 100 })
   expect rig.declare_ready() fails :drill_not_parked
   _ = run(edit rig, hour)
@@ -117,7 +104,7 @@ test "a wide hole isn't ready while the drill is in it, or on its way in" {
 }
 
 test "a hole that stops short of its depth isn't ready" {
-  var rig = running_rig(20)
+  var rig = running_rig(job_of(20))
   _ = reel_to(edit rig, 18_000, 2)
   _ = reel_to(edit rig, tower, 2)
   expect rig.declare_ready() fails :too_narrow(19, 0)
