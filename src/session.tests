@@ -1,7 +1,9 @@
 import ./breakdowns { Breakdown }
+import ./fixtures { full_power, hour, job_of }
 import ./hoist { Motion, Speed }
 import ./hole { Meters }
 import ./plant { Heaters }
+import ./rig { Job }
 
 // Sends each line, and returns the last reply. Those before it have to be OK.
 fn Session.say(edit self, lines: Str) -> Text {
@@ -14,10 +16,52 @@ fn Session.say(edit self, lines: Str) -> Text {
   reply
 }
 
-// A hole of 100 m that has to stay 450 mm wide for 10 hours, with the plant at full power.
-fn started() -> Session {
+// The values of some of STATUS's fields.
+fn Session.gauges(edit self, names: Str) -> Text {
+  status = @say("STATUS")
+  names.words().map(name => field(status, name)).join(" ")
+}
+
+// Sends the legs of PLAN's reply as README.md says to, and returns READY's reply.
+fn Session.follow(edit self, plan: Str) -> Text {
+  _ = @say("STOP")
+  for leg in plan.lines()[1..] {
+    reel = "REEL {field(leg, "to")} {field(leg, "speed")}"
+    expect @say("WAIT {field(leg, "wait")}\n{reel}") == "OK"
+    expect @say("WAIT {min(99_999, @rig.seconds_left())}").ends_with("halt=arrived")
+  }
+
+  @say("READY")
+}
+
+// The value after `name=` in a reply.
+fn field(reply: Str, name: Str) -> Text {
+  word = reply.words().first_where(word => word.starts_with("{name}=")) else panic("no {name}")
+  word.trim_prefix("{name}=")
+}
+
+// What a plan says that READY will reply, after `time=`.
+fn outcome(plan: Str) -> Text {
+  "{field(plan, "parked")} deadline={field(plan, "deadline")} fuel={field(plan, "fuel")}"
+}
+
+// The commands that run this plant.
+pub fn switch_on(plant: Plant) -> Text { "PUMPS {plant.pumps}\nHEATERS {plant.heaters}" }
+
+// A session that has been given this hole, and has its plant running.
+pub fn started(job: Job = job_of(100, 450, 10), plant: Plant = full_power) -> Session {
   var session = Session.new()
-  _ = session.say("HOLE 100 450 10\nPUMPS 4\nHEATERS 35")
+  hole = "HOLE {job.meters} {job.width / 1000} {job.deployment / hour}"
+  expect session.say("{hole}\n{switch_on(plant)}") == "OK"
+  session
+}
+
+// The default hole, at the moment when every heater fails under AUTO.
+fn without_heaters(until: Int) -> Session {
+  var session = started(rig.default_job)
+  expect session.say("BREAK heaters 35 50000 {until}\nESCAPE") == "OK by=any"
+  expect session.say("AUTO") == "OK legs=50 parked=122353 deadline=129692 fuel=18624.8"
+  expect session.say("WAIT 86400") == "OK time=50000 depth=1625.843 halt=broken alarm=breakdown"
   session
 }
 
@@ -69,9 +113,9 @@ test "the hole's bottom and the season's end are limits" {
   expect session.say("WAIT 1\nWAIT 8640000") == "ERR season_over left=8639999"
 }
 
-test "a new hole starts everything again" {
+test "a new hole starts everything again, and ends a REEL or AUTO" {
   var session = started(), fresh = Session.new()
-  expect session.say("REEL 50 25\nWAIT 100\nHOLE 2450 450 24") == "OK"
+  expect session.say("{each("REEL 50 25", "AUTO")}\nWAIT 100\nHOLE 2450 450 24") == "OK"
   expect session == fresh
 }
 
@@ -97,9 +141,8 @@ test "the profile has the coldest ice of each step" {
 }
 
 test "each line of a profile sums up its own meters" (step: Meters, seconds: u16) {
-  var session = started()
-  profile =
-    session.say("HOLE 600 450 10\nPUMPS 4\nHEATERS 35\nAUTO\nWAIT {seconds}\nPROFILE {step}")
+  var session = started(job_of(600, 450, 10))
+  profile = session.say("AUTO\nWAIT {seconds}\nPROFILE {step}")
   expect field(profile, "lines") == "{profile.lines().size - 1}"
 
   var top = 0
@@ -151,28 +194,6 @@ test "STATUS has the deadline while the drill is still in the hole" {
   expect field(status, "depth") == "100" and field(status, "deadline") == "{deadline}"
 }
 
-// The value after `name=` in a reply.
-fn field(reply: Str, name: Str) -> Text {
-  word = reply.words().first_where(word => word.starts_with("{name}=")) else panic("no {name}")
-  word.trim_prefix("{name}=")
-}
-
-// Sends the legs of PLAN's reply as README.md says to, and returns READY's reply.
-fn Session.follow(edit self, plan: Str) -> Text {
-  _ = @say("STOP")
-  for leg in plan.lines()[1..] {
-    reel = "REEL {field(leg, "to")} {field(leg, "speed")}"
-    expect @say("WAIT {field(leg, "wait")}\n{reel}") == "OK"
-    expect @say("WAIT {min(99_999, @rig.seconds_left())}").ends_with("halt=arrived")
-  }
-
-  @say("READY")
-}
-
-fn outcome(plan: Str) -> Text {
-  "{field(plan, "parked")} deadline={field(plan, "deadline")} fuel={field(plan, "fuel")}"
-}
-
 test "sending a plan's legs by hand does just what AUTO does, and what both promised" {
   var by_hand = started(), automatic = started()
   plan = by_hand.say("PLAN")
@@ -194,8 +215,8 @@ test "a plan first takes up any slack, to the millimeter" {
 }
 
 test "a plan takes up a resting head's slack, at every second around the deadline" {
-  var session = Session.new()
-  _ = session.say("HOLE 20 100 1\nPUMPS 4\nHEATERS 35\nAUTO\nWAIT 99999\nHEATERS 0\nWAIT 119300")
+  var session = started(job_of(20, 100, 1))
+  _ = session.say("AUTO\nWAIT 99999\nHEATERS 0\nWAIT 119300")
   expect session.say("REEL 5 200\nWAIT 99") == "OK time=119878 depth=0 halt=resting"
   plan = session.say("WAIT {each(170..200)}\nHEATERS 35\nPLAN")
   expect plan.lines().get(1) == "wait=0 to=0 speed=200"
@@ -208,8 +229,7 @@ test "the legs that PLAN prints finish the hole, whatever was done before" (
   blunders: List<Blunder>,
   heaters: Heaters,
 ) {
-  var session = started()
-  _ = session.say("HOLE 12 450 10\nPUMPS 4\nHEATERS 35")
+  var session = started(job_of(12, 450, 10))
   for blunder in blunders.first_items(12) {
     _ = session.answer(match blunder {
       :heaters(count) => :heaters(count)
@@ -236,13 +256,13 @@ test "there's no plan while the plant is off" {
 
 // The first has less width to spare than a plan aims for, and the second barely fits the head.
 test "a drill that only has to be lifted out has a plan, even with the heaters off" {
-  (hole, speed, delay, ready) = each(
-    ("100 450 10", 25, 36_000, "OK time=40605 deadline=42200 fuel=1110.8"),
-    ("100 200 1", 40, 68_000, "OK time=71090 deadline=115171 fuel=1306.9"),
+  (job, speed, delay, ready) = each(
+    (job_of(100, 450, 10), 25, 36_000, "OK time=40605 deadline=42200 fuel=1110.8"),
+    (job_of(100, 200, 1), 40, 68_000, "OK time=71090 deadline=115171 fuel=1306.9"),
   )
 
-  var session = Session.new()
-  _ = session.say("HOLE {hole}\nPUMPS 4\nHEATERS 35\nREEL 100 {speed}\nWAIT 9999\nWAIT 60")
+  var session = started(job)
+  _ = session.say("REEL 100 {speed}\nWAIT 9999\nWAIT 60")
   plan = session.say("HEATERS 0\nWAIT {delay}\nPLAN")
   expect plan.lines()[1..] == ["wait=0 to=-1 speed=200"]
   expect session.follow(plan) == ready
@@ -279,12 +299,6 @@ test "the plant keeps burning fuel after AUTO has parked the drill" {
   expect (later - parked - 548.0).abs() < 0.11
 }
 
-test "HOLE ends AUTO" {
-  var session = started(), fresh = Session.new()
-  expect session.say("AUTO\nWAIT 100\nHOLE 2450 450 24") == "OK"
-  expect session == fresh
-}
-
 test "REEL takes over from AUTO" {
   var session = started()
   expect session.say("AUTO\nWAIT 100\nREEL 0 10\nWAIT 99999").ends_with("depth=0 halt=arrived")
@@ -297,28 +311,17 @@ test "AUTO carries on through a command that changes nothing" {
 }
 
 test "AUTO isn't refused while it's under way" {
-  var session = Session.new()
-  _ = session.say("HOLE 3 532 190\nPUMPS 4\nHEATERS 8\nAUTO\nWAIT 186\nAUTO\nWAIT 186")
+  var session = started(job_of(3, 532, 190), Plant { heaters: 8, pumps: 4 })
+  _ = session.say("AUTO\nWAIT 186\nAUTO\nWAIT 186")
   expect session.say(each("PLAN", "AUTO")).starts_with("OK")
 }
 
 test "asking again halfway through AUTO doesn't put off the finish" {
-  var session = Session.new()
-  first = session.say("HOLE 346 593 55\nPUMPS 4\nHEATERS 5\nAUTO")
+  var session = started(job_of(346, 593, 55), Plant { heaters: 5, pumps: 4 })
+  first = session.say("AUTO")
   again = session.say("WAIT 223144\n{each("PLAN", "AUTO")}")
   expect outcome(again) == outcome(first)
   expect session.follow(session.say("PLAN")) == "OK time={outcome(first)}"
-}
-
-const full_power = "PUMPS 4\nHEATERS 35"
-
-// The default hole, at the moment when every heater fails under AUTO.
-fn without_heaters(until: Int) -> Session {
-  var session = Session.new()
-  expect session.say("{full_power}\nBREAK heaters 35 50000 {until}\nESCAPE") == "OK by=any"
-  expect session.say("AUTO") == "OK legs=50 parked=122353 deadline=129692 fuel=18624.8"
-  expect session.say("WAIT 86400") == "OK time=50000 depth=1625.843 halt=broken alarm=breakdown"
-  session
 }
 
 test "losing the heaters ends AUTO, and the hole can be finished once they're repaired" {
@@ -363,15 +366,8 @@ test "ESCAPE supposes that the reel and the plant stop, but leaves them and AUTO
   expect session.say("STOP\nHEATERS 0\nPUMPS 0\nESCAPE") == reply
 }
 
-// The values of some of STATUS's fields.
-fn Session.gauges(edit self, names: Str) -> Text {
-  status = @say("STATUS")
-  names.words().map(name => field(status, name)).join(" ")
-}
-
 test "idle heaters fail first, and AUTO carries on until an overlap takes a running one" {
-  var session = Session.new()
-  _ = session.say("HOLE 200 450 24\nPUMPS 4\nHEATERS 30")
+  var session = started(job_of(200, 450, 24), Plant { heaters: 30, pumps: 4 })
   _ = session.say("BREAK heaters 5 100 200\nBREAK heaters 3 300 500\nBREAK heaters 4 400 600")
   expect session.say("AUTO") == "OK legs=4 parked=10717 deadline=16654 fuel=1418.7"
   expect session.say("WAIT 86400") == "OK time=100 depth=3 halt=none alarm=breakdown"
@@ -384,8 +380,8 @@ test "idle heaters fail first, and AUTO carries on until an overlap takes a runn
 }
 
 test "a jammed reel ends AUTO, and nothing can move it until it's repaired" {
-  var session = Session.new()
-  expect session.say("HOLE 200 450 24\n{full_power}\nBREAK reel 1 1000 4600\nAUTO")
+  var session = started(job_of(200, 450, 24))
+  expect session.say("BREAK reel 1 1000 4600\nAUTO")
     == "OK legs=4 parked=9138 deadline=15629 fuel=1391.0"
   expect session.say("WAIT 86400") == "OK time=1000 depth=44 halt=broken alarm=breakdown"
   for line in ["REEL 300 10", "PLAN", "AUTO"] { expect session.say(line) == "ERR broken working=0" }
@@ -452,8 +448,8 @@ test "a breakdown ends AUTO between its legs too, but an arrival in the tower is
 }
 
 test "AUTO ends as it said through BREAK, a refusal and the loss of idle units" {
-  var session = started()
-  plan = session.say("PUMPS 3\nHEATERS 20\nAUTO")
+  var session = started(plant: Plant { heaters: 20, pumps: 3 })
+  plan = session.say("AUTO")
   _ = session.say("WAIT 5\nBREAK heaters 15 100 3000\nBREAK pumps 1 200 99999\nWAIT 999\nWAIT 999")
   expect session.say("HEATERS 21") == "ERR broken working=20"
   expect session.say("PUMPS 4") == "ERR broken working=3"
@@ -467,9 +463,8 @@ test "the season's end refuses a wait that a breakdown would have cut short" {
 }
 
 fn finished_hole() -> Session {
-  var session = Session.new()
-  expect session.say("HOLE 200 450 24\n{full_power}\nAUTO")
-    == "OK legs=4 parked=9138 deadline=15629 fuel=1391.0"
+  var session = started(job_of(200, 450, 24))
+  expect session.say("AUTO") == "OK legs=4 parked=9138 deadline=15629 fuel=1391.0"
   expect session.say("WAIT 86400") == "OK time=9138 depth=-1 halt=arrived"
   session
 }
@@ -498,8 +493,8 @@ test "a slimmer string saves a late hole" {
 }
 
 test "NEED leaves a REEL, the plant, a breakdown and the escape time as they were" {
-  var session = Session.new()
-  _ = session.say("HOLE 200 450 24\n{full_power}\nBREAK reel 1 2000 3000\nREEL 200 40")
+  var session = started(job_of(200, 450, 24))
+  _ = session.say("BREAK reel 1 2000 3000\nREEL 200 40")
   expect session.say("WAIT 1000") == "OK time=1000 depth=39 halt=none"
   expect session.say("ESCAPE") == "OK by=34458 depth=38.2"
   expect session.say("NEED 600 48") == "OK deadline=none"
@@ -511,11 +506,11 @@ test "NEED leaves a REEL, the plant, a breakdown and the escape time as they wer
 }
 
 test "NEED before drilling gives the plan that HOLE would" {
-  var session = Session.new()
-  expect session.say("{full_power}\nNEED 450 30") == "OK deadline=none"
+  var session = started(rig.default_job)
+  expect session.say("NEED 450 30") == "OK deadline=none"
   plan = session.say("AUTO")
   expect plan == "OK legs=50 parked=135886 deadline=144239 fuel=20684.9"
-  expect session.say("HOLE 2450 450 30\n{full_power}\nAUTO") == plan
+  expect session.say("HOLE 2450 450 30\n{switch_on(full_power)}\nAUTO") == plan
 }
 
 test "a new width or deployment ends AUTO and stops its reel, and the next AUTO plans for it" {
@@ -540,8 +535,8 @@ test "AUTO carries on through a NEED that repeats the figures" {
 
 // The default hole, when all but 7 heaters have just failed on the way up.
 fn weakened(time: Int, depth: Str) -> Session {
-  var session = Session.new()
-  expect session.say("{full_power}\nBREAK heaters 28 {time} 3000000\nAUTO\nWAIT 86400")
+  var session = started(rig.default_job)
+  expect session.say("BREAK heaters 28 {time} 3000000\nAUTO\nWAIT 86400")
     == "OK time={time} depth={depth} halt=broken alarm=breakdown"
   session
 }
@@ -567,8 +562,8 @@ test "a margin is worth 2 hours more than the lift, but not 60" {
 
 test "a margin is worth exactly 8 hours more than the lift, and not a second more" {
   (depth, parked) = each(("86.717", 5224 + 8 * 3600), ("86.718", 5224))
-  var session = Session.new()
-  _ = session.say("HOLE 87 506 2\n{full_power}\nREEL {depth} 38\nWAIT 9999\nWAIT 60")
+  var session = started(job_of(87, 506, 2))
+  _ = session.say("REEL {depth} 38\nWAIT 9999\nWAIT 60")
   expect field(session.say("PUMPS 3\nHEATERS 1\nWAIT 2416\nPLAN"), "parked") == "{parked}"
   expect session.say("REEL -1 200\nWAIT 9999\nREADY").starts_with("OK time=5224 ")
 }
@@ -585,34 +580,33 @@ fn Session.expect_to_finish(edit self, by: Int) {
 }
 
 test "a deep hole has a plan at the second when a meter shuts just ahead of the nozzle" {
-  var session = Session.new()
-  expect session.say("HOLE 2450 300 24\n{full_power}\nAUTO\nWAIT 86400")
-    == "OK time=80581 depth=-1 halt=arrived"
+  var session = started(job_of(2450, 300, 24))
+  expect session.say("AUTO\nWAIT 86400") == "OK time=80581 depth=-1 halt=arrived"
   expect session.say("WAIT 252610") == "OK time=333191 depth=-1 halt=none"
   session.expect_to_finish(by: 405_000)
 }
 
 test "a shallow hole doesn't get a crawl at the second when a meter shuts just ahead of the nozzle" {
-  (hole, delay, time, by) =
-    each(("20 450 24", 327_183, 328_150, 329_250), ("5 300 24", 241_999, 242_200, 242_450))
+  (job, delay, time, by) = each(
+    (job_of(20, 450, 24), 327_183, 328_150, 329_250),
+    (job_of(5, 300, 24), 241_999, 242_200, 242_450),
+  )
 
-  var session = Session.new()
-  expect session.say("HOLE {hole}\n{full_power}\nAUTO\nWAIT 86400\nWAIT {delay}")
-    == "OK time={time} depth=-1 halt=none"
+  var session = started(job)
+  expect session.say("AUTO\nWAIT 86400\nWAIT {delay}") == "OK time={time} depth=-1 halt=none"
   session.expect_to_finish(by)
 }
 
 test "a trapped head has a plan when a meter above it would shut while it melts itself free" {
-  var session = Session.new()
-  _ = session.say("HOLE 8 300 24\n{full_power}\nAUTO\nWAIT 9999\nHEATERS 0\nREEL 8 200\nWAIT 99")
+  var session = started(job_of(8, 300, 24))
+  _ = session.say("AUTO\nWAIT 9999\nHEATERS 0\nREEL 8 200\nWAIT 99")
   _ = session.say("WAIT 241778\nHEATERS 35")
   session.expect_to_finish(by: session.rig.now + 300)
 }
 
 fn under_auto() -> Session {
-  var session = Session.new()
-  expect session.say("HOLE 200 450 24\n{full_power}\nAUTO\nWAIT 3000")
-    == "OK time=3000 depth=133.975 halt=none"
+  var session = started(job_of(200, 450, 24))
+  expect session.say("AUTO\nWAIT 3000") == "OK time=3000 depth=133.975 halt=none"
   session
 }
 
@@ -641,16 +635,16 @@ test "HEATERS and PUMPS say when they end AUTO, and STOP doesn't" {
 
 // These four keep the figures in README.md's known limits true.
 test "asking again partway can end 54% later" {
-  var session = Session.new()
-  expect field(session.say("HOLE 131 1089 24\nPUMPS 1\nHEATERS 23\nAUTO"), "parked") == "97570"
+  var session = started(job_of(131, 1089, 24), Plant { heaters: 23, pumps: 1 })
+  expect field(session.say("AUTO"), "parked") == "97570"
   plan = session.say("WAIT 11426\nSTOP\nAUTO")
   expect field(plan, "parked") == "150311"
   expect session.say("WAIT 999999\nREADY") == "OK time={outcome(plan)}"
 }
 
 test "a plan from down the hole can take 13 days longer than lifting out and planning afresh" {
-  var session = Session.new()
-  slow = session.say("HOLE 2220 450 137\n{full_power}\nAUTO\nWAIT 153132\nHEATERS 20\nPLAN")
+  var session = started(job_of(2220, 450, 137))
+  slow = session.say("AUTO\nWAIT 153132\nHEATERS 20\nPLAN")
   expect field(slow, "parked") == "2101920"
   afresh = session.say("REEL -1 200\nWAIT 86400\nAUTO")
   expect field(afresh, "parked") == "954719"
@@ -658,15 +652,16 @@ test "a plan from down the hole can take 13 days longer than lifting out and pla
 }
 
 test "a plan can leave 4 seconds before its deadline" {
-  var session = Session.new()
-  plan = session.say("HOLE 200 450 24\n{full_power}\nAUTO\nWAIT 8750\nSTOP\nWAIT 6495\nAUTO")
+  var session = started(job_of(200, 450, 24))
+  plan = session.say("AUTO\nWAIT 8750\nSTOP\nWAIT 6495\nAUTO")
   expect plan.contains(" parked=15625 deadline=15629 ")
 }
 
 test "a plan that would end 26 minutes before the season does can be missed" {
-  var session = Session.new()
-  usual = session.say("HOLE 200 450 24\n{full_power}\nPLAN")
-  expect session.say("HOLE 200 450 24\nWAIT 8629300\n{full_power}\nAUTO") == "ERR no_plan"
+  var session = started(job_of(200, 450, 24))
+  usual = session.say("PLAN")
+  expect session.say("HOLE 200 450 24\nWAIT 8629300\n{switch_on(full_power)}\nAUTO")
+    == "ERR no_plan"
   expect session.follow(usual).starts_with("OK time={units.season - 26 * 60 - 2} ")
 }
 
@@ -761,8 +756,8 @@ fn Mishap.line(self, now: Int) -> Text {
 }
 
 test "breakdowns do just what a plain model says, and give nothing away" (mishaps: List<Mishap>) {
-  var session = Session.new()
-  _ = session.say("HOLE 3 400 1\nPUMPS 3\nHEATERS 25\nAUTO")
+  var session = started(job_of(3, 400, 1), Plant { heaters: 25, pumps: 3 })
+  _ = session.say("AUTO")
   var model = Model { plain: session }
 
   // The last waits hear out whatever is still to come.
@@ -775,8 +770,8 @@ test "breakdowns do just what a plain model says, and give nothing away" (mishap
 }
 
 test "only a NEED, HEATERS or PUMPS that ends AUTO has the field `auto`" (mishaps: List<Mishap>) {
-  var session = Session.new()
-  _ = session.say("HOLE 3 400 1\nPUMPS 3\nHEATERS 25\nAUTO")
+  var session = started(job_of(3, 400, 1), Plant { heaters: 25, pumps: 3 })
+  _ = session.say("AUTO")
   for mishap in mishaps.first_items(30) {
     was_on = session.gauges("legs") != "0"
     reply = session.say(mishap.line(session.rig.now))
@@ -792,11 +787,11 @@ test "after NEED, a session is just as if HOLE had given the figures" (
   width: u16,
   hours: u8,
 ) {
-  figures = "{Int(width) % 2000 + 1} {Int(hours) % 240 + 1}"
-  drilling = "{full_power}\nREEL 4 5\nWAIT 9999\nREEL -1 5\nWAIT 9999"
-  var session = Session.new(), twin = Session.new()
-  _ = session.say("HOLE 4 400 1\n{drilling}")
-  _ = twin.say("HOLE 4 {figures}\n{drilling}")
+  (millimeters, deployment) = (Int(width) % 2000 + 1, Int(hours) % 240 + 1)
+  var session = started(job_of(4, 400, 1)), twin = started(job_of(4, millimeters, deployment))
+  drilling = "REEL 4 5\nWAIT 9999\nREEL -1 5\nWAIT 9999"
+  _ = session.say(drilling)
+  _ = twin.say(drilling)
 
   for mishap in mishaps.first_items(30).filter(mishap => mishap is not :auto) {
     line = mishap.line(session.rig.now)
@@ -804,7 +799,7 @@ test "after NEED, a session is just as if HOLE had given the figures" (
     if mishap is not :need(_, _) { expect reply == twin.say(line) }
   }
 
-  expect session.say("NEED {figures}") == "OK deadline={twin.gauges("deadline")}"
+  expect session.say("NEED {millimeters} {deployment}") == "OK deadline={twin.gauges("deadline")}"
   expect session.say("READY") == twin.say("READY")
   expect session == twin
 }

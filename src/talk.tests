@@ -1,9 +1,9 @@
-fn drilling() -> Session {
-  var session = Session.new()
-  for line in ["HOLE 20 450 10", "PUMPS 4", "HEATERS 35", "REEL 20 10"] {
-    expect session.answer(protocol.parse(line)) == "OK"
-  }
+import ./fixtures { job_of }
+import ./session { started }
 
+fn drilling() -> Session {
+  var session = started(job_of(20, 450, 10))
+  expect session.answer(protocol.parse("REEL 20 10")) == "OK"
   session
 }
 
