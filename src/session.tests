@@ -1,8 +1,9 @@
 import ./breakdowns { Breakdown }
 import ./fixtures { full_power, hour, job_of }
-import ./hoist { Motion, Speed }
+import ./hoist { Speed }
 import ./hole { Meters }
-import ./plant { Heaters }
+import ./plant { Heaters, Pumps }
+import ./protocol { WrittenDepth }
 import ./rig { Job }
 
 // Sends each line, and returns the last reply. Those before it have to be OK.
@@ -63,6 +64,46 @@ fn without_heaters(until: Int) -> Session {
   expect session.say("AUTO") == "OK legs=50 parked=122353 deadline=129692 fuel=18624.8"
   expect session.say("WAIT 86400") == "OK time=50000 depth=1625.843 halt=broken alarm=breakdown"
   session
+}
+
+// Something that a client might send, for tests to draw.
+pub type Mishap =
+  | break(Part, u8, u8, u8)
+  | heaters(Heaters)
+  | pumps(Pumps)
+  | reel(u16, Speed)          // to any millimeter from the tower to the bottom
+  | reel_to_meter(u8, Speed)  // which may be one below the bottom
+  | wait(u8)
+  | wait_long
+  | linger(u16)  // for up to 18 hours, so that the hole can close in
+  | auto
+  | stop
+  | need(u8, u8)
+
+// These are for tests that take many steps, or go a second at a time.
+pub type QuickMishap = Mishap where it is not :linger(_)
+
+// Breakdowns begin and end at multiples of 5 s, so that they often coincide.
+pub fn Mishap.line(self, rig: Rig) -> Text {
+  match self {
+    :break(part, count, delay, length) => {
+      from = (rig.now / 5 + Int(delay) % 12) * 5
+      "BREAK {part.name} {Int(count) % part.units + 1} {from} {from + 5 + Int(length) % 12 * 5}"
+    }
+    :heaters(count) => "HEATERS {count}"
+    :pumps(count) => "PUMPS {count}"
+    :reel(to, speed) => {
+      depth = Int(to) % (rig.job.meters * 1000 + 1001) - 1000
+      "REEL {WrittenDepth.units(depth).text()} {speed}"
+    }
+    :reel_to_meter(to, speed) => "REEL {Int(to) % (rig.job.meters + 3) - 1} {speed}"
+    :wait(seconds) => "WAIT {seconds}"
+    :wait_long => "WAIT 500"
+    :linger(seconds) => "WAIT {seconds}"
+    :auto => "AUTO"
+    :stop => "STOP"
+    :need(width, hours) => "NEED {Int(width) % 4 * 100 + 300} {Int(hours) % 2 * 9 + 1}"
+  }
 }
 
 test "the status shows every gauge" {
@@ -223,22 +264,15 @@ test "a plan takes up a resting head's slack, at every second around the deadlin
   expect session.follow(plan) == "OK time={outcome(plan)}"
 }
 
-type Blunder = heaters(Heaters) | reel(u16, Speed) | wait(u16) | wait_briefly(u8) | auto
+// These leave the pumps, the reel and the job as they were, so three heaters will always do.
+type DrillingMishap = Mishap where it is :heaters(_) | :reel(_, _) | :wait(_) | :linger(_) | :auto
 
 test "the legs that PLAN prints finish the hole, whatever was done before" (
-  blunders: List<Blunder>,
+  mishaps: List<DrillingMishap>,
   heaters: Heaters,
 ) {
   var session = started(job_of(12, 450, 10))
-  for blunder in blunders.first_items(12) {
-    _ = session.answer(match blunder {
-      :heaters(count) => :heaters(count)
-      :reel(to, speed) => :reel(Motion { to: Int(to) % 13_001 - 1000, speed })
-      :wait(seconds) => :wait(seconds)
-      :wait_briefly(seconds) => :wait(seconds)
-      :auto => :auto
-    })
-  }
+  for mishap in mishaps.first_items(12) { _ = session.say(mishap.line(session.rig)) }
 
   plan = session.say("HEATERS {heaters}\nPLAN")
   if plan == "ERR no_plan" {
@@ -726,55 +760,30 @@ fn Model.break_down(edit self, breakdown: Breakdown) {
   })
 }
 
-type Mishap =
-  | break(Part, u8, u8, u8)
-  | heaters(Heaters)
-  | pumps(plant.Pumps)
-  | reel(u8, Speed)
-  | wait(u8)
-  | wait_long
-  | auto
-  | stop
-  | need(u8, u8)
-
-// Times are multiples of 5 s, so that they often coincide.
-fn Mishap.line(self, now: Int) -> Text {
-  match self {
-    :break(part, count, delay, length) => {
-      from = (now / 5 + Int(delay) % 12) * 5
-      "BREAK {part.name} {Int(count) % part.units + 1} {from} {from + 5 + Int(length) % 12 * 5}"
-    }
-    :heaters(count) => "HEATERS {count}"
-    :pumps(count) => "PUMPS {count}"
-    :reel(to, speed) => "REEL {Int(to) % 6 - 1} {speed}"
-    :wait(seconds) => "WAIT {seconds}"
-    :wait_long => "WAIT 500"
-    :auto => "AUTO"
-    :stop => "STOP"
-    :need(width, hours) => "NEED {Int(width) % 4 * 100 + 300} {Int(hours) % 2 * 9 + 1}"
-  }
-}
-
-test "breakdowns do just what a plain model says, and give nothing away" (mishaps: List<Mishap>) {
+test "breakdowns do just what a plain model says, and give nothing away" (
+  mishaps: List<QuickMishap>,
+) {
   var session = started(job_of(3, 400, 1), Plant { heaters: 25, pumps: 3 })
   _ = session.say("AUTO")
   var model = Model { plain: session }
 
   // The last waits hear out whatever is still to come.
-  for mishap in mishaps.first_items(30) + List.filled(8, Mishap.wait_long) {
-    for line in [mishap.line(session.rig.now), "STATUS", "PLAN", "ESCAPE", "READY"] {
+  for mishap in mishaps.first_items(30) + List<QuickMishap>.filled(8, :wait_long) {
+    for line in [mishap.line(session.rig), "STATUS", "PLAN", "ESCAPE", "READY"] {
       command = protocol.parse(line)
       expect session.answer(command) == model.answer(command)
     }
   }
 }
 
-test "only a NEED, HEATERS or PUMPS that ends AUTO has the field `auto`" (mishaps: List<Mishap>) {
+test "only a NEED, HEATERS or PUMPS that ends AUTO has the field `auto`" (
+  mishaps: List<QuickMishap>,
+) {
   var session = started(job_of(3, 400, 1), Plant { heaters: 25, pumps: 3 })
   _ = session.say("AUTO")
   for mishap in mishaps.first_items(30) {
     was_on = session.gauges("legs") != "0"
-    reply = session.say(mishap.line(session.rig.now))
+    reply = session.say(mishap.line(session.rig))
     has_ended = was_on and session.gauges("legs") == "0"
     expect reply.contains("auto=")
       == (has_ended and mishap is :need(_, _) | :heaters(_) | :pumps(_))
@@ -783,7 +792,7 @@ test "only a NEED, HEATERS or PUMPS that ends AUTO has the field `auto`" (mishap
 
 // The twin is never sent NEED. It's worked by hand, since AUTO would drill the two differently.
 test "after NEED, a session is just as if HOLE had given the figures" (
-  mishaps: List<Mishap>,
+  mishaps: List<QuickMishap>,
   width: u16,
   hours: u8,
 ) {
@@ -794,7 +803,7 @@ test "after NEED, a session is just as if HOLE had given the figures" (
   _ = twin.say(drilling)
 
   for mishap in mishaps.first_items(30).filter(mishap => mishap is not :auto) {
-    line = mishap.line(session.rig.now)
+    line = mishap.line(session.rig)
     reply = session.say(line)
     if mishap is not :need(_, _) { expect reply == twin.say(line) }
   }
