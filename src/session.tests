@@ -6,64 +6,75 @@ import ./plant { Heaters, Pumps }
 import ./protocol { WrittenDepth }
 import ./rig { Job }
 
+// It talks straight to a session, with no connection between them.
+pub type Client { pub readonly session: Session }
+
+pub fn Client.new() -> Client { Client { session: Session.new() } }
+
+pub fn Client.rig(self) -> read Rig { @session.rig }
+
+pub fn Client.pilot(self) -> read Pilot { @session.pilot }
+
+pub fn Client.send(edit self, command: Command) -> Text { @session.answer(command) }
+
 // Sends each line, and returns the last reply. Those before it have to be OK.
-fn Session.say(edit self, lines: Str) -> Text {
+pub fn Client.say(edit self, lines: Str) -> Text {
   var reply = "OK"
   for line in lines.lines() {
     expect reply.starts_with("OK")
-    reply = @answer(protocol.parse(line))
+    reply = @send(protocol.parse(line))
   }
 
   reply
 }
 
 // The values of some of STATUS's fields.
-fn Session.gauges(edit self, names: Str) -> Text {
+pub fn Client.gauges(edit self, names: Str) -> Text {
   status = @say("STATUS")
   names.words().map(name => field(status, name)).join(" ")
 }
 
 // Sends the legs of PLAN's reply as README.md says to, and returns READY's reply.
-fn Session.follow(edit self, plan: Str) -> Text {
+pub fn Client.follow(edit self, plan: Str) -> Text {
   _ = @say("STOP")
   for leg in plan.lines()[1..] {
     reel = "REEL {field(leg, "to")} {field(leg, "speed")}"
     expect @say("WAIT {field(leg, "wait")}\n{reel}") == "OK"
-    expect @say("WAIT {min(99_999, @rig.seconds_left())}").ends_with("halt=arrived")
+    expect @say("WAIT {min(99_999, @rig().seconds_left())}").ends_with("halt=arrived")
   }
 
   @say("READY")
 }
 
 // The value after `name=` in a reply.
-fn field(reply: Str, name: Str) -> Text {
+pub fn field(reply: Str, name: Str) -> Text {
   word = reply.words().first_where(word => word.starts_with("{name}=")) else panic("no {name}")
   word.trim_prefix("{name}=")
 }
 
 // What a plan says that READY will reply, after `time=`.
-fn outcome(plan: Str) -> Text {
+pub fn outcome(plan: Str) -> Text {
   "{field(plan, "parked")} deadline={field(plan, "deadline")} fuel={field(plan, "fuel")}"
 }
 
 // The commands that run this plant.
 pub fn switch_on(plant: Plant) -> Text { "PUMPS {plant.pumps}\nHEATERS {plant.heaters}" }
 
-// A session that has been given this hole, and has its plant running.
-pub fn started(job: Job = job_of(100, 450, 10), plant: Plant = full_power) -> Session {
-  var session = Session.new()
+// A client that has asked for this hole, and has its plant running.
+pub fn started(job: Job = job_of(100, 450, 10), plant: Plant = full_power) -> Client {
+  var client = Client.new()
   hole = "HOLE {job.meters} {job.width / 1000} {job.deployment / hour}"
-  expect session.say("{hole}\n{switch_on(plant)}") == "OK"
-  session
+  expect client.say("{hole}\n{switch_on(plant)}") == "OK"
+  client
 }
 
 // The default hole, at the moment when every heater fails under AUTO.
-fn without_heaters(until: Int) -> Session {
-  var session = started(rig.default_job)
-  expect session.say("BREAK heaters 35 50000 {until}\nESCAPE") == "OK by=any"
-  expect session.say("AUTO") == "OK legs=50 parked=122353 deadline=129692 fuel=18624.8"
-  expect session.say("WAIT 86400") == "OK time=50000 depth=1625.843 halt=broken alarm=breakdown"
-  session
+pub fn without_heaters(until: Int) -> Client {
+  var client = started(rig.default_job)
+  expect client.say("BREAK heaters 35 50000 {until}\nESCAPE") == "OK by=any"
+  expect client.say("AUTO") == "OK legs=50 parked=122353 deadline=129692 fuel=18624.8"
+  expect client.say("WAIT 86400") == "OK time=50000 depth=1625.843 halt=broken alarm=breakdown"
+  client
 }
 
 // Something that a client might send, for tests to draw.
@@ -107,62 +118,62 @@ pub fn Mishap.line(self, rig: Rig) -> Text {
 }
 
 test "the status shows every gauge" {
-  var session = started()
-  expect session.say("REEL 100 25\nWAIT 2500") == "OK time=2500 depth=61.5 halt=none"
-  expect session.say("STATUS")
+  var client = started()
+  expect client.say("REEL 100 25\nWAIT 2500") == "OK time=2500 depth=61.5 halt=none"
+  expect client.say("STATUS")
     == "OK time=2500 depth=61.5 hose=61.5 speed=25 tension=5500 hanging=5500 "
       + "heaters=35 pumps=4 flow=760 supply=82.5 nozzle=82.0 fuel=380.6 deadline=none legs=0 "
       + "broken_heaters=0 broken_pumps=0 broken_reel=0"
-  expect session.say("REEL 0 70\nSTATUS").contains(" speed=-70 ")
-  expect session.say("STOP\nWAIT 10") == "OK time=2510 depth=61.5 halt=none"
+  expect client.say("REEL 0 70\nSTATUS").contains(" speed=-70 ")
+  expect client.say("STOP\nWAIT 10") == "OK time=2510 depth=61.5 halt=none"
 }
 
 test "a wait ends as soon as the reel halts" {
-  var session = started()
-  expect session.say("REEL 4 25\nWAIT 9999") == "OK time=200 depth=4 halt=arrived"
-  expect session.say("HEATERS 0\nREEL 100 100\nWAIT 9999") == "OK time=211 depth=5 halt=resting"
-  expect session.say("STATUS").contains("hose=5.1 speed=0 tension=4048 hanging=5048")
-  expect session.say("REEL 100 1") == "ERR resting"
-  expect session.say("WAIT 200000\nREEL -1 100\nWAIT 60\nSTATUS").contains("depth=5 hose=5 speed=0")
-  expect session.say("REEL -1 100\nWAIT 60").ends_with("depth=5 halt=narrow")
+  var client = started()
+  expect client.say("REEL 4 25\nWAIT 9999") == "OK time=200 depth=4 halt=arrived"
+  expect client.say("HEATERS 0\nREEL 100 100\nWAIT 9999") == "OK time=211 depth=5 halt=resting"
+  expect client.say("STATUS").contains("hose=5.1 speed=0 tension=4048 hanging=5048")
+  expect client.say("REEL 100 1") == "ERR resting"
+  expect client.say("WAIT 200000\nREEL -1 100\nWAIT 60\nSTATUS").contains("depth=5 hose=5 speed=0")
+  expect client.say("REEL -1 100\nWAIT 60").ends_with("depth=5 halt=narrow")
 }
 
 test "the gauges of a resting head are the head's, and only `hose` and `hanging` are the hose's" {
-  var session = started()
-  _ = session.say("REEL 4 25\nWAIT 9999\nHEATERS 0\nREEL 100 200\nWAIT 9999\nHEATERS 10\nPUMPS 2")
-  expect session.say("STATUS")
+  var client = started()
+  _ = client.say("REEL 4 25\nWAIT 9999\nHEATERS 0\nREEL 100 200\nWAIT 9999\nHEATERS 10\nPUMPS 2")
+  expect client.say("STATUS")
     == "OK time=206 depth=5 hose=5.2 speed=0 tension=3049 hanging=5049 "
       + "heaters=10 pumps=2 flow=380 supply=47.1 nozzle=47.1 fuel=30.5 deadline=none legs=0 "
       + "broken_heaters=0 broken_pumps=0 broken_reel=0"
 
   // Taking up slack is going up, even toward a depth that's below the head.
-  expect field(session.say("REEL 5.1 7\nSTATUS"), "speed") == "-7"
+  expect field(client.say("REEL 5.1 7\nSTATUS"), "speed") == "-7"
 }
 
 // The slack is worth under 0.01 °C, so it takes many plants for one to round the other way.
 test "the nozzle's gauge reads the water at a resting head" {
-  var session = started()
-  _ = session.say("REEL 90 25\nWAIT 9999\nHEATERS 0\nREEL 100 200\nWAIT 99")
-  expect session.rig.hoist.head == 91_000 and session.rig.hoist.hose == 91_200
-  status = session.say("HEATERS {each(1..=35)}\nPUMPS {each(1..=4)}\nSTATUS")
-  expect field(status, "nozzle") == session.rig.plant.nozzle_celsius(91_000).to_fixed(1)
+  var client = started()
+  _ = client.say("REEL 90 25\nWAIT 9999\nHEATERS 0\nREEL 100 200\nWAIT 99")
+  expect client.rig().hoist.head == 91_000 and client.rig().hoist.hose == 91_200
+  status = client.say("HEATERS {each(1..=35)}\nPUMPS {each(1..=4)}\nSTATUS")
+  expect field(status, "nozzle") == client.rig().plant.nozzle_celsius(91_000).to_fixed(1)
 }
 
 test "the hole's bottom and the season's end are limits" {
-  var session = started()
-  expect session.say("REEL 100.001 10") == "ERR below_bottom"
-  expect session.say("WAIT 1\nWAIT 8640000") == "ERR season_over left=8639999"
+  var client = started()
+  expect client.say("REEL 100.001 10") == "ERR below_bottom"
+  expect client.say("WAIT 1\nWAIT 8640000") == "ERR season_over left=8639999"
 }
 
 test "a new hole starts everything again, and ends a REEL or AUTO" {
-  var session = started(), fresh = Session.new()
-  expect session.say("{each("REEL 50 25", "AUTO")}\nWAIT 100\nHOLE 2450 450 24") == "OK"
-  expect session == fresh
+  var client = started(), fresh = Client.new()
+  expect client.say("{each("REEL 50 25", "AUTO")}\nWAIT 100\nHOLE 2450 450 24") == "OK"
+  expect client == fresh
 }
 
 test "the profile has the narrowest width of each step" {
-  var session = started()
-  expect session.say("REEL 70 25\nWAIT 9999\nPROFILE 40") == """
+  var client = started()
+  expect client.say("REEL 70 25\nWAIT 9999\nPROFILE 40") == """
     OK lines=3
     from=0 to=40 width=705 ice=-51.0
     from=40 to=80 width=0 ice=-51.0
@@ -172,8 +183,8 @@ test "the profile has the narrowest width of each step" {
 
 // In the top 100 m, all the ice reads the same.
 test "the profile has the coldest ice of each step" {
-  var session = Session.new()
-  expect session.say("PROFILE 1000") == """
+  var client = Client.new()
+  expect client.say("PROFILE 1000") == """
     OK lines=3
     from=0 to=1000 width=0 ice=-51.0
     from=1000 to=2000 width=0 ice=-45.7
@@ -182,16 +193,16 @@ test "the profile has the coldest ice of each step" {
 }
 
 test "each line of a profile sums up its own meters" (step: Meters, seconds: u16) {
-  var session = started(job_of(600, 450, 10))
-  profile = session.say("AUTO\nWAIT {seconds}\nPROFILE {step}")
+  var client = started(job_of(600, 450, 10))
+  profile = client.say("AUTO\nWAIT {seconds}\nPROFILE {step}")
   expect field(profile, "lines") == "{profile.lines().size - 1}"
 
   var top = 0
   for line in profile.lines()[1..] {
     var bottom = top, narrowest = Int.max_value(), coldest = 0
     while bottom < top + step and bottom < 600 {
-      section = session.rig.hole.sections[bottom]
-      narrowest = min(narrowest, section.width(session.rig.now))
+      section = client.rig().hole.sections[bottom]
+      narrowest = min(narrowest, section.width(client.rig().now))
       coldest = max(coldest, section.cold)
       bottom += 1
     }
@@ -205,33 +216,33 @@ test "each line of a profile sums up its own meters" (step: Meters, seconds: u16
 }
 
 test "READY says what's in the way, and then gives the deadline and the fuel" {
-  var session = started()
-  expect session.say("READY") == "ERR too_narrow depth=0 width=0"
-  expect session.say("REEL 100 25\nWAIT 9999\nREADY") == "ERR drill_not_parked"
-  expect session.say("WAIT 30\nREEL -1 200\nWAIT 9999\nREADY")
+  var client = started()
+  expect client.say("READY") == "ERR too_narrow depth=0 width=0"
+  expect client.say("REEL 100 25\nWAIT 9999\nREADY") == "ERR drill_not_parked"
+  expect client.say("WAIT 30\nREEL -1 200\nWAIT 9999\nREADY")
     == "OK time=4575 deadline=43469 fuel=696.4"
-  expect session.say("STATUS").contains(" deadline=43469 ")
-  expect session.say("WAIT 86400\nREADY") == "ERR too_narrow depth=0 width=388"
+  expect client.say("STATUS").contains(" deadline=43469 ")
+  expect client.say("WAIT 86400\nREADY") == "ERR too_narrow depth=0 width=388"
 }
 
 test "telling a parked drill to park doesn't keep its hole from being ready" {
-  var session = started()
-  ready = session.say("AUTO\nWAIT 99999\nREADY")
-  expect session.say("REEL -1 200\nSTATUS").contains(" depth=-1 hose=-1 speed=0 ")
-  expect session.say("READY") == ready
-  expect session.say("WAIT 60").ends_with("depth=-1 halt=arrived")
+  var client = started()
+  ready = client.say("AUTO\nWAIT 99999\nREADY")
+  expect client.say("REEL -1 200\nSTATUS").contains(" depth=-1 hose=-1 speed=0 ")
+  expect client.say("READY") == ready
+  expect client.say("WAIT 60").ends_with("depth=-1 halt=arrived")
 }
 
 test "READY names the first meter that's too narrow" {
-  var session = started()
-  expect session.say("REEL 40 5\nWAIT 99999\nREEL -1 5\nWAIT 99999\nREADY")
+  var client = started()
+  expect client.say("REEL 40 5\nWAIT 99999\nREEL -1 5\nWAIT 99999\nREADY")
     == "ERR too_narrow depth=41 width=0"
 }
 
 test "STATUS has the deadline while the drill is still in the hole" {
-  var session = started()
-  status = session.say("REEL 100 10\nWAIT 99999\nWAIT 100\nSTATUS")
-  deadline = session.rig.deadline() else panic("the hole is wide")
+  var client = started()
+  status = client.say("REEL 100 10\nWAIT 99999\nWAIT 100\nSTATUS")
+  deadline = client.rig().deadline() else panic("the hole is wide")
   expect field(status, "depth") == "100" and field(status, "deadline") == "{deadline}"
 }
 
@@ -248,20 +259,20 @@ test "sending a plan's legs by hand does just what AUTO does, and what both prom
 }
 
 test "a plan first takes up any slack, to the millimeter" {
-  var session = started()
-  _ = session.say("REEL 4.321 25\nWAIT 9999\nHEATERS 0\nWAIT 200000")
-  plan = session.say("REEL {each("4.322", "9")} 10\nWAIT 99\nHEATERS 35\nPLAN")
+  var client = started()
+  _ = client.say("REEL 4.321 25\nWAIT 9999\nHEATERS 0\nWAIT 200000")
+  plan = client.say("REEL {each("4.322", "9")} 10\nWAIT 99\nHEATERS 35\nPLAN")
   expect plan.lines()[1] == "wait=0 to=4.321 speed=200"
-  expect session.follow(plan) == "OK time={outcome(plan)}"
+  expect client.follow(plan) == "OK time={outcome(plan)}"
 }
 
 test "a plan takes up a resting head's slack, at every second around the deadline" {
-  var session = started(job_of(20, 100, 1))
-  _ = session.say("AUTO\nWAIT 99999\nHEATERS 0\nWAIT 119300")
-  expect session.say("REEL 5 200\nWAIT 99") == "OK time=119878 depth=0 halt=resting"
-  plan = session.say("WAIT {each(170..200)}\nHEATERS 35\nPLAN")
+  var client = started(job_of(20, 100, 1))
+  _ = client.say("AUTO\nWAIT 99999\nHEATERS 0\nWAIT 119300")
+  expect client.say("REEL 5 200\nWAIT 99") == "OK time=119878 depth=0 halt=resting"
+  plan = client.say("WAIT {each(170..200)}\nHEATERS 35\nPLAN")
   expect plan.lines().get(1) == "wait=0 to=0 speed=200"
-  expect session.follow(plan) == "OK time={outcome(plan)}"
+  expect client.follow(plan) == "OK time={outcome(plan)}"
 }
 
 // These leave the pumps, the reel and the job as they were, so three heaters will always do.
@@ -271,21 +282,21 @@ test "the legs that PLAN prints finish the hole, whatever was done before" (
   mishaps: List<DrillingMishap>,
   heaters: Heaters,
 ) {
-  var session = started(job_of(12, 450, 10))
-  for mishap in mishaps.first_items(12) { _ = session.say(mishap.line(session.rig)) }
+  var client = started(job_of(12, 450, 10))
+  for mishap in mishaps.first_items(12) { _ = client.say(mishap.line(client.rig())) }
 
-  plan = session.say("HEATERS {heaters}\nPLAN")
+  plan = client.say("HEATERS {heaters}\nPLAN")
   if plan == "ERR no_plan" {
     expect heaters < 3
     return
   }
 
-  expect session.follow(plan) == "OK time={outcome(plan)}"
+  expect client.follow(plan) == "OK time={outcome(plan)}"
 }
 
 test "there's no plan while the plant is off" {
-  var session = Session.new()
-  expect session.say(each("PLAN", "AUTO")) == "ERR no_plan"
+  var client = Client.new()
+  expect client.say(each("PLAN", "AUTO")) == "ERR no_plan"
 }
 
 // The first has less width to spare than a plan aims for, and the second barely fits the head.
@@ -295,180 +306,180 @@ test "a drill that only has to be lifted out has a plan, even with the heaters o
     (job_of(100, 200, 1), 40, 68_000, "OK time=71090 deadline=115171 fuel=1306.9"),
   )
 
-  var session = started(job)
-  _ = session.say("REEL 100 {speed}\nWAIT 9999\nWAIT 60")
-  plan = session.say("HEATERS 0\nWAIT {delay}\nPLAN")
+  var client = started(job)
+  _ = client.say("REEL 100 {speed}\nWAIT 9999\nWAIT 60")
+  plan = client.say("HEATERS 0\nWAIT {delay}\nPLAN")
   expect plan.lines()[1..] == ["wait=0 to=-1 speed=200"]
-  expect session.follow(plan) == ready
+  expect client.follow(plan) == ready
 }
 
 test "STOP, or a change to the plant, ends AUTO and stops the reel" {
-  var session = started()
-  _ = session.say("AUTO\nWAIT 100\n{each("STOP", "HEATERS 30", "PUMPS 3")}")
+  var client = started()
+  _ = client.say("AUTO\nWAIT 100\n{each("STOP", "HEATERS 30", "PUMPS 3")}")
 
   // Look before time passes too, since a weaker plant would soon end AUTO by landing on the ice.
-  status = session.say(each("STATUS", "WAIT 100\nSTATUS"))
+  status = client.say(each("STATUS", "WAIT 100\nSTATUS"))
   expect field(status, "legs") == "0" and field(status, "speed") == "0"
 }
 
 test "a change to the plant leaves a reel that the client started turning" {
-  var session = started()
-  _ = session.say(each("STOP", "AUTO\nWAIT 100"))
-  _ = session.say("REEL 20 10\nWAIT 100\n{each("HEATERS 30", "PUMPS 3")}")
-  expect field(session.say("STATUS"), "speed") == "10"
-  expect session.say("WAIT 99999").ends_with("depth=20 halt=arrived")
+  var client = started()
+  _ = client.say(each("STOP", "AUTO\nWAIT 100"))
+  _ = client.say("REEL 20 10\nWAIT 100\n{each("HEATERS 30", "PUMPS 3")}")
+  expect field(client.say("STATUS"), "speed") == "10"
+  expect client.say("WAIT 99999").ends_with("depth=20 halt=arrived")
 }
 
 test "STATUS counts down the legs of AUTO" {
-  var session = started()
-  expect field(session.say("AUTO\nSTATUS"), "legs") == "2"
-  expect field(session.say("WAIT 3000\nSTATUS"), "legs") == "1"
-  expect field(session.say("WAIT 99999\nSTATUS"), "legs") == "0"
+  var client = started()
+  expect field(client.say("AUTO\nSTATUS"), "legs") == "2"
+  expect field(client.say("WAIT 3000\nSTATUS"), "legs") == "1"
+  expect field(client.say("WAIT 99999\nSTATUS"), "legs") == "0"
 }
 
 test "the plant keeps burning fuel after AUTO has parked the drill" {
-  var session = started()
-  parked = field(session.say("AUTO\nWAIT 99999\nSTATUS"), "fuel").to_float() else panic("no number")
-  later = field(session.say("WAIT 3600\nSTATUS"), "fuel").to_float() else panic("no number")
+  var client = started()
+  parked = field(client.say("AUTO\nWAIT 99999\nSTATUS"), "fuel").to_float() else panic("no number")
+  later = field(client.say("WAIT 3600\nSTATUS"), "fuel").to_float() else panic("no number")
   expect (later - parked - 548.0).abs() < 0.11
 }
 
 test "REEL takes over from AUTO" {
-  var session = started()
-  expect session.say("AUTO\nWAIT 100\nREEL 0 10\nWAIT 99999").ends_with("depth=0 halt=arrived")
+  var client = started()
+  expect client.say("AUTO\nWAIT 100\nREEL 0 10\nWAIT 99999").ends_with("depth=0 halt=arrived")
 }
 
 test "AUTO carries on through a command that changes nothing" {
-  var session = started()
-  _ = session.say("AUTO\nWAIT 100\n{each("HEATERS 35", "REEL 101 5", "PLAN", "READY")}")
-  expect session.say("WAIT 99999\nREADY").starts_with("OK")
+  var client = started()
+  _ = client.say("AUTO\nWAIT 100\n{each("HEATERS 35", "REEL 101 5", "PLAN", "READY")}")
+  expect client.say("WAIT 99999\nREADY").starts_with("OK")
 }
 
 test "AUTO isn't refused while it's under way" {
-  var session = started(job_of(3, 532, 190), Plant { heaters: 8, pumps: 4 })
-  _ = session.say("AUTO\nWAIT 186\nAUTO\nWAIT 186")
-  expect session.say(each("PLAN", "AUTO")).starts_with("OK")
+  var client = started(job_of(3, 532, 190), Plant { heaters: 8, pumps: 4 })
+  _ = client.say("AUTO\nWAIT 186\nAUTO\nWAIT 186")
+  expect client.say(each("PLAN", "AUTO")).starts_with("OK")
 }
 
 test "asking again halfway through AUTO doesn't put off the finish" {
-  var session = started(job_of(346, 593, 55), Plant { heaters: 5, pumps: 4 })
-  first = session.say("AUTO")
-  again = session.say("WAIT 223144\n{each("PLAN", "AUTO")}")
+  var client = started(job_of(346, 593, 55), Plant { heaters: 5, pumps: 4 })
+  first = client.say("AUTO")
+  again = client.say("WAIT 223144\n{each("PLAN", "AUTO")}")
   expect outcome(again) == outcome(first)
-  expect session.follow(session.say("PLAN")) == "OK time={outcome(first)}"
+  expect client.follow(client.say("PLAN")) == "OK time={outcome(first)}"
 }
 
 test "losing the heaters ends AUTO, and the hole can be finished once they're repaired" {
-  var session = without_heaters(until: 57_200)
-  expect session.say("STATUS")
+  var client = without_heaters(until: 57_200)
+  expect client.say("STATUS")
     == "OK time=50000 depth=1625.843 hose=1625.843 speed=0 tension=18014 hanging=18014 "
       + "heaters=0 pumps=4 flow=760 supply=0.0 nozzle=0.0 fuel=7611.1 deadline=none legs=0 "
       + "broken_heaters=35 broken_pumps=0 broken_reel=0"
-  expect session.say("HEATERS 1") == "ERR broken working=0"
-  expect session.say("ESCAPE") == "OK by=81452 depth=1625.043"
+  expect client.say("HEATERS 1") == "ERR broken working=0"
+  expect client.say("ESCAPE") == "OK by=81452 depth=1625.043"
 
   // Backing off buys time.
-  expect session.say("REEL 1620 200\nWAIT 60") == "OK time=50030 depth=1620 halt=arrived"
-  expect session.say("ESCAPE") == "OK by=124050 depth=0.2"
-  expect session.say("WAIT 86400") == "OK time=57200 depth=1620 halt=none alarm=repair"
-  expect session.gauges("heaters broken_heaters") == "0 0"
-  expect session.say("HEATERS 35\nAUTO") == "OK legs=34 parked=130799 deadline=137098 fuel=18910.5"
-  expect session.say("WAIT 200000") == "OK time=130799 depth=-1 halt=arrived"
-  expect session.say("READY") == "OK time=130799 deadline=137098 fuel=18910.5"
+  expect client.say("REEL 1620 200\nWAIT 60") == "OK time=50030 depth=1620 halt=arrived"
+  expect client.say("ESCAPE") == "OK by=124050 depth=0.2"
+  expect client.say("WAIT 86400") == "OK time=57200 depth=1620 halt=none alarm=repair"
+  expect client.gauges("heaters broken_heaters") == "0 0"
+  expect client.say("HEATERS 35\nAUTO") == "OK legs=34 parked=130799 deadline=137098 fuel=18910.5"
+  expect client.say("WAIT 200000") == "OK time=130799 depth=-1 halt=arrived"
+  expect client.say("READY") == "OK time=130799 deadline=137098 fuel=18910.5"
 }
 
 test "a lift that begins at the last second gets out" {
-  var session = without_heaters(until: 200_000)
-  expect session.say("WAIT 31452") == "OK time=81452 depth=1625.843 halt=none"
-  expect session.say("ESCAPE") == "OK by=81452 depth=1625.043"
-  expect session.say("REEL -1 200\nWAIT 10000") == "OK time=89587 depth=-1 halt=arrived"
+  var client = without_heaters(until: 200_000)
+  expect client.say("WAIT 31452") == "OK time=81452 depth=1625.843 halt=none"
+  expect client.say("ESCAPE") == "OK by=81452 depth=1625.043"
+  expect client.say("REEL -1 200\nWAIT 10000") == "OK time=89587 depth=-1 halt=arrived"
 }
 
 test "a lift that begins one second late is stopped where ESCAPE said" {
-  var session = without_heaters(until: 200_000)
-  expect session.say("WAIT 31453") == "OK time=81453 depth=1625.843 halt=none"
-  expect session.say("ESCAPE") == "ERR trapped depth=1625.043"
-  expect session.say("REEL -1 200\nWAIT 10000") == "OK time=81458 depth=1625.043 halt=narrow"
+  var client = without_heaters(until: 200_000)
+  expect client.say("WAIT 31453") == "OK time=81453 depth=1625.843 halt=none"
+  expect client.say("ESCAPE") == "ERR trapped depth=1625.043"
+  expect client.say("REEL -1 200\nWAIT 10000") == "OK time=81458 depth=1625.043 halt=narrow"
 }
 
 test "ESCAPE supposes that the reel and the plant stop, but leaves them and AUTO running" {
-  var session = started()
-  _ = session.say("AUTO\nWAIT 1000")
-  before = copy session
-  reply = session.say("ESCAPE")
-  expect session == before
-  expect session.say("STOP\nHEATERS 0\nPUMPS 0\nESCAPE") == reply
+  var client = started()
+  _ = client.say("AUTO\nWAIT 1000")
+  before = copy client
+  reply = client.say("ESCAPE")
+  expect client == before
+  expect client.say("STOP\nHEATERS 0\nPUMPS 0\nESCAPE") == reply
 }
 
 test "idle heaters fail first, and AUTO carries on until an overlap takes a running one" {
-  var session = started(job_of(200, 450, 24), Plant { heaters: 30, pumps: 4 })
-  _ = session.say("BREAK heaters 5 100 200\nBREAK heaters 3 300 500\nBREAK heaters 4 400 600")
-  expect session.say("AUTO") == "OK legs=4 parked=10717 deadline=16654 fuel=1418.7"
-  expect session.say("WAIT 86400") == "OK time=100 depth=3 halt=none alarm=breakdown"
-  expect session.say("WAIT 86400") == "OK time=200 depth=7 halt=none alarm=repair"
-  expect session.say("WAIT 86400") == "OK time=300 depth=11 halt=none alarm=breakdown"
-  expect session.say("WAIT 86400") == "OK time=400 depth=15 halt=broken alarm=breakdown"
-  expect session.say("HEATERS 29") == "ERR broken working=28"
-  expect session.say("WAIT 86400") == "OK time=500 depth=15 halt=none alarm=repair"
-  expect session.gauges("speed heaters fuel legs broken_heaters") == "0 28 65.4 0 4"
+  var client = started(job_of(200, 450, 24), Plant { heaters: 30, pumps: 4 })
+  _ = client.say("BREAK heaters 5 100 200\nBREAK heaters 3 300 500\nBREAK heaters 4 400 600")
+  expect client.say("AUTO") == "OK legs=4 parked=10717 deadline=16654 fuel=1418.7"
+  expect client.say("WAIT 86400") == "OK time=100 depth=3 halt=none alarm=breakdown"
+  expect client.say("WAIT 86400") == "OK time=200 depth=7 halt=none alarm=repair"
+  expect client.say("WAIT 86400") == "OK time=300 depth=11 halt=none alarm=breakdown"
+  expect client.say("WAIT 86400") == "OK time=400 depth=15 halt=broken alarm=breakdown"
+  expect client.say("HEATERS 29") == "ERR broken working=28"
+  expect client.say("WAIT 86400") == "OK time=500 depth=15 halt=none alarm=repair"
+  expect client.gauges("speed heaters fuel legs broken_heaters") == "0 28 65.4 0 4"
 }
 
 test "a jammed reel ends AUTO, and nothing can move it until it's repaired" {
-  var session = started(job_of(200, 450, 24))
-  expect session.say("BREAK reel 1 1000 4600\nAUTO")
+  var client = started(job_of(200, 450, 24))
+  expect client.say("BREAK reel 1 1000 4600\nAUTO")
     == "OK legs=4 parked=9138 deadline=15629 fuel=1391.0"
-  expect session.say("WAIT 86400") == "OK time=1000 depth=44 halt=broken alarm=breakdown"
-  for line in ["REEL 300 10", "PLAN", "AUTO"] { expect session.say(line) == "ERR broken working=0" }
-  expect session.say("STOP") == "OK"
-  expect session.say("ESCAPE") == "OK by=26850 depth=43.2"
-  expect session.gauges("heaters pumps broken_reel") == "35 4 1"
-  expect session.say("WAIT 86400") == "OK time=4600 depth=44 halt=none alarm=repair"
-  expect session.say("AUTO") == "OK legs=4 parked=12738 deadline=19229 fuel=1939.0"
+  expect client.say("WAIT 86400") == "OK time=1000 depth=44 halt=broken alarm=breakdown"
+  for line in ["REEL 300 10", "PLAN", "AUTO"] { expect client.say(line) == "ERR broken working=0" }
+  expect client.say("STOP") == "OK"
+  expect client.say("ESCAPE") == "OK by=26850 depth=43.2"
+  expect client.gauges("heaters pumps broken_reel") == "35 4 1"
+  expect client.say("WAIT 86400") == "OK time=4600 depth=44 halt=none alarm=repair"
+  expect client.say("AUTO") == "OK legs=4 parked=12738 deadline=19229 fuel=1939.0"
 }
 
 // This leaves the clock at 25, with two breakdowns that have yet to end.
-fn after_coincidences() -> Session {
-  var session = Session.new()
-  _ = session.say("HOLE 10 450 24\nPUMPS 4\nBREAK pumps 3 10 20\nBREAK pumps 3 20 30")
-  _ = session.say("BREAK pumps 4 25 40\nbreak REEL 1 10 15\nREEL 0 100")
-  expect session.say("WAIT 100") == "OK time=10 depth=0 halt=arrived alarm=breakdown"
-  expect session.say("WAIT 100") == "OK time=15 depth=0 halt=none alarm=repair"
-  expect session.say("WAIT 100") == "OK time=20 depth=0 halt=none alarm=breakdown"
-  expect session.gauges("pumps broken_pumps") == "1 3"
-  expect session.say("WAIT 5") == "OK time=25 depth=0 halt=none alarm=breakdown"
-  session
+fn after_coincidences() -> Client {
+  var client = Client.new()
+  _ = client.say("HOLE 10 450 24\nPUMPS 4\nBREAK pumps 3 10 20\nBREAK pumps 3 20 30")
+  _ = client.say("BREAK pumps 4 25 40\nbreak REEL 1 10 15\nREEL 0 100")
+  expect client.say("WAIT 100") == "OK time=10 depth=0 halt=arrived alarm=breakdown"
+  expect client.say("WAIT 100") == "OK time=15 depth=0 halt=none alarm=repair"
+  expect client.say("WAIT 100") == "OK time=20 depth=0 halt=none alarm=breakdown"
+  expect client.gauges("pumps broken_pumps") == "1 3"
+  expect client.say("WAIT 5") == "OK time=25 depth=0 halt=none alarm=breakdown"
+  client
 }
 
 test "in one second, a halt comes first, then repairs, then breakdowns, and one alarm sounds once" {
-  var session = after_coincidences()
-  expect session.gauges("pumps broken_pumps") == "0 4"
-  expect session.say("WAIT 0") == "OK time=25 depth=0 halt=none"
+  var client = after_coincidences()
+  expect client.gauges("pumps broken_pumps") == "0 4"
+  expect client.say("WAIT 0") == "OK time=25 depth=0 halt=none"
 }
 
 test "BREAK is refused in the past or over the limit, and HOLE clears every breakdown" {
-  var session = after_coincidences()
-  expect session.say("BREAK pumps 1 25 50") == "ERR past"
-  for _ in 0..98 { expect session.say("BREAK heaters 1 1000 2000") == "OK" }
-  expect session.say("BREAK heaters 1 1000 2000") == "ERR too_many"
-  expect session.say("HOLE 10 450 24\nPUMPS 4\nWAIT 3000") == "OK time=3000 depth=-1 halt=none"
+  var client = after_coincidences()
+  expect client.say("BREAK pumps 1 25 50") == "ERR past"
+  for _ in 0..98 { expect client.say("BREAK heaters 1 1000 2000") == "OK" }
+  expect client.say("BREAK heaters 1 1000 2000") == "ERR too_many"
+  expect client.say("HOLE 10 450 24\nPUMPS 4\nWAIT 3000") == "OK time=3000 depth=-1 halt=none"
 }
 
 test "without AUTO, only the reel's own breakdown stops it, and its repair doesn't restart it" {
-  var session = started()
-  _ = session.say("BREAK heaters 1 10 99\nBREAK pumps 1 20 99\nBREAK reel 1 30 40\nREEL 50 10")
-  expect session.say("WAIT 99") == "OK time=10 depth=-0.9 halt=none alarm=breakdown"
-  expect session.say("WAIT 99") == "OK time=20 depth=-0.8 halt=none alarm=breakdown"
-  expect session.say("WAIT 99") == "OK time=30 depth=-0.7 halt=broken alarm=breakdown"
-  expect session.say("WAIT 99") == "OK time=40 depth=-0.7 halt=none alarm=repair"
-  expect session.gauges("speed heaters pumps") == "0 34 3"
+  var client = started()
+  _ = client.say("BREAK heaters 1 10 99\nBREAK pumps 1 20 99\nBREAK reel 1 30 40\nREEL 50 10")
+  expect client.say("WAIT 99") == "OK time=10 depth=-0.9 halt=none alarm=breakdown"
+  expect client.say("WAIT 99") == "OK time=20 depth=-0.8 halt=none alarm=breakdown"
+  expect client.say("WAIT 99") == "OK time=30 depth=-0.7 halt=broken alarm=breakdown"
+  expect client.say("WAIT 99") == "OK time=40 depth=-0.7 halt=none alarm=repair"
+  expect client.gauges("speed heaters pumps") == "0 34 3"
 }
 
 test "a breakdown ends AUTO between its legs too, but an arrival in the tower is reported" {
-  var session = started()
-  _ = session.say("AUTO")
-  turn = session.pilot.legs[0].wait + 101_000.ceil_div(session.pilot.legs[0].motion.speed)
-  parked = field(session.say("PLAN"), "parked").to_int() else panic("no number")
-  expect session.pilot.legs[1].wait > 1
+  var client = started()
+  _ = client.say("AUTO")
+  turn = client.pilot().legs[0].wait + 101_000.ceil_div(client.pilot().legs[0].motion.speed)
+  parked = field(client.say("PLAN"), "parked").to_int() else panic("no number")
+  expect client.pilot().legs[1].wait > 1
 
   (time, ending) = each(
     (turn, "depth=100 halt=broken"),
@@ -476,134 +487,134 @@ test "a breakdown ends AUTO between its legs too, but an arrival in the tower is
     (parked, "depth=-1 halt=arrived"),
   )
 
-  expect session.say("BREAK {each("heaters", "pumps", "reel")} 1 {time} 99999\nWAIT 99999")
+  expect client.say("BREAK {each("heaters", "pumps", "reel")} 1 {time} 99999\nWAIT 99999")
     == "OK time={time} {ending} alarm=breakdown"
-  expect session.gauges("speed legs") == "0 0"
+  expect client.gauges("speed legs") == "0 0"
 }
 
 test "AUTO ends as it said through BREAK, a refusal and the loss of idle units" {
-  var session = started(plant: Plant { heaters: 20, pumps: 3 })
-  plan = session.say("AUTO")
-  _ = session.say("WAIT 5\nBREAK heaters 15 100 3000\nBREAK pumps 1 200 99999\nWAIT 999\nWAIT 999")
-  expect session.say("HEATERS 21") == "ERR broken working=20"
-  expect session.say("PUMPS 4") == "ERR broken working=3"
-  expect session.say("WAIT 99999").ends_with("halt=none alarm=repair")
-  expect session.say("WAIT 99999\nREADY") == "OK time={outcome(plan)}"
+  var client = started(plant: Plant { heaters: 20, pumps: 3 })
+  plan = client.say("AUTO")
+  _ = client.say("WAIT 5\nBREAK heaters 15 100 3000\nBREAK pumps 1 200 99999\nWAIT 999\nWAIT 999")
+  expect client.say("HEATERS 21") == "ERR broken working=20"
+  expect client.say("PUMPS 4") == "ERR broken working=3"
+  expect client.say("WAIT 99999").ends_with("halt=none alarm=repair")
+  expect client.say("WAIT 99999\nREADY") == "OK time={outcome(plan)}"
 }
 
 test "the season's end refuses a wait that a breakdown would have cut short" {
-  var session = started()
-  expect session.say("BREAK reel 1 5 9\nWAIT 1\nWAIT 8640000") == "ERR season_over left=8639999"
+  var client = started()
+  expect client.say("BREAK reel 1 5 9\nWAIT 1\nWAIT 8640000") == "ERR season_over left=8639999"
 }
 
-fn finished_hole() -> Session {
-  var session = started(job_of(200, 450, 24))
-  expect session.say("AUTO") == "OK legs=4 parked=9138 deadline=15629 fuel=1391.0"
-  expect session.say("WAIT 86400") == "OK time=9138 depth=-1 halt=arrived"
-  session
+fn finished_hole() -> Client {
+  var client = started(job_of(200, 450, 24))
+  expect client.say("AUTO") == "OK legs=4 parked=9138 deadline=15629 fuel=1391.0"
+  expect client.say("WAIT 86400") == "OK time=9138 depth=-1 halt=arrived"
+  client
 }
 
 test "NEED moves the deadline both ways, and AUTO reams the hole for a longer deployment" {
-  var session = finished_hole()
-  expect session.say("NEED 450 25") == "OK deadline=12029"
-  expect session.say("READY") == "OK time=9138 deadline=12029 fuel=1391.0"
-  expect session.say("NEED 450 30") == "OK deadline=none"
-  expect session.say("READY") == "ERR too_narrow depth=0 width=425"
-  expect session.say("NEED 450 24") == "OK deadline=15629"
+  var client = finished_hole()
+  expect client.say("NEED 450 25") == "OK deadline=12029"
+  expect client.say("READY") == "OK time=9138 deadline=12029 fuel=1391.0"
+  expect client.say("NEED 450 30") == "OK deadline=none"
+  expect client.say("READY") == "ERR too_narrow depth=0 width=425"
+  expect client.say("NEED 450 24") == "OK deadline=15629"
 
-  expect session.say("NEED 450 30") == "OK deadline=none"
-  expect session.say("AUTO") == "OK legs=4 parked=11148 deadline=19972 fuel=1697.0"
-  expect session.say("WAIT 86400") == "OK time=11148 depth=-1 halt=arrived"
-  expect session.say("READY") == "OK time=11148 deadline=19972 fuel=1697.0"
+  expect client.say("NEED 450 30") == "OK deadline=none"
+  expect client.say("AUTO") == "OK legs=4 parked=11148 deadline=19972 fuel=1697.0"
+  expect client.say("WAIT 86400") == "OK time=11148 depth=-1 halt=arrived"
+  expect client.say("READY") == "OK time=11148 deadline=19972 fuel=1697.0"
 }
 
 test "a slimmer string saves a late hole" {
-  var session = finished_hole()
-  expect session.say("HEATERS 0\nPUMPS 0\nWAIT 10862") == "OK time=20000 depth=-1 halt=none"
-  expect session.say("READY") == "ERR too_narrow depth=0 width=449"
-  expect session.say("need 420 24") == "OK deadline=29049"
-  expect session.gauges("deadline") == "29049"
-  expect session.say("READY") == "OK time=20000 deadline=29049 fuel=1391.0"
+  var client = finished_hole()
+  expect client.say("HEATERS 0\nPUMPS 0\nWAIT 10862") == "OK time=20000 depth=-1 halt=none"
+  expect client.say("READY") == "ERR too_narrow depth=0 width=449"
+  expect client.say("need 420 24") == "OK deadline=29049"
+  expect client.gauges("deadline") == "29049"
+  expect client.say("READY") == "OK time=20000 deadline=29049 fuel=1391.0"
 }
 
 test "NEED leaves a REEL, the plant, a breakdown and the escape time as they were" {
-  var session = started(job_of(200, 450, 24))
-  _ = session.say("BREAK reel 1 2000 3000\nREEL 200 40")
-  expect session.say("WAIT 1000") == "OK time=1000 depth=39 halt=none"
-  expect session.say("ESCAPE") == "OK by=34458 depth=38.2"
-  expect session.say("NEED 600 48") == "OK deadline=none"
-  expect session.say("ESCAPE") == "OK by=34458 depth=38.2"
-  expect session.say("WAIT 5000") == "OK time=2000 depth=79 halt=broken alarm=breakdown"
-  expect session.say("NEED 500 30") == "OK deadline=none"
-  expect session.say("WAIT 5000") == "OK time=3000 depth=79 halt=none alarm=repair"
-  expect session.gauges("heaters pumps fuel") == "35 4 456.7"
+  var client = started(job_of(200, 450, 24))
+  _ = client.say("BREAK reel 1 2000 3000\nREEL 200 40")
+  expect client.say("WAIT 1000") == "OK time=1000 depth=39 halt=none"
+  expect client.say("ESCAPE") == "OK by=34458 depth=38.2"
+  expect client.say("NEED 600 48") == "OK deadline=none"
+  expect client.say("ESCAPE") == "OK by=34458 depth=38.2"
+  expect client.say("WAIT 5000") == "OK time=2000 depth=79 halt=broken alarm=breakdown"
+  expect client.say("NEED 500 30") == "OK deadline=none"
+  expect client.say("WAIT 5000") == "OK time=3000 depth=79 halt=none alarm=repair"
+  expect client.gauges("heaters pumps fuel") == "35 4 456.7"
 }
 
 test "NEED before drilling gives the plan that HOLE would" {
-  var session = started(rig.default_job)
-  expect session.say("NEED 450 30") == "OK deadline=none"
-  plan = session.say("AUTO")
+  var client = started(rig.default_job)
+  expect client.say("NEED 450 30") == "OK deadline=none"
+  plan = client.say("AUTO")
   expect plan == "OK legs=50 parked=135886 deadline=144239 fuel=20684.9"
-  expect session.say("HOLE 2450 450 30\n{switch_on(full_power)}\nAUTO") == plan
+  expect client.say("HOLE 2450 450 30\n{switch_on(full_power)}\nAUTO") == plan
 }
 
 test "a new width or deployment ends AUTO and stops its reel, and the next AUTO plans for it" {
-  var session = started()
-  first = session.say("AUTO")
+  var client = started()
+  first = client.say("AUTO")
 
   // That's before the reel has started, on the way down, in the pause at the bottom, and going up.
-  _ = session.say("WAIT {each(0, 100, 2260, 3000)}")
-  _ = session.say("NEED {each("500 10", "450 20", "400 10", "450 5")}")
-  expect session.gauges("speed legs heaters pumps") == "0 0 35 4"
+  _ = client.say("WAIT {each(0, 100, 2260, 3000)}")
+  _ = client.say("NEED {each("500 10", "450 20", "400 10", "450 5")}")
+  expect client.gauges("speed legs heaters pumps") == "0 0 35 4"
 
-  second = session.say("AUTO")
+  second = client.say("AUTO")
   expect outcome(second) != outcome(first)
-  expect session.say("WAIT 99999\nREADY") == "OK time={outcome(second)}"
+  expect client.say("WAIT 99999\nREADY") == "OK time={outcome(second)}"
 }
 
 test "AUTO carries on through a NEED that repeats the figures" {
-  var session = started()
-  plan = session.say("AUTO")
-  expect session.say("WAIT 100\nNEED 450 10\nWAIT 99999\nREADY") == "OK time={outcome(plan)}"
+  var client = started()
+  plan = client.say("AUTO")
+  expect client.say("WAIT 100\nNEED 450 10\nWAIT 99999\nREADY") == "OK time={outcome(plan)}"
 }
 
 // The default hole, when all but 7 heaters have just failed on the way up.
-fn weakened(time: Int, depth: Str) -> Session {
-  var session = started(rig.default_job)
-  expect session.say("BREAK heaters 28 {time} 3000000\nAUTO\nWAIT 86400")
+fn weakened(time: Int, depth: Str) -> Client {
+  var client = started(rig.default_job)
+  expect client.say("BREAK heaters 28 {time} 3000000\nAUTO\nWAIT 86400")
     == "OK time={time} depth={depth} halt=broken alarm=breakdown"
-  session
+  client
 }
 
 test "a weak plant lifts the drill out in 3 hours, and doesn't spend 19 days on a margin" {
-  var session = weakened(71_000, "2271.842")
-  expect session.say("NEED 320 12") == "OK deadline=76942"
-  expect session.say("AUTO") == "OK legs=1 parked=82365 deadline=84411 fuel=11275.0"
-  expect session.say("WAIT 86400") == "OK time=82365 depth=-1 halt=arrived"
-  expect session.say("READY") == "OK time=82365 deadline=84411 fuel=11275.0"
+  var client = weakened(71_000, "2271.842")
+  expect client.say("NEED 320 12") == "OK deadline=76942"
+  expect client.say("AUTO") == "OK legs=1 parked=82365 deadline=84411 fuel=11275.0"
+  expect client.say("WAIT 86400") == "OK time=82365 depth=-1 halt=arrived"
+  expect client.say("READY") == "OK time=82365 deadline=84411 fuel=11275.0"
 }
 
 test "a margin is worth 2 hours more than the lift, but not 60" {
-  var session = weakened(76_000, "1949.24")
-  expect session.say("NEED 269 18\nPLAN").lines()[0]
+  var client = weakened(76_000, "1949.24")
+  expect client.say("NEED 269 18\nPLAN").lines()[0]
     == "OK lines=20 parked=92004 deadline=96976 fuel=12226.8"
 
-  expect session.say("NEED 270 18") == "OK deadline=80357"
-  plan = session.say("PLAN")
+  expect client.say("NEED 270 18") == "OK deadline=80357"
+  plan = client.say("PLAN")
   expect plan == "OK lines=1 parked=85752 deadline=88321 fuel=11969.8\nwait=0 to=-1 speed=200"
-  expect session.follow(plan) == "OK time={outcome(plan)}"
+  expect client.follow(plan) == "OK time={outcome(plan)}"
 }
 
 test "a margin is worth exactly 8 hours more than the lift, and not a second more" {
   (depth, parked) = each(("86.717", 5224 + 8 * 3600), ("86.718", 5224))
-  var session = started(job_of(87, 506, 2))
-  _ = session.say("REEL {depth} 38\nWAIT 9999\nWAIT 60")
-  expect field(session.say("PUMPS 3\nHEATERS 1\nWAIT 2416\nPLAN"), "parked") == "{parked}"
-  expect session.say("REEL -1 200\nWAIT 9999\nREADY").starts_with("OK time=5224 ")
+  var client = started(job_of(87, 506, 2))
+  _ = client.say("REEL {depth} 38\nWAIT 9999\nWAIT 60")
+  expect field(client.say("PUMPS 3\nHEATERS 1\nWAIT 2416\nPLAN"), "parked") == "{parked}"
+  expect client.say("REEL -1 200\nWAIT 9999\nREADY").starts_with("OK time=5224 ")
 }
 
 // Expects a plan that parks by that second, and that ends as it says by hand and under AUTO.
-fn Session.expect_to_finish(edit self, by: Int) {
+fn Client.expect_to_finish(edit self, by: Int) {
   plan = @say("PLAN")
   expect plan.starts_with("OK")
   expect field(plan, "parked").to_int() is some(parked) and parked <= by
@@ -614,10 +625,10 @@ fn Session.expect_to_finish(edit self, by: Int) {
 }
 
 test "a deep hole has a plan at the second when a meter shuts just ahead of the nozzle" {
-  var session = started(job_of(2450, 300, 24))
-  expect session.say("AUTO\nWAIT 86400") == "OK time=80581 depth=-1 halt=arrived"
-  expect session.say("WAIT 252610") == "OK time=333191 depth=-1 halt=none"
-  session.expect_to_finish(by: 405_000)
+  var client = started(job_of(2450, 300, 24))
+  expect client.say("AUTO\nWAIT 86400") == "OK time=80581 depth=-1 halt=arrived"
+  expect client.say("WAIT 252610") == "OK time=333191 depth=-1 halt=none"
+  client.expect_to_finish(by: 405_000)
 }
 
 test "a shallow hole doesn't get a crawl at the second when a meter shuts just ahead of the nozzle" {
@@ -626,82 +637,81 @@ test "a shallow hole doesn't get a crawl at the second when a meter shuts just a
     (job_of(5, 300, 24), 241_999, 242_200, 242_450),
   )
 
-  var session = started(job)
-  expect session.say("AUTO\nWAIT 86400\nWAIT {delay}") == "OK time={time} depth=-1 halt=none"
-  session.expect_to_finish(by)
+  var client = started(job)
+  expect client.say("AUTO\nWAIT 86400\nWAIT {delay}") == "OK time={time} depth=-1 halt=none"
+  client.expect_to_finish(by)
 }
 
 test "a trapped head has a plan when a meter above it would shut while it melts itself free" {
-  var session = started(job_of(8, 300, 24))
-  _ = session.say("AUTO\nWAIT 9999\nHEATERS 0\nREEL 8 200\nWAIT 99")
-  _ = session.say("WAIT 241778\nHEATERS 35")
-  session.expect_to_finish(by: session.rig.now + 300)
+  var client = started(job_of(8, 300, 24))
+  _ = client.say("AUTO\nWAIT 9999\nHEATERS 0\nREEL 8 200\nWAIT 99")
+  _ = client.say("WAIT 241778\nHEATERS 35")
+  client.expect_to_finish(by: client.rig().now + 300)
 }
 
-fn under_auto() -> Session {
-  var session = started(job_of(200, 450, 24))
-  expect session.say("AUTO\nWAIT 3000") == "OK time=3000 depth=133.975 halt=none"
-  session
+fn under_auto() -> Client {
+  var client = started(job_of(200, 450, 24))
+  expect client.say("AUTO\nWAIT 3000") == "OK time=3000 depth=133.975 halt=none"
+  client
 }
 
 test "NEED says when it ends AUTO" {
-  var session = under_auto()
-  expect session.say("NEED 450 24") == "OK deadline=none"
-  expect session.say("NEED 450 23") == "OK deadline=none auto=ended"
-  expect session.gauges("speed legs") == "0 0"
-  expect session.say("AUTO") == "OK legs=3 parked=8933 deadline=15396 fuel=1359.8"
-  expect session.say("WAIT 86400") == "OK time=8933 depth=-1 halt=arrived"
-  expect session.say("READY") == "OK time=8933 deadline=15396 fuel=1359.8"
-  expect session.say("NEED 450 22") == "OK deadline=18996"
+  var client = under_auto()
+  expect client.say("NEED 450 24") == "OK deadline=none"
+  expect client.say("NEED 450 23") == "OK deadline=none auto=ended"
+  expect client.gauges("speed legs") == "0 0"
+  expect client.say("AUTO") == "OK legs=3 parked=8933 deadline=15396 fuel=1359.8"
+  expect client.say("WAIT 86400") == "OK time=8933 depth=-1 halt=arrived"
+  expect client.say("READY") == "OK time=8933 deadline=15396 fuel=1359.8"
+  expect client.say("NEED 450 22") == "OK deadline=18996"
 }
 
 test "HEATERS and PUMPS say when they end AUTO, and STOP doesn't" {
-  var session = under_auto()
-  expect session.say("HEATERS 35") == "OK"
-  expect session.say("PUMPS 4") == "OK"
-  expect session.say("HEATERS 34") == "OK auto=ended"
-  expect session.say("HEATERS 35") == "OK"
-  expect session.say("AUTO\nPUMPS 3") == "OK auto=ended"
-  expect session.say("AUTO\nSTOP") == "OK"
-  expect session.say("REEL 100 50\nHEATERS 20") == "OK"
-  expect session.gauges("speed") == "-50"
+  var client = under_auto()
+  expect client.say("HEATERS 35") == "OK"
+  expect client.say("PUMPS 4") == "OK"
+  expect client.say("HEATERS 34") == "OK auto=ended"
+  expect client.say("HEATERS 35") == "OK"
+  expect client.say("AUTO\nPUMPS 3") == "OK auto=ended"
+  expect client.say("AUTO\nSTOP") == "OK"
+  expect client.say("REEL 100 50\nHEATERS 20") == "OK"
+  expect client.gauges("speed") == "-50"
 }
 
 // These four keep the figures in README.md's known limits true.
 test "asking again partway can end 54% later" {
-  var session = started(job_of(131, 1089, 24), Plant { heaters: 23, pumps: 1 })
-  expect field(session.say("AUTO"), "parked") == "97570"
-  plan = session.say("WAIT 11426\nSTOP\nAUTO")
+  var client = started(job_of(131, 1089, 24), Plant { heaters: 23, pumps: 1 })
+  expect field(client.say("AUTO"), "parked") == "97570"
+  plan = client.say("WAIT 11426\nSTOP\nAUTO")
   expect field(plan, "parked") == "150311"
-  expect session.say("WAIT 999999\nREADY") == "OK time={outcome(plan)}"
+  expect client.say("WAIT 999999\nREADY") == "OK time={outcome(plan)}"
 }
 
 test "a plan from down the hole can take 13 days longer than lifting out and planning afresh" {
-  var session = started(job_of(2220, 450, 137))
-  slow = session.say("AUTO\nWAIT 153132\nHEATERS 20\nPLAN")
+  var client = started(job_of(2220, 450, 137))
+  slow = client.say("AUTO\nWAIT 153132\nHEATERS 20\nPLAN")
   expect field(slow, "parked") == "2101920"
-  afresh = session.say("REEL -1 200\nWAIT 86400\nAUTO")
+  afresh = client.say("REEL -1 200\nWAIT 86400\nAUTO")
   expect field(afresh, "parked") == "954719"
-  expect session.say("WAIT 999999\nREADY") == "OK time={outcome(afresh)}"
+  expect client.say("WAIT 999999\nREADY") == "OK time={outcome(afresh)}"
 }
 
 test "a plan can leave 4 seconds before its deadline" {
-  var session = started(job_of(200, 450, 24))
-  plan = session.say("AUTO\nWAIT 8750\nSTOP\nWAIT 6495\nAUTO")
+  var client = started(job_of(200, 450, 24))
+  plan = client.say("AUTO\nWAIT 8750\nSTOP\nWAIT 6495\nAUTO")
   expect plan.contains(" parked=15625 deadline=15629 ")
 }
 
 test "a plan that would end 26 minutes before the season does can be missed" {
-  var session = started(job_of(200, 450, 24))
-  usual = session.say("PLAN")
-  expect session.say("HOLE 200 450 24\nWAIT 8629300\n{switch_on(full_power)}\nAUTO")
-    == "ERR no_plan"
-  expect session.follow(usual).starts_with("OK time={units.season - 26 * 60 - 2} ")
+  var client = started(job_of(200, 450, 24))
+  usual = client.say("PLAN")
+  expect client.say("HOLE 200 450 24\nWAIT 8629300\n{switch_on(full_power)}\nAUTO") == "ERR no_plan"
+  expect client.follow(usual).starts_with("OK time={units.season - 26 * 60 - 2} ")
 }
 
 // The rules for breakdowns, a second at a time. Its session is never told of one, so a reply that
 // matches can't have given one away. `out` counts each part's failures, less its repairs.
-type Model { plain: Session, breakdowns: List<Breakdown> = [], out: [Int; 3] = [0, 0, 0] }
+type Model { plain: Client, breakdowns: List<Breakdown> = [], out: [Int; 3] = [0, 0, 0] }
 
 const fleet = [35, 4, 1]
 
@@ -711,7 +721,7 @@ fn Model.working(self, part: Part) -> Int { fleet[Int(part)] - @broken(part) }
 
 fn Model.answer(edit self, command: Command) -> Text {
   match command {
-    :break(breakdown) if breakdown.from <= @plain.rig.now => "ERR past"
+    :break(breakdown) if breakdown.from <= @plain.rig().now => "ERR past"
     :break(breakdown) => {
       @breakdowns.push(breakdown)
       "OK"
@@ -724,15 +734,15 @@ fn Model.answer(edit self, command: Command) -> Text {
       counts = Part.all.map(part => " broken_{part.name}={@broken(part)}")
       "{@plain.say("STATUS").cut_text(" broken_").0}{counts.join("")}"
     }
-    else => @plain.answer(command)
+    else => @plain.send(command)
   }
 }
 
 fn Model.wait(edit self, seconds: Int) -> Text {
   for _ in 0..seconds {
     reply = @plain.say("WAIT 1")
-    ending = @breakdowns.filter(breakdown => breakdown.until == @plain.rig.now)
-    beginning = @breakdowns.filter(breakdown => breakdown.from == @plain.rig.now)
+    ending = @breakdowns.filter(breakdown => breakdown.until == @plain.rig().now)
+    beginning = @breakdowns.filter(breakdown => breakdown.from == @plain.rig().now)
     for breakdown in ending { @out[Int(breakdown.part)] -= breakdown.count }
 
     was_busy = @is_busy()
@@ -747,15 +757,15 @@ fn Model.wait(edit self, seconds: Int) -> Text {
 }
 
 fn Model.is_busy(self) -> Bool {
-  @plain.pilot.legs_left() > 0 or @plain.rig.hoist.motion is not none
+  @plain.pilot().legs_left() > 0 or @plain.rig().hoist.motion is not none
 }
 
 // A breakdown does what a client would by turning those units off.
 fn Model.break_down(edit self, breakdown: Breakdown) {
   @out[Int(breakdown.part)] += breakdown.count
   _ = @plain.say(match breakdown.part {
-    :heaters => "HEATERS {min(@plain.rig.plant.heaters, @working(:heaters))}"
-    :pumps => "PUMPS {min(@plain.rig.plant.pumps, @working(:pumps))}"
+    :heaters => "HEATERS {min(@plain.rig().plant.heaters, @working(:heaters))}"
+    :pumps => "PUMPS {min(@plain.rig().plant.pumps, @working(:pumps))}"
     :reel => "STOP"
   })
 }
@@ -763,15 +773,15 @@ fn Model.break_down(edit self, breakdown: Breakdown) {
 test "breakdowns do just what a plain model says, and give nothing away" (
   mishaps: List<QuickMishap>,
 ) {
-  var session = started(job_of(3, 400, 1), Plant { heaters: 25, pumps: 3 })
-  _ = session.say("AUTO")
-  var model = Model { plain: session }
+  var client = started(job_of(3, 400, 1), Plant { heaters: 25, pumps: 3 })
+  _ = client.say("AUTO")
+  var model = Model { plain: client }
 
   // The last waits hear out whatever is still to come.
   for mishap in mishaps.first_items(30) + List<QuickMishap>.filled(8, :wait_long) {
-    for line in [mishap.line(session.rig), "STATUS", "PLAN", "ESCAPE", "READY"] {
+    for line in [mishap.line(client.rig()), "STATUS", "PLAN", "ESCAPE", "READY"] {
       command = protocol.parse(line)
-      expect session.answer(command) == model.answer(command)
+      expect client.send(command) == model.answer(command)
     }
   }
 }
@@ -779,12 +789,12 @@ test "breakdowns do just what a plain model says, and give nothing away" (
 test "only a NEED, HEATERS or PUMPS that ends AUTO has the field `auto`" (
   mishaps: List<QuickMishap>,
 ) {
-  var session = started(job_of(3, 400, 1), Plant { heaters: 25, pumps: 3 })
-  _ = session.say("AUTO")
+  var client = started(job_of(3, 400, 1), Plant { heaters: 25, pumps: 3 })
+  _ = client.say("AUTO")
   for mishap in mishaps.first_items(30) {
-    was_on = session.gauges("legs") != "0"
-    reply = session.say(mishap.line(session.rig))
-    has_ended = was_on and session.gauges("legs") == "0"
+    was_on = client.gauges("legs") != "0"
+    reply = client.say(mishap.line(client.rig()))
+    has_ended = was_on and client.gauges("legs") == "0"
     expect reply.contains("auto=")
       == (has_ended and mishap is :need(_, _) | :heaters(_) | :pumps(_))
   }
@@ -797,28 +807,28 @@ test "after NEED, a session is just as if HOLE had given the figures" (
   hours: u8,
 ) {
   (millimeters, deployment) = (Int(width) % 2000 + 1, Int(hours) % 240 + 1)
-  var session = started(job_of(4, 400, 1)), twin = started(job_of(4, millimeters, deployment))
+  var client = started(job_of(4, 400, 1)), twin = started(job_of(4, millimeters, deployment))
   drilling = "REEL 4 5\nWAIT 9999\nREEL -1 5\nWAIT 9999"
-  _ = session.say(drilling)
+  _ = client.say(drilling)
   _ = twin.say(drilling)
 
   for mishap in mishaps.first_items(30).filter(mishap => mishap is not :auto) {
-    line = mishap.line(session.rig)
-    reply = session.say(line)
+    line = mishap.line(client.rig())
+    reply = client.say(line)
     if mishap is not :need(_, _) { expect reply == twin.say(line) }
   }
 
-  expect session.say("NEED {millimeters} {deployment}") == "OK deadline={twin.gauges("deadline")}"
-  expect session.say("READY") == twin.say("READY")
-  expect session == twin
+  expect client.say("NEED {millimeters} {deployment}") == "OK deadline={twin.gauges("deadline")}"
+  expect client.say("READY") == twin.say("READY")
+  expect client == twin
 }
 
 test "no commands make a session panic, and a refused one changes nothing" (
   commands: List<Command>,
 ) {
-  var session = started()
+  var client = started()
   for command in commands.first_items(12) {
-    before = copy session
-    if session.answer(command).starts_with("ERR") { expect session == before }
+    before = copy client
+    if client.send(command).starts_with("ERR") { expect client == before }
   }
 }

@@ -2,9 +2,9 @@ import ./fixtures { job_of }
 import ./session { started }
 
 fn drilling() -> Session {
-  var session = started(job_of(20, 450, 10))
-  expect session.answer(protocol.parse("REEL 20 10")) == "OK"
-  session
+  var client = started(job_of(20, 450, 10))
+  expect client.say("REEL 20 10") == "OK"
+  client.session
 }
 
 test "plans and long waits are kept off the thread that serves the other clients" {
