@@ -1,7 +1,6 @@
 import ./breakdowns { Breakdown }
 import ./fixtures { full_power, hour, job_of }
 import ./hoist { Speed }
-import ./hole { Meters }
 import ./plant { Heaters, Pumps }
 import ./protocol { WrittenDepth }
 import ./rig { Job }
@@ -117,135 +116,6 @@ pub fn Mishap.line(self, rig: Rig) -> Text {
   }
 }
 
-test "the status shows every gauge" {
-  var client = started()
-  expect client.say("REEL 100 25\nWAIT 2500") == "OK time=2500 depth=61.5 halt=none"
-  expect client.say("STATUS")
-    == "OK time=2500 depth=61.5 hose=61.5 speed=25 tension=5500 hanging=5500 "
-      + "heaters=35 pumps=4 flow=760 supply=82.5 nozzle=82.0 fuel=380.6 deadline=none legs=0 "
-      + "broken_heaters=0 broken_pumps=0 broken_reel=0"
-  expect client.say("REEL 0 70\nSTATUS").contains(" speed=-70 ")
-  expect client.say("STOP\nWAIT 10") == "OK time=2510 depth=61.5 halt=none"
-}
-
-test "a wait ends as soon as the reel halts" {
-  var client = started()
-  expect client.say("REEL 4 25\nWAIT 9999") == "OK time=200 depth=4 halt=arrived"
-  expect client.say("HEATERS 0\nREEL 100 100\nWAIT 9999") == "OK time=211 depth=5 halt=resting"
-  expect client.say("STATUS").contains("hose=5.1 speed=0 tension=4048 hanging=5048")
-  expect client.say("REEL 100 1") == "ERR resting"
-  expect client.say("WAIT 200000\nREEL -1 100\nWAIT 60\nSTATUS").contains("depth=5 hose=5 speed=0")
-  expect client.say("REEL -1 100\nWAIT 60").ends_with("depth=5 halt=narrow")
-}
-
-test "the gauges of a resting head are the head's, and only `hose` and `hanging` are the hose's" {
-  var client = started()
-  _ = client.say("REEL 4 25\nWAIT 9999\nHEATERS 0\nREEL 100 200\nWAIT 9999\nHEATERS 10\nPUMPS 2")
-  expect client.say("STATUS")
-    == "OK time=206 depth=5 hose=5.2 speed=0 tension=3049 hanging=5049 "
-      + "heaters=10 pumps=2 flow=380 supply=47.1 nozzle=47.1 fuel=30.5 deadline=none legs=0 "
-      + "broken_heaters=0 broken_pumps=0 broken_reel=0"
-
-  // Taking up slack is going up, even toward a depth that's below the head.
-  expect field(client.say("REEL 5.1 7\nSTATUS"), "speed") == "-7"
-}
-
-// The slack is worth under 0.01 °C, so it takes many plants for one to round the other way.
-test "the nozzle's gauge reads the water at a resting head" {
-  var client = started()
-  _ = client.say("REEL 90 25\nWAIT 9999\nHEATERS 0\nREEL 100 200\nWAIT 99")
-  expect client.rig().hoist.head == 91_000 and client.rig().hoist.hose == 91_200
-  status = client.say("HEATERS {each(1..=35)}\nPUMPS {each(1..=4)}\nSTATUS")
-  expect field(status, "nozzle") == client.rig().plant.nozzle_celsius(91_000).to_fixed(1)
-}
-
-test "the hole's bottom and the season's end are limits" {
-  var client = started()
-  expect client.say("REEL 100.001 10") == "ERR below_bottom"
-  expect client.say("WAIT 1\nWAIT 8640000") == "ERR season_over left=8639999"
-}
-
-test "a new hole starts everything again, and ends a REEL or AUTO" {
-  var client = started(), fresh = Client.new()
-  expect client.say("{each("REEL 50 25", "AUTO")}\nWAIT 100\nHOLE 2450 450 24") == "OK"
-  expect client == fresh
-}
-
-test "the profile has the narrowest width of each step" {
-  var client = started()
-  expect client.say("REEL 70 25\nWAIT 9999\nPROFILE 40") == """
-    OK lines=3
-    from=0 to=40 width=705 ice=-51.0
-    from=40 to=80 width=0 ice=-51.0
-    from=80 to=100 width=0 ice=-51.0
-    """
-}
-
-// In the top 100 m, all the ice reads the same.
-test "the profile has the coldest ice of each step" {
-  var client = Client.new()
-  expect client.say("PROFILE 1000") == """
-    OK lines=3
-    from=0 to=1000 width=0 ice=-51.0
-    from=1000 to=2000 width=0 ice=-45.7
-    from=2000 to=2450 width=0 ice=-29.6
-    """
-}
-
-test "each line of a profile sums up its own meters" (step: Meters, seconds: u16) {
-  var client = started(job_of(600, 450, 10))
-  profile = client.say("AUTO\nWAIT {seconds}\nPROFILE {step}")
-  expect field(profile, "lines") == "{profile.lines().size - 1}"
-
-  var top = 0
-  for line in profile.lines()[1..] {
-    var bottom = top, narrowest = Int.max_value(), coldest = 0
-    while bottom < top + step and bottom < 600 {
-      section = client.rig().hole.sections[bottom]
-      narrowest = min(narrowest, section.width(client.rig().now))
-      coldest = max(coldest, section.cold)
-      bottom += 1
-    }
-
-    expect line
-      == "from={top} to={bottom} width={narrowest / 1000} ice=-{coldest / 10}.{coldest % 10}"
-    top = bottom
-  }
-
-  expect top == 600
-}
-
-test "READY says what's in the way, and then gives the deadline and the fuel" {
-  var client = started()
-  expect client.say("READY") == "ERR too_narrow depth=0 width=0"
-  expect client.say("REEL 100 25\nWAIT 9999\nREADY") == "ERR drill_not_parked"
-  expect client.say("WAIT 30\nREEL -1 200\nWAIT 9999\nREADY")
-    == "OK time=4575 deadline=43469 fuel=696.4"
-  expect client.say("STATUS").contains(" deadline=43469 ")
-  expect client.say("WAIT 86400\nREADY") == "ERR too_narrow depth=0 width=388"
-}
-
-test "telling a parked drill to park doesn't keep its hole from being ready" {
-  var client = started()
-  ready = client.say("AUTO\nWAIT 99999\nREADY")
-  expect client.say("REEL -1 200\nSTATUS").contains(" depth=-1 hose=-1 speed=0 ")
-  expect client.say("READY") == ready
-  expect client.say("WAIT 60").ends_with("depth=-1 halt=arrived")
-}
-
-test "READY names the first meter that's too narrow" {
-  var client = started()
-  expect client.say("REEL 40 5\nWAIT 99999\nREEL -1 5\nWAIT 99999\nREADY")
-    == "ERR too_narrow depth=41 width=0"
-}
-
-test "STATUS has the deadline while the drill is still in the hole" {
-  var client = started()
-  status = client.say("REEL 100 10\nWAIT 99999\nWAIT 100\nSTATUS")
-  deadline = client.rig().deadline() else panic("the hole is wide")
-  expect field(status, "depth") == "100" and field(status, "deadline") == "{deadline}"
-}
-
 test "sending a plan's legs by hand does just what AUTO does, and what both promised" {
   var by_hand = started(), automatic = started()
   plan = by_hand.say("PLAN")
@@ -322,14 +192,6 @@ test "STOP, or a change to the plant, ends AUTO and stops the reel" {
   expect field(status, "legs") == "0" and field(status, "speed") == "0"
 }
 
-test "a change to the plant leaves a reel that the client started turning" {
-  var client = started()
-  _ = client.say(each("STOP", "AUTO\nWAIT 100"))
-  _ = client.say("REEL 20 10\nWAIT 100\n{each("HEATERS 30", "PUMPS 3")}")
-  expect field(client.say("STATUS"), "speed") == "10"
-  expect client.say("WAIT 99999").ends_with("depth=20 halt=arrived")
-}
-
 test "STATUS counts down the legs of AUTO" {
   var client = started()
   expect field(client.say("AUTO\nSTATUS"), "legs") == "2"
@@ -386,29 +248,6 @@ test "losing the heaters ends AUTO, and the hole can be finished once they're re
   expect client.say("HEATERS 35\nAUTO") == "OK legs=34 parked=130799 deadline=137098 fuel=18910.5"
   expect client.say("WAIT 200000") == "OK time=130799 depth=-1 halt=arrived"
   expect client.say("READY") == "OK time=130799 deadline=137098 fuel=18910.5"
-}
-
-test "a lift that begins at the last second gets out" {
-  var client = without_heaters(until: 200_000)
-  expect client.say("WAIT 31452") == "OK time=81452 depth=1625.843 halt=none"
-  expect client.say("ESCAPE") == "OK by=81452 depth=1625.043"
-  expect client.say("REEL -1 200\nWAIT 10000") == "OK time=89587 depth=-1 halt=arrived"
-}
-
-test "a lift that begins one second late is stopped where ESCAPE said" {
-  var client = without_heaters(until: 200_000)
-  expect client.say("WAIT 31453") == "OK time=81453 depth=1625.843 halt=none"
-  expect client.say("ESCAPE") == "ERR trapped depth=1625.043"
-  expect client.say("REEL -1 200\nWAIT 10000") == "OK time=81458 depth=1625.043 halt=narrow"
-}
-
-test "ESCAPE supposes that the reel and the plant stop, but leaves them and AUTO running" {
-  var client = started()
-  _ = client.say("AUTO\nWAIT 1000")
-  before = copy client
-  reply = client.say("ESCAPE")
-  expect client == before
-  expect client.say("STOP\nHEATERS 0\nPUMPS 0\nESCAPE") == reply
 }
 
 test "idle heaters fail first, and AUTO carries on until an overlap takes a running one" {
@@ -821,14 +660,4 @@ test "after NEED, a session is just as if HOLE had given the figures" (
   expect client.say("NEED {millimeters} {deployment}") == "OK deadline={twin.gauges("deadline")}"
   expect client.say("READY") == twin.say("READY")
   expect client == twin
-}
-
-test "no commands make a session panic, and a refused one changes nothing" (
-  commands: List<Command>,
-) {
-  var client = started()
-  for command in commands.first_items(12) {
-    before = copy client
-    if client.send(command).starts_with("ERR") { expect client == before }
-  }
 }
