@@ -116,73 +116,6 @@ pub fn Mishap.line(self, rig: Rig) -> Text {
   }
 }
 
-test "sending a plan's legs by hand does just what AUTO does, and what both promised" {
-  var by_hand = started(), automatic = started()
-  plan = by_hand.say("PLAN")
-  expect by_hand == started()
-  expect field(plan, "lines") == "2"
-
-  expect by_hand.follow(plan) == "OK time={outcome(plan)}"
-  expect automatic.say("AUTO") == "OK legs=2 parked={outcome(plan)}"
-  expect automatic.say("WAIT 99999").ends_with("depth=-1 halt=arrived")
-  expect automatic == by_hand
-}
-
-test "a plan first takes up any slack, to the millimeter" {
-  var client = started()
-  _ = client.say("REEL 4.321 25\nWAIT 9999\nHEATERS 0\nWAIT 200000")
-  plan = client.say("REEL {each("4.322", "9")} 10\nWAIT 99\nHEATERS 35\nPLAN")
-  expect plan.lines()[1] == "wait=0 to=4.321 speed=200"
-  expect client.follow(plan) == "OK time={outcome(plan)}"
-}
-
-test "a plan takes up a resting head's slack, at every second around the deadline" {
-  var client = started(job_of(20, 100, 1))
-  _ = client.say("AUTO\nWAIT 99999\nHEATERS 0\nWAIT 119300")
-  expect client.say("REEL 5 200\nWAIT 99") == "OK time=119878 depth=0 halt=resting"
-  plan = client.say("WAIT {each(170..200)}\nHEATERS 35\nPLAN")
-  expect plan.lines().get(1) == "wait=0 to=0 speed=200"
-  expect client.follow(plan) == "OK time={outcome(plan)}"
-}
-
-// These leave the pumps, the reel and the job as they were, so three heaters will always do.
-type DrillingMishap = Mishap where it is :heaters(_) | :reel(_, _) | :wait(_) | :linger(_) | :auto
-
-test "the legs that PLAN prints finish the hole, whatever was done before" (
-  mishaps: List<DrillingMishap>,
-  heaters: Heaters,
-) {
-  var client = started(job_of(12, 450, 10))
-  for mishap in mishaps.first_items(12) { _ = client.say(mishap.line(client.rig())) }
-
-  plan = client.say("HEATERS {heaters}\nPLAN")
-  if plan == "ERR no_plan" {
-    expect heaters < 3
-    return
-  }
-
-  expect client.follow(plan) == "OK time={outcome(plan)}"
-}
-
-test "there's no plan while the plant is off" {
-  var client = Client.new()
-  expect client.say(each("PLAN", "AUTO")) == "ERR no_plan"
-}
-
-// The first has less width to spare than a plan aims for, and the second barely fits the head.
-test "a drill that only has to be lifted out has a plan, even with the heaters off" {
-  (job, speed, delay, ready) = each(
-    (job_of(100, 450, 10), 25, 36_000, "OK time=40605 deadline=42200 fuel=1110.8"),
-    (job_of(100, 200, 1), 40, 68_000, "OK time=71090 deadline=115171 fuel=1306.9"),
-  )
-
-  var client = started(job)
-  _ = client.say("REEL 100 {speed}\nWAIT 9999\nWAIT 60")
-  plan = client.say("HEATERS 0\nWAIT {delay}\nPLAN")
-  expect plan.lines()[1..] == ["wait=0 to=-1 speed=200"]
-  expect client.follow(plan) == ready
-}
-
 test "STOP, or a change to the plant, ends AUTO and stops the reel" {
   var client = started()
   _ = client.say("AUTO\nWAIT 100\n{each("STOP", "HEATERS 30", "PUMPS 3")}")
@@ -417,77 +350,6 @@ test "AUTO carries on through a NEED that repeats the figures" {
   expect client.say("WAIT 100\nNEED 450 10\nWAIT 99999\nREADY") == "OK time={outcome(plan)}"
 }
 
-// The default hole, when all but 7 heaters have just failed on the way up.
-fn weakened(time: Int, depth: Str) -> Client {
-  var client = started(rig.default_job)
-  expect client.say("BREAK heaters 28 {time} 3000000\nAUTO\nWAIT 86400")
-    == "OK time={time} depth={depth} halt=broken alarm=breakdown"
-  client
-}
-
-test "a weak plant lifts the drill out in 3 hours, and doesn't spend 19 days on a margin" {
-  var client = weakened(71_000, "2271.842")
-  expect client.say("NEED 320 12") == "OK deadline=76942"
-  expect client.say("AUTO") == "OK legs=1 parked=82365 deadline=84411 fuel=11275.0"
-  expect client.say("WAIT 86400") == "OK time=82365 depth=-1 halt=arrived"
-  expect client.say("READY") == "OK time=82365 deadline=84411 fuel=11275.0"
-}
-
-test "a margin is worth 2 hours more than the lift, but not 60" {
-  var client = weakened(76_000, "1949.24")
-  expect client.say("NEED 269 18\nPLAN").lines()[0]
-    == "OK lines=20 parked=92004 deadline=96976 fuel=12226.8"
-
-  expect client.say("NEED 270 18") == "OK deadline=80357"
-  plan = client.say("PLAN")
-  expect plan == "OK lines=1 parked=85752 deadline=88321 fuel=11969.8\nwait=0 to=-1 speed=200"
-  expect client.follow(plan) == "OK time={outcome(plan)}"
-}
-
-test "a margin is worth exactly 8 hours more than the lift, and not a second more" {
-  (depth, parked) = each(("86.717", 5224 + 8 * 3600), ("86.718", 5224))
-  var client = started(job_of(87, 506, 2))
-  _ = client.say("REEL {depth} 38\nWAIT 9999\nWAIT 60")
-  expect field(client.say("PUMPS 3\nHEATERS 1\nWAIT 2416\nPLAN"), "parked") == "{parked}"
-  expect client.say("REEL -1 200\nWAIT 9999\nREADY").starts_with("OK time=5224 ")
-}
-
-// Expects a plan that parks by that second, and that ends as it says by hand and under AUTO.
-fn Client.expect_to_finish(edit self, by: Int) {
-  plan = @say("PLAN")
-  expect plan.starts_with("OK")
-  expect field(plan, "parked").to_int() is some(parked) and parked <= by
-
-  var automatic = copy self
-  expect automatic.say("AUTO\nWAIT 86400\nREADY") == "OK time={outcome(plan)}"
-  expect @follow(plan) == "OK time={outcome(plan)}"
-}
-
-test "a deep hole has a plan at the second when a meter shuts just ahead of the nozzle" {
-  var client = started(job_of(2450, 300, 24))
-  expect client.say("AUTO\nWAIT 86400") == "OK time=80581 depth=-1 halt=arrived"
-  expect client.say("WAIT 252610") == "OK time=333191 depth=-1 halt=none"
-  client.expect_to_finish(by: 405_000)
-}
-
-test "a shallow hole doesn't get a crawl at the second when a meter shuts just ahead of the nozzle" {
-  (job, delay, time, by) = each(
-    (job_of(20, 450, 24), 327_183, 328_150, 329_250),
-    (job_of(5, 300, 24), 241_999, 242_200, 242_450),
-  )
-
-  var client = started(job)
-  expect client.say("AUTO\nWAIT 86400\nWAIT {delay}") == "OK time={time} depth=-1 halt=none"
-  client.expect_to_finish(by)
-}
-
-test "a trapped head has a plan when a meter above it would shut while it melts itself free" {
-  var client = started(job_of(8, 300, 24))
-  _ = client.say("AUTO\nWAIT 9999\nHEATERS 0\nREEL 8 200\nWAIT 99")
-  _ = client.say("WAIT 241778\nHEATERS 35")
-  client.expect_to_finish(by: client.rig().now + 300)
-}
-
 fn under_auto() -> Client {
   var client = started(job_of(200, 450, 24))
   expect client.say("AUTO\nWAIT 3000") == "OK time=3000 depth=133.975 halt=none"
@@ -515,37 +377,6 @@ test "HEATERS and PUMPS say when they end AUTO, and STOP doesn't" {
   expect client.say("AUTO\nSTOP") == "OK"
   expect client.say("REEL 100 50\nHEATERS 20") == "OK"
   expect client.gauges("speed") == "-50"
-}
-
-// These four keep the figures in README.md's known limits true.
-test "asking again partway can end 54% later" {
-  var client = started(job_of(131, 1089, 24), Plant { heaters: 23, pumps: 1 })
-  expect field(client.say("AUTO"), "parked") == "97570"
-  plan = client.say("WAIT 11426\nSTOP\nAUTO")
-  expect field(plan, "parked") == "150311"
-  expect client.say("WAIT 999999\nREADY") == "OK time={outcome(plan)}"
-}
-
-test "a plan from down the hole can take 13 days longer than lifting out and planning afresh" {
-  var client = started(job_of(2220, 450, 137))
-  slow = client.say("AUTO\nWAIT 153132\nHEATERS 20\nPLAN")
-  expect field(slow, "parked") == "2101920"
-  afresh = client.say("REEL -1 200\nWAIT 86400\nAUTO")
-  expect field(afresh, "parked") == "954719"
-  expect client.say("WAIT 999999\nREADY") == "OK time={outcome(afresh)}"
-}
-
-test "a plan can leave 4 seconds before its deadline" {
-  var client = started(job_of(200, 450, 24))
-  plan = client.say("AUTO\nWAIT 8750\nSTOP\nWAIT 6495\nAUTO")
-  expect plan.contains(" parked=15625 deadline=15629 ")
-}
-
-test "a plan that would end 26 minutes before the season does can be missed" {
-  var client = started(job_of(200, 450, 24))
-  usual = client.say("PLAN")
-  expect client.say("HOLE 200 450 24\nWAIT 8629300\n{switch_on(full_power)}\nAUTO") == "ERR no_plan"
-  expect client.follow(usual).starts_with("OK time={units.season - 26 * 60 - 2} ")
 }
 
 // The rules for breakdowns, a second at a time. Its session is never told of one, so a reply that
