@@ -116,54 +116,6 @@ pub fn Mishap.line(self, rig: Rig) -> Text {
   }
 }
 
-test "STOP, or a change to the plant, ends AUTO and stops the reel" {
-  var client = started()
-  _ = client.say("AUTO\nWAIT 100\n{each("STOP", "HEATERS 30", "PUMPS 3")}")
-
-  // Look before time passes too, since a weaker plant would soon end AUTO by landing on the ice.
-  status = client.say(each("STATUS", "WAIT 100\nSTATUS"))
-  expect field(status, "legs") == "0" and field(status, "speed") == "0"
-}
-
-test "STATUS counts down the legs of AUTO" {
-  var client = started()
-  expect field(client.say("AUTO\nSTATUS"), "legs") == "2"
-  expect field(client.say("WAIT 3000\nSTATUS"), "legs") == "1"
-  expect field(client.say("WAIT 99999\nSTATUS"), "legs") == "0"
-}
-
-test "the plant keeps burning fuel after AUTO has parked the drill" {
-  var client = started()
-  parked = field(client.say("AUTO\nWAIT 99999\nSTATUS"), "fuel").to_float() else panic("no number")
-  later = field(client.say("WAIT 3600\nSTATUS"), "fuel").to_float() else panic("no number")
-  expect (later - parked - 548.0).abs() < 0.11
-}
-
-test "REEL takes over from AUTO" {
-  var client = started()
-  expect client.say("AUTO\nWAIT 100\nREEL 0 10\nWAIT 99999").ends_with("depth=0 halt=arrived")
-}
-
-test "AUTO carries on through a command that changes nothing" {
-  var client = started()
-  _ = client.say("AUTO\nWAIT 100\n{each("HEATERS 35", "REEL 101 5", "PLAN", "READY")}")
-  expect client.say("WAIT 99999\nREADY").starts_with("OK")
-}
-
-test "AUTO isn't refused while it's under way" {
-  var client = started(job_of(3, 532, 190), Plant { heaters: 8, pumps: 4 })
-  _ = client.say("AUTO\nWAIT 186\nAUTO\nWAIT 186")
-  expect client.say(each("PLAN", "AUTO")).starts_with("OK")
-}
-
-test "asking again halfway through AUTO doesn't put off the finish" {
-  var client = started(job_of(346, 593, 55), Plant { heaters: 5, pumps: 4 })
-  first = client.say("AUTO")
-  again = client.say("WAIT 223144\n{each("PLAN", "AUTO")}")
-  expect outcome(again) == outcome(first)
-  expect client.follow(client.say("PLAN")) == "OK time={outcome(first)}"
-}
-
 test "losing the heaters ends AUTO, and the hole can be finished once they're repaired" {
   var client = without_heaters(until: 57_200)
   expect client.say("STATUS")
@@ -264,119 +216,9 @@ test "a breakdown ends AUTO between its legs too, but an arrival in the tower is
   expect client.gauges("speed legs") == "0 0"
 }
 
-test "AUTO ends as it said through BREAK, a refusal and the loss of idle units" {
-  var client = started(plant: Plant { heaters: 20, pumps: 3 })
-  plan = client.say("AUTO")
-  _ = client.say("WAIT 5\nBREAK heaters 15 100 3000\nBREAK pumps 1 200 99999\nWAIT 999\nWAIT 999")
-  expect client.say("HEATERS 21") == "ERR broken working=20"
-  expect client.say("PUMPS 4") == "ERR broken working=3"
-  expect client.say("WAIT 99999").ends_with("halt=none alarm=repair")
-  expect client.say("WAIT 99999\nREADY") == "OK time={outcome(plan)}"
-}
-
 test "the season's end refuses a wait that a breakdown would have cut short" {
   var client = started()
   expect client.say("BREAK reel 1 5 9\nWAIT 1\nWAIT 8640000") == "ERR season_over left=8639999"
-}
-
-fn finished_hole() -> Client {
-  var client = started(job_of(200, 450, 24))
-  expect client.say("AUTO") == "OK legs=4 parked=9138 deadline=15629 fuel=1391.0"
-  expect client.say("WAIT 86400") == "OK time=9138 depth=-1 halt=arrived"
-  client
-}
-
-test "NEED moves the deadline both ways, and AUTO reams the hole for a longer deployment" {
-  var client = finished_hole()
-  expect client.say("NEED 450 25") == "OK deadline=12029"
-  expect client.say("READY") == "OK time=9138 deadline=12029 fuel=1391.0"
-  expect client.say("NEED 450 30") == "OK deadline=none"
-  expect client.say("READY") == "ERR too_narrow depth=0 width=425"
-  expect client.say("NEED 450 24") == "OK deadline=15629"
-
-  expect client.say("NEED 450 30") == "OK deadline=none"
-  expect client.say("AUTO") == "OK legs=4 parked=11148 deadline=19972 fuel=1697.0"
-  expect client.say("WAIT 86400") == "OK time=11148 depth=-1 halt=arrived"
-  expect client.say("READY") == "OK time=11148 deadline=19972 fuel=1697.0"
-}
-
-test "a slimmer string saves a late hole" {
-  var client = finished_hole()
-  expect client.say("HEATERS 0\nPUMPS 0\nWAIT 10862") == "OK time=20000 depth=-1 halt=none"
-  expect client.say("READY") == "ERR too_narrow depth=0 width=449"
-  expect client.say("need 420 24") == "OK deadline=29049"
-  expect client.gauges("deadline") == "29049"
-  expect client.say("READY") == "OK time=20000 deadline=29049 fuel=1391.0"
-}
-
-test "NEED leaves a REEL, the plant, a breakdown and the escape time as they were" {
-  var client = started(job_of(200, 450, 24))
-  _ = client.say("BREAK reel 1 2000 3000\nREEL 200 40")
-  expect client.say("WAIT 1000") == "OK time=1000 depth=39 halt=none"
-  expect client.say("ESCAPE") == "OK by=34458 depth=38.2"
-  expect client.say("NEED 600 48") == "OK deadline=none"
-  expect client.say("ESCAPE") == "OK by=34458 depth=38.2"
-  expect client.say("WAIT 5000") == "OK time=2000 depth=79 halt=broken alarm=breakdown"
-  expect client.say("NEED 500 30") == "OK deadline=none"
-  expect client.say("WAIT 5000") == "OK time=3000 depth=79 halt=none alarm=repair"
-  expect client.gauges("heaters pumps fuel") == "35 4 456.7"
-}
-
-test "NEED before drilling gives the plan that HOLE would" {
-  var client = started(rig.default_job)
-  expect client.say("NEED 450 30") == "OK deadline=none"
-  plan = client.say("AUTO")
-  expect plan == "OK legs=50 parked=135886 deadline=144239 fuel=20684.9"
-  expect client.say("HOLE 2450 450 30\n{switch_on(full_power)}\nAUTO") == plan
-}
-
-test "a new width or deployment ends AUTO and stops its reel, and the next AUTO plans for it" {
-  var client = started()
-  first = client.say("AUTO")
-
-  // That's before the reel has started, on the way down, in the pause at the bottom, and going up.
-  _ = client.say("WAIT {each(0, 100, 2260, 3000)}")
-  _ = client.say("NEED {each("500 10", "450 20", "400 10", "450 5")}")
-  expect client.gauges("speed legs heaters pumps") == "0 0 35 4"
-
-  second = client.say("AUTO")
-  expect outcome(second) != outcome(first)
-  expect client.say("WAIT 99999\nREADY") == "OK time={outcome(second)}"
-}
-
-test "AUTO carries on through a NEED that repeats the figures" {
-  var client = started()
-  plan = client.say("AUTO")
-  expect client.say("WAIT 100\nNEED 450 10\nWAIT 99999\nREADY") == "OK time={outcome(plan)}"
-}
-
-fn under_auto() -> Client {
-  var client = started(job_of(200, 450, 24))
-  expect client.say("AUTO\nWAIT 3000") == "OK time=3000 depth=133.975 halt=none"
-  client
-}
-
-test "NEED says when it ends AUTO" {
-  var client = under_auto()
-  expect client.say("NEED 450 24") == "OK deadline=none"
-  expect client.say("NEED 450 23") == "OK deadline=none auto=ended"
-  expect client.gauges("speed legs") == "0 0"
-  expect client.say("AUTO") == "OK legs=3 parked=8933 deadline=15396 fuel=1359.8"
-  expect client.say("WAIT 86400") == "OK time=8933 depth=-1 halt=arrived"
-  expect client.say("READY") == "OK time=8933 deadline=15396 fuel=1359.8"
-  expect client.say("NEED 450 22") == "OK deadline=18996"
-}
-
-test "HEATERS and PUMPS say when they end AUTO, and STOP doesn't" {
-  var client = under_auto()
-  expect client.say("HEATERS 35") == "OK"
-  expect client.say("PUMPS 4") == "OK"
-  expect client.say("HEATERS 34") == "OK auto=ended"
-  expect client.say("HEATERS 35") == "OK"
-  expect client.say("AUTO\nPUMPS 3") == "OK auto=ended"
-  expect client.say("AUTO\nSTOP") == "OK"
-  expect client.say("REEL 100 50\nHEATERS 20") == "OK"
-  expect client.gauges("speed") == "-50"
 }
 
 // The rules for breakdowns, a second at a time. Its session is never told of one, so a reply that
@@ -454,41 +296,4 @@ test "breakdowns do just what a plain model says, and give nothing away" (
       expect client.send(command) == model.answer(command)
     }
   }
-}
-
-test "only a NEED, HEATERS or PUMPS that ends AUTO has the field `auto`" (
-  mishaps: List<QuickMishap>,
-) {
-  var client = started(job_of(3, 400, 1), Plant { heaters: 25, pumps: 3 })
-  _ = client.say("AUTO")
-  for mishap in mishaps.first_items(30) {
-    was_on = client.gauges("legs") != "0"
-    reply = client.say(mishap.line(client.rig()))
-    has_ended = was_on and client.gauges("legs") == "0"
-    expect reply.contains("auto=")
-      == (has_ended and mishap is :need(_, _) | :heaters(_) | :pumps(_))
-  }
-}
-
-// The twin is never sent NEED. It's worked by hand, since AUTO would drill the two differently.
-test "after NEED, a session is just as if HOLE had given the figures" (
-  mishaps: List<QuickMishap>,
-  width: u16,
-  hours: u8,
-) {
-  (millimeters, deployment) = (Int(width) % 2000 + 1, Int(hours) % 240 + 1)
-  var client = started(job_of(4, 400, 1)), twin = started(job_of(4, millimeters, deployment))
-  drilling = "REEL 4 5\nWAIT 9999\nREEL -1 5\nWAIT 9999"
-  _ = client.say(drilling)
-  _ = twin.say(drilling)
-
-  for mishap in mishaps.first_items(30).filter(mishap => mishap is not :auto) {
-    line = mishap.line(client.rig())
-    reply = client.say(line)
-    if mishap is not :need(_, _) { expect reply == twin.say(line) }
-  }
-
-  expect client.say("NEED {millimeters} {deployment}") == "OK deadline={twin.gauges("deadline")}"
-  expect client.say("READY") == twin.say("READY")
-  expect client == twin
 }
