@@ -1,34 +1,46 @@
 // These tests run the real main on a simulated network and clock.
 import tasks
 import server/scenarios { checkpoint, close, send_sigterm, wait, write_bytes, write_bytes_until }
+import ./fixtures { full_power }
 import ./protocol { Verb }
-import ./session { Session }
+import ./session { Session, switch_on }
 
-fn with_server(scenario: fn()) {
+pub fn with_server(scenario: fn()) {
   scenarios.run(main, settings: ["--listen", "127.0.0.1:8090"], scenario)
 }
 
-// Sends text on the named connection, which stays open, and returns what arrives within a second.
-fn send(connection: Str, text: Str) -> Text {
-  write_bytes(connection, text, 1s).bytes().utf8_lossy()
+// What a client has heard, and whether the server has then left its connection open.
+pub type Heard = open(Text) | closed(Text)
+
+// Sends text or bytes on the named connection, and waits for the replies. To only listen, send "".
+pub fn send(connection: Str, bytes: [u8], patience: Duration = 1s) -> Heard {
+  heard_in(write_bytes(connection, bytes, patience))
 }
 
-// What a client has heard, and whether the server has closed its connection.
-data Outcome { heard: Text, is_closed: Bool }
+fn heard_in(reply: scenarios.Reply, earlier: Str = "") -> Heard {
+  text = "{earlier}{reply.bytes().utf8_lossy()}"
+  if reply.is_closed() { :closed(text) } else { :open(text) }
+}
 
-const turned_away = Outcome { heard: "", is_closed: true }
+// The reply to STATUS, on a connection that has to stay open.
+fn status(connection: Str) -> Text {
+  :open(reply) = send(connection, "STATUS\n") else panic("the server closed the connection")
+  reply
+}
+
+const turned_away: Heard = :closed("")
 
 // Sends the pieces a tenth of a second apart on a new connection, and listens for a second more.
-fn send_pieces(pieces: [List<u8>]) -> Outcome {
-  var heard = ""
+fn send_pieces(pieces: [List<u8>]) -> Heard {
+  var earlier = ""
   for piece in pieces {
-    reply = write_bytes("a", piece, 100ms)
-    heard.add(reply.bytes().utf8_lossy())
-    if reply.is_closed() { return Outcome { heard, is_closed: true } }
+    match send("a", piece, patience: 100ms) {
+      :open(text) => earlier.add(text)
+      :closed(text) => return :closed(earlier + text)
+    }
   }
 
-  last = write_bytes_until("a", "", 900ms, reply => reply.is_closed())
-  Outcome { heard: heard + last.bytes().utf8_lossy(), is_closed: last.is_closed() }
+  heard_in(write_bytes_until("a", "", 900ms, reply => reply.is_closed()), earlier)
 }
 
 fn cut_in_two(bytes: [u8], at: Int) -> List<List<u8>> { [copy bytes[..at], copy bytes[at..]] }
@@ -48,36 +60,35 @@ fn cut_at(bytes: [u8], offsets: [u8]) -> List<List<u8>> {
 
 test "commands are answered in order, and blank lines are skipped" with scenarios {
   with_server(() => {
-    expect send("a", "PUMPS 4\r\n\nHEATERS 35\n") == "OK\nOK\n"
-    expect send("a", "STATUS\n").contains("heaters=35 pumps=4 flow=760 supply=82.5")
+    expect send("a", "PUMPS 4\r\n\nHEATERS 35\n") == :open("OK\nOK\n")
+    expect status("a").contains("heaters=35 pumps=4 flow=760 supply=82.5")
   })
 }
 
 test "a bad argument keeps the connection" with scenarios {
   with_server(() => {
-    expect send("a", "PUMPS 9\nPUMPS 1\n") == "ERR usage PUMPS count(0..4)\nOK\n"
-    expect send("a", "PUMPS 9\nSTATUS\n").contains(" pumps=1 ")
+    expect send("a", "PUMPS 9\nPUMPS 1\n") == :open("ERR usage PUMPS count(0..4)\nOK\n")
+    expect send("a", "PUMPS 9\n") == :open("ERR usage PUMPS count(0..4)\n")
+    expect status("a").contains(" pumps=1 ")
   })
 }
 
 test "a typing slip doesn't lose the hole" with scenarios {
   with_server(() => {
-    _ = send("a", "HOLE 200 450 24\nPUMPS 4\nHEATERS 35\nAUTO\nWAIT 3000\n")
-    expect send("a", "WIAT 86400\n") == "ERR unknown_command\n"
-    expect send("a", "WAIT 86400\n") == "OK time=9138 depth=-1 halt=arrived\n"
-    expect send("a", "REDY\n") == "ERR unknown_command\n"
-    expect send("a", "READY\n") == "OK time=9138 deadline=15629 fuel=1391.0\n"
+    _ = send("a", "HOLE 200 450 24\n{switch_on(full_power)}\nAUTO\nWAIT 3000\n")
+    expect send("a", "WIAT 86400\n") == :open("ERR unknown_command\n")
+    expect send("a", "WAIT 86400\n") == :open("OK time=9138 depth=-1 halt=arrived\n")
+    expect send("a", "REDY\n") == :open("ERR unknown_command\n")
+    expect send("a", "READY\n") == :open("OK time=9138 deadline=15629 fuel=1391.0\n")
   })
 }
 
 test "an unknown command closes a connection that has had no OK" with scenarios {
   with_server(() => {
-    expect send("a", "PUMPS 1\n") == "OK\n"  // Another client's doesn't count.
-    expect send("b", "PUMPS 9\n") == "ERR usage PUMPS count(0..4)\n"
+    expect send("a", "PUMPS 1\n") == :open("OK\n")  // Another client's doesn't count.
+    expect send("b", "PUMPS 9\n") == :open("ERR usage PUMPS count(0..4)\n")
 
-    reply = write_bytes("b", "REDY\nSTATUS\n", 1s)
-    expect reply.bytes() == "ERR unknown_command\n"
-    expect reply.is_closed()
+    expect send("b", "REDY\nSTATUS\n") == :closed("ERR unknown_command\n")
   })
 }
 
@@ -105,8 +116,7 @@ const stun_request: List<u8> = [0, 1, 0, 0, 0x21, 0x12, 0xa4, 0x42, 1, 2, 3, 4]
 
 test "TLS and STUN are turned away at once, though they send no newline" with scenarios {
   with_server(() => {
-    reply = write_bytes("a", each(tls_hello, stun_request), 1s)
-    expect reply.bytes().is_empty() and reply.is_closed()
+    expect send("a", each(tls_hello, stun_request)) == turned_away
   })
 }
 
@@ -184,9 +194,9 @@ test "any greeting is turned away, however it's cut, and no command after it is 
 
 test "any other first line is answered, whole or in pieces" with scenarios {
   with_server(() => {
-    refused = Outcome { heard: "ERR unknown_command\n", is_closed: true }
-    too_long = Outcome { heard: "ERR line_too_long\n", is_closed: true }
-    (line, outcome) = each(
+    refused = Heard.closed("ERR unknown_command\n")
+    too_long = Heard.closed("ERR line_too_long\n")
+    (line, heard) = each(
       ("REDY\n", refused),
       ("SSH-2.0-x\r\n", refused),
       ("\u{16}\n", refused),
@@ -195,23 +205,22 @@ test "any other first line is answered, whole or in pieces" with scenarios {
       ("\r\nGET / HTTP/1.1\r\n", refused),
       ("GET /{"a".repeat(300)}\n", too_long),
       ("PUMPS {"0".repeat(252)}", too_long),
-      ("STOP /\n", Outcome { heard: "ERR usage STOP\n", is_closed: false }),
-      ("PUMPS {"0".repeat(250)}\r\n", Outcome { heard: "OK\n", is_closed: false }),
-      ("PUMPS 1\n", Outcome { heard: "OK\n", is_closed: false }),
+      ("STOP /\n", Heard.open("ERR usage STOP\n")),
+      ("PUMPS {"0".repeat(250)}\r\n", Heard.open("OK\n")),
+      ("PUMPS 1\n", Heard.open("OK\n")),
     )
-    expect send_pieces(each([copy line.bytes], one_by_one(line))) == outcome
+    expect send_pieces(each([copy line.bytes], one_by_one(line))) == heard
   })
 }
 
 test "after an OK, another protocol is just an unknown command" with scenarios {
   with_server(() => {
-    expect send("a", "PUMPS 3\n") == "OK\n"
+    expect send("a", "PUMPS 3\n") == :open("OK\n")
     for line in [copy "GET / HTTP/1.1".bytes, tls_hello, stun_request] {
-      reply = write_bytes("a", concat([line, "\n".bytes]), 1s)
-      expect reply.bytes() == "ERR unknown_command\n" and not reply.is_closed()
+      expect send("a", concat([line, "\n".bytes])) == :open("ERR unknown_command\n")
     }
 
-    expect send("a", "STATUS\n").contains(" pumps=3 ")
+    expect status("a").contains(" pumps=3 ")
   })
 }
 
@@ -219,26 +228,25 @@ test "what follows an OK isn't screened, even where a STUN header would have its
     with scenarios {
   with_server(() => {
     bytes = concat(["STOP\r\n".bytes, stun_request[4..], "\n".bytes])
-    outcome = send_pieces(each([bytes], one_by_one(bytes)))
-    expect outcome == Outcome { heard: "OK\nERR unknown_command\n", is_closed: false }
+    expect send_pieces(each([bytes], one_by_one(bytes))) == :open("OK\nERR unknown_command\n")
   })
 }
 
 test "a client may pause for a minute in its first line too" with scenarios {
   with_server(() => {
-    expect send("a", "PUM") == ""
-    (delay, is_closed) = each((55s, false), (65s, true))
+    expect send("a", "PUM") == :open("")
+    (delay, heard) = each((55s, Heard.open("")), (65s, Heard.closed("")))
     wait(delay)
-    expect write_bytes("a", "", 1s).is_closed() == is_closed
+    expect send("a", "") == heard
   })
 }
 
 test "a client may take an hour over its first command too" with scenarios {
   with_server(() => {
-    expect send("a", "") == ""
-    (delay, is_closed) = each((59m, false), (61m, true))
+    expect send("a", "") == :open("")
+    (delay, heard) = each((59m, Heard.open("")), (61m, Heard.closed("")))
     wait(delay)
-    expect write_bytes("a", "", 1s).is_closed() == is_closed
+    expect send("a", "") == heard
   })
 }
 
@@ -272,41 +280,41 @@ test "once a line has got OK, no unknown command closes the connection or change
       }
 
       expected = model.answer(protocol.parse(line.text)) catch e { "ERR {e.reply()}" }
-      reply = write_bytes("a", "{line.text}\n", 1s)
-      expect reply.bytes() == "{expected}\n"
-      expect reply.is_closed() == (expected == "ERR unknown_command" and not has_had_ok)
-      if reply.is_closed() { return }
+      heard = send("a", "{line.text}\n")
+      if expected == "ERR unknown_command" and not has_had_ok {
+        expect heard == :closed("{expected}\n")
+        return
+      }
+
+      expect heard == :open("{expected}\n")
       if expected.starts_with("OK") { has_had_ok = true }
     }
 
-    status = "{model.answer(:status)}\n"
-    expect send("a", "STATUS\n") == status
+    expected_status = "{model.answer(:status)}\n"
+    expect status("a") == expected_status
 
     unknown = concat(["?".bytes, noise.first_items(255).filter(byte => byte != '\n'), "\n".bytes])
-    refusal = write_bytes("a", unknown, 1s)
-    expect refusal.bytes() == "ERR unknown_command\n" and not refusal.is_closed()
-    expect send("a", "STATUS\n") == status
+    expect send("a", unknown) == :open("ERR unknown_command\n")
+    expect status("a") == expected_status
   })
 }
 
 test "an argument that isn't UTF-8 is just a bad argument" with scenarios {
   with_server(() => {
-    expect send("a", "PUMPS 3\n") == "OK\n"
+    expect send("a", "PUMPS 3\n") == :open("OK\n")
 
     // This is a no-break space in Latin-1.
-    reply = write_bytes("a", concat(["REEL 1".bytes, [u8(0xa0)], "000 20\n".bytes]), 1s)
-    expect reply.bytes() == "ERR usage REEL meters(-1..2800) mm/s(1..200)\n"
-    expect send("a", "STATUS\n").contains(" pumps=3 ")
+    line = concat(["REEL 1".bytes, [u8(0xa0)], "000 20\n".bytes])
+    expect send("a", line) == :open("ERR usage REEL meters(-1..2800) mm/s(1..200)\n")
+    expect status("a").contains(" pumps=3 ")
   })
 }
 
 test "a line that's too long closes the connection" with scenarios {
   with_server(() => {
-    expect send("a", "PUMPS {"0".repeat(250)}\n") == "OK\n"
+    expect send("a", "PUMPS {"0".repeat(250)}\n") == :open("OK\n")
 
-    reply = write_bytes("a", "PUMPS {"0".repeat(each(251, 300))}\n", 1s)
-    expect reply.bytes() == "ERR line_too_long\n"
-    expect reply.is_closed()
+    expect send("a", "PUMPS {"0".repeat(each(251, 300))}\n") == :closed("ERR line_too_long\n")
   })
 }
 
@@ -314,7 +322,7 @@ test "clients that act at once each have their own drill" with scenarios {
   with_server(() => {
     replies = simulate(only: [], () => tasks.map_index(3, i => {
       _ = send("client-{i}", "PUMPS {i}\nWAIT {1000 + i}\n")
-      send("client-{i}", "STATUS\n")
+      status("client-{i}")
     }))
 
     for i, reply in replies {
@@ -326,33 +334,36 @@ test "clients that act at once each have their own drill" with scenarios {
 test "clients that drill, plan and hang up at once each get the replies they'd get alone"
     with scenarios {
   scripts = [
-    "HOLE 20 450 10\nPUMPS 4\nHEATERS 35\nAUTO\nWAIT 9999\nREADY",
+    "HOLE 20 450 10\n{switch_on(full_power)}\nAUTO\nWAIT 9999\nREADY",
     "HOLE 10 600 24\nPUMPS 2\nHEATERS 9\nREEL 10 200\nWAIT 700\nPLAN\nSTATUS",
     "HOLE 5 300 1\nREEL 6 1\nWAIT 800\nAUTO\nSTOP\nPROFILE 2",
-    "HOLE 9 450 10\nPUMPS 4\nHEATERS 35\nBREAK reel 1 99 900\nAUTO\nWAIT 9999\nESCAPE\nPLAN",
+    "HOLE 9 450 10\n{switch_on(full_power)}\nBREAK reel 1 99 900\nAUTO\nWAIT 9999\nESCAPE\nPLAN",
   ]
 
   with_server(() => simulate(only: [], () => {
     _ = tasks.map_index(scripts.size, i => {
       var alone = Session.new()
       for line in scripts[i].lines() {
-        expect send("client-{i}", "{line}\n") == "{alone.answer(protocol.parse(line))}\n"
+        expect send("client-{i}", "{line}\n") == :open("{alone.answer(protocol.parse(line))}\n")
       }
 
       close("client-{i}")
     })
 
     var fresh = Session.new()
-    expect send("newcomer", "STATUS\n") == "{fresh.answer(:status)}\n"
+    expect status("newcomer") == "{fresh.answer(:status)}\n"
   }))
 }
 
 test "clients that send NEED at once each go by their own figures" with scenarios {
   with_server(() => {
     replies = simulate(only: [], () => tasks.map_index(2, i => {
-      _ = send("client-{i}", "HOLE 1 450 24\nPUMPS 4\nHEATERS 35\nREEL 0 200\nWAIT 5\nWAIT 60\n")
+      _ = send(
+        "client-{i}",
+        "HOLE 1 450 24\n{switch_on(full_power)}\nREEL 0 200\nWAIT 5\nWAIT 60\n",
+      )
       _ = send("client-{i}", "NEED {[100, 2000][i]} 1\n")
-      send("client-{i}", "STATUS\n")
+      status("client-{i}")
     }))
 
     expect replies.map(reply => reply.contains(" deadline=none ")) == [false, true]
@@ -361,24 +372,24 @@ test "clients that send NEED at once each go by their own figures" with scenario
 
 test "a silent client keeps its drill for an hour, and no longer" with scenarios {
   with_server(() => {
-    expect send("a", "PUMPS 3\n") == "OK\n"
+    expect send("a", "PUMPS 3\n") == :open("OK\n")
     for _ in 0..2 {  // Each command starts the hour again.
       wait(59m)
-      expect send("a", "STATUS\n").contains(" pumps=3 ")
+      expect status("a").contains(" pumps=3 ")
     }
 
     wait(61m)
-    expect write_bytes("a", "", 1s).is_closed()
+    expect send("a", "") == :closed("")
   })
 }
 
 test "a client may pause for a minute in the middle of a line, and no longer" with scenarios {
   with_server(() => {
-    expect send("a", "PUM") == ""
+    expect send("a", "PUM") == :open("")
     wait(55s)
-    expect send("a", "PS 3\nPUM") == "OK\n"
+    expect send("a", "PS 3\nPUM") == :open("OK\n")
     wait(65s)
-    expect write_bytes("a", "", 1s).is_closed()
+    expect send("a", "") == :closed("")
   })
 }
 
@@ -396,19 +407,17 @@ fn serve_two_clients() -> u8 {
 
 test "a full server turns a newcomer away, and takes no idle client's drill" with scenarios {
   scenarios.run(serve_two_clients, () => {
-    for name in ["a", "b"] { expect send(name, "PUMPS 3\n") == "OK\n" }
+    for name in ["a", "b"] { expect send(name, "PUMPS 3\n") == :open("OK\n") }
     wait(5m)
 
-    reply = write_bytes("c", "STATUS\n", 10s)
-    expect reply.bytes() == "ERR full\n"
-    expect reply.is_closed()
-    for name in ["a", "b"] { expect send(name, "STATUS\n").contains(" pumps=3 ") }
+    expect send("c", "STATUS\n", patience: 10s) == :closed("ERR full\n")
+    for name in ["a", "b"] { expect status(name).contains(" pumps=3 ") }
   })
 }
 
 test "a shutdown doesn't wait for an idle client" with scenarios {
   with_server(() => {
-    expect send("a", "PUMPS 1\n") == "OK\n"
+    expect send("a", "PUMPS 1\n") == :open("OK\n")
     since = checkpoint()
     send_sigterm()
     expect since.exit_codes() == [0]
@@ -417,65 +426,19 @@ test "a shutdown doesn't wait for an idle client" with scenarios {
   })
 }
 
-test "a client lands on the ice, and then follows a plan to a ready hole" with scenarios {
-  with_server(() => {
-    expect send("a", "HOLE 200 450 24\nPUMPS 4\nHEATERS 35\n") == "OK\nOK\nOK\n"
-    expect send("a", "REEL 200 100\nWAIT 600\n") == "OK\nOK time=11 depth=0 halt=resting\n"
-    expect send("a", "PLAN\n").lines() == [
-      "OK lines=5 parked=9139 deadline=15145 fuel=1391.2",
-      "wait=0 to=0 speed=200",
-      "wait=11 to=100 speed=45",
-      "wait=0 to=200 speed=45",
-      "wait=44 to=100 speed=42",
-      "wait=0 to=-1 speed=45",
-    ]
-    expect send("a", "AUTO\nWAIT 86400\nREADY\n").lines() == [
-      "OK legs=5 parked=9139 deadline=15145 fuel=1391.2",
-      "OK time=9139 depth=-1 halt=arrived",
-      "OK time=9139 deadline=15145 fuel=1391.2",
-    ]
-  })
-}
-
-test "a client loses the heaters, backs off, and finishes the hole after the repair"
-    with scenarios {
-  with_server(() => {
-    dialog = [
-      ("HOLE 200 450 24", "OK"),
-      ("PUMPS 4", "OK"),
-      ("HEATERS 35", "OK"),
-      ("BREAK heaters 35 3000 30000", "OK"),
-      ("AUTO", "OK legs=4 parked=9138 deadline=15629 fuel=1391.0"),
-      ("WAIT 86400", "OK time=3000 depth=133.975 halt=broken alarm=breakdown"),
-      ("HEATERS 35", "ERR broken working=0"),
-      ("ESCAPE", "OK by=26852 depth=133.175"),
-      ("REEL 125 200", "OK"),
-      ("WAIT 60", "OK time=3045 depth=125 halt=arrived"),
-      ("ESCAPE", "OK by=60125 depth=0.2"),
-      ("WAIT 86400", "OK time=30000 depth=125 halt=none alarm=repair"),
-      ("HEATERS 35", "OK"),
-      ("AUTO", "OK legs=3 parked=36497 deadline=41543 fuel=1805.7"),
-      ("WAIT 86400", "OK time=36497 depth=-1 halt=arrived"),
-      ("READY", "OK time=36497 deadline=41543 fuel=1805.7"),
-    ]
-
-    for (line, reply) in dialog { expect send("a", "{line}\n") == "{reply}\n" }
-  })
-}
-
 test "a NEED with bad arguments changes nothing, and HOLE sets the figures afresh" with scenarios {
   with_server(() => {
-    start = "HOLE 200 450 24\nPUMPS 4\nHEATERS 35\nAUTO\n"
+    start = "HOLE 200 450 24\n{switch_on(full_power)}\nAUTO\n"
     started = "OK\nOK\nOK\nOK legs=4 parked=9138 deadline=15629 fuel=1391.0\n"
-    expect send("a", start) == started
-    expect send("a", "WAIT 86400\n") == "OK time=9138 depth=-1 halt=arrived\n"
+    expect send("a", start) == :open(started)
+    expect send("a", "WAIT 86400\n") == :open("OK time=9138 depth=-1 halt=arrived\n")
 
     for arguments in ["", " 450", " 200 450 24", " 0 24", " 2001 24", " 450 0", " 450 241"] {
-      expect send("a", "NEED{arguments}\n") == "ERR usage NEED mm(1..2000) hours(1..240)\n"
+      expect send("a", "NEED{arguments}\n") == :open("ERR usage NEED mm(1..2000) hours(1..240)\n")
     }
 
-    expect send("a", "READY\n") == "OK time=9138 deadline=15629 fuel=1391.0\n"
-    expect send("a", "NEED 2000 240\n") == "OK deadline=none\n"
-    expect send("a", start) == started
+    expect send("a", "READY\n") == :open("OK time=9138 deadline=15629 fuel=1391.0\n")
+    expect send("a", "NEED 2000 240\n") == :open("OK deadline=none\n")
+    expect send("a", start) == :open(started)
   })
 }

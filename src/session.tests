@@ -1,5 +1,4 @@
 // The helpers for testing a session. The tests are in session/, with a file for each subject.
-import ./breakdowns { Breakdown }
 import ./fixtures { full_power, hour, job_of }
 import ./hoist { Speed }
 import ./plant { Heaters, Pumps }
