@@ -1,8 +1,9 @@
-// These tests run the real main on a simulated network and clock.
+// These tests run the real main on a simulated network and clock. So do other_protocols.tests and
+// readme.tests, which use the helpers here.
 import tasks
-import server/scenarios { checkpoint, close, send_sigterm, wait, write_bytes, write_bytes_until }
+import server/scenarios { checkpoint, close, send_sigterm, wait, write_bytes }
 import ./fixtures { full_power }
-import ./protocol { Verb }
+import ./protocol
 import ./session { Session, switch_on }
 
 pub fn with_server(scenario: fn()) {
@@ -17,46 +18,18 @@ pub fn send(connection: Str, bytes: [u8], patience: Duration = 1s) -> Heard {
   heard_in(write_bytes(connection, bytes, patience))
 }
 
-fn heard_in(reply: scenarios.Reply, earlier: Str = "") -> Heard {
+pub fn heard_in(reply: scenarios.Reply, earlier: Str = "") -> Heard {
   text = "{earlier}{reply.bytes().utf8_lossy()}"
   if reply.is_closed() { :closed(text) } else { :open(text) }
 }
 
 // The reply to STATUS, on a connection that has to stay open.
-fn status(connection: Str) -> Text {
+pub fn status(connection: Str) -> Text {
   :open(reply) = send(connection, "STATUS\n") else panic("the server closed the connection")
   reply
 }
 
-const turned_away: Heard = :closed("")
-
-// Sends the pieces a tenth of a second apart on a new connection, and listens for a second more.
-fn send_pieces(pieces: [List<u8>]) -> Heard {
-  var earlier = ""
-  for piece in pieces {
-    match send("a", piece, patience: 100ms) {
-      :open(text) => earlier.add(text)
-      :closed(text) => return :closed(earlier + text)
-    }
-  }
-
-  heard_in(write_bytes_until("a", "", 900ms, reply => reply.is_closed()), earlier)
-}
-
-fn cut_in_two(bytes: [u8], at: Int) -> List<List<u8>> { [copy bytes[..at], copy bytes[at..]] }
-
-fn one_by_one(bytes: [u8]) -> List<List<u8>> { bytes.map(byte => [byte]) }
-
-// Starts a new piece at each of these offsets.
-fn cut_at(bytes: [u8], offsets: [u8]) -> List<List<u8>> {
-  var pieces: List<List<u8>> = [[]]
-  for offset, byte in bytes {
-    if offsets.any(cut => Int(cut) == offset) { pieces.push([]) }
-    pieces[pieces.size - 1].push(byte)
-  }
-
-  pieces
-}
+// **Lines.**
 
 test "commands are answered in order, and blank lines are skipped" with scenarios {
   with_server(() => {
@@ -65,6 +38,15 @@ test "commands are answered in order, and blank lines are skipped" with scenario
   })
 }
 
+test "a line that's too long closes the connection" with scenarios {
+  with_server(() => {
+    expect send("a", "PUMPS {"0".repeat(250)}\n") == :open("OK\n")
+    expect send("a", "PUMPS {"0".repeat(each(251, 300))}\n") == :closed("ERR line_too_long\n")
+  })
+}
+
+// **Bad arguments.**
+
 test "a bad argument keeps the connection" with scenarios {
   with_server(() => {
     expect send("a", "PUMPS 9\nPUMPS 1\n") == :open("ERR usage PUMPS count(0..4)\nOK\n")
@@ -72,6 +54,36 @@ test "a bad argument keeps the connection" with scenarios {
     expect status("a").contains(" pumps=1 ")
   })
 }
+
+test "an argument that isn't UTF-8 is just a bad argument" with scenarios {
+  with_server(() => {
+    expect send("a", "PUMPS 3\n") == :open("OK\n")
+
+    // This is a no-break space in Latin-1.
+    line = concat(["REEL 1".bytes, [u8(0xa0)], "000 20\n".bytes])
+    expect send("a", line) == :open("ERR usage REEL meters(-1..2800) mm/s(1..200)\n")
+    expect status("a").contains(" pumps=3 ")
+  })
+}
+
+test "a NEED with bad arguments changes nothing, and HOLE sets the figures afresh" with scenarios {
+  with_server(() => {
+    start = "HOLE 200 450 24\n{switch_on(full_power)}\nAUTO\n"
+    started = "OK\nOK\nOK\nOK legs=4 parked=9138 deadline=15629 fuel=1391.0\n"
+    expect send("a", start) == :open(started)
+    expect send("a", "WAIT 86400\n") == :open("OK time=9138 depth=-1 halt=arrived\n")
+
+    for arguments in ["", " 450", " 200 450 24", " 0 24", " 2001 24", " 450 0", " 450 241"] {
+      expect send("a", "NEED{arguments}\n") == :open("ERR usage NEED mm(1..2000) hours(1..240)\n")
+    }
+
+    expect send("a", "READY\n") == :open("OK time=9138 deadline=15629 fuel=1391.0\n")
+    expect send("a", "NEED 2000 240\n") == :open("OK deadline=none\n")
+    expect send("a", start) == :open(started)
+  })
+}
+
+// **Unknown commands.**
 
 test "a typing slip doesn't lose the hole" with scenarios {
   with_server(() => {
@@ -89,164 +101,6 @@ test "an unknown command closes a connection that has had no OK" with scenarios 
     expect send("b", "PUMPS 9\n") == :open("ERR usage PUMPS count(0..4)\n")
 
     expect send("b", "REDY\nSTATUS\n") == :closed("ERR unknown_command\n")
-  })
-}
-
-test "an HTTP request is turned away, even if its method is a command" with scenarios {
-  with_server(() => {
-    request = each(
-      "GET / HTTP/1.1\n",
-      "GET / HTTP/1.1\r\n",
-      "POST / HTTP/1.1\r\nHost: drill\r\n\r\nSTATUS\n",
-      "STOP / HTTP/1.1\r\nHost: drill\r\n\r\nPUMPS 1\n",
-    )
-    expect send_pieces(each([copy request.bytes], one_by_one(request))) == turned_away
-  })
-}
-
-test "an HTTP request is turned away, however long its URL" with scenarios {
-  with_server(() => {
-    request = "GET /{"a".repeat(each(242, 243, 252, 300, 7986, 7987, 20_000))} HTTP/1.1\r\n"
-    expect send_pieces(cut_in_two(request, each(1, 257, request.size - 1))) == turned_away
-  })
-}
-
-const tls_hello: List<u8> = [0x16, 3, 1, 0, 80, 1, 0, 0, 76, 3, 3]
-const stun_request: List<u8> = [0, 1, 0, 0, 0x21, 0x12, 0xa4, 0x42, 1, 2, 3, 4]
-
-test "TLS and STUN are turned away at once, though they send no newline" with scenarios {
-  with_server(() => {
-    expect send("a", each(tls_hello, stun_request)) == turned_away
-  })
-}
-
-test "TLS and STUN are turned away when they come in pieces" with scenarios {
-  with_server(() => {
-    pieces = each(
-      cut_in_two(tls_hello, 1),
-      one_by_one(tls_hello),
-      cut_in_two(concat([tls_hello, "\n".bytes]), 1),
-      cut_in_two(stun_request, 4),
-      one_by_one(stun_request),
-    )
-    expect send_pieces(pieces) == turned_away
-  })
-}
-
-// This is TURN's Connect request, whose type ends in a newline's byte.
-const stun_connect: List<u8> = [0, 0x0a, 0, 8, 0x21, 0x12, 0xa4, 0x42, 1, 2, 3, 4]
-const tls_hello_of_522: List<u8> = [0x16, 3, 1, 2, 0x0a, 1, 0, 2, 6, 3, 3]
-
-test "a newline's byte in a TLS or STUN header doesn't make it a line" with scenarios {
-  with_server(() => {
-    expect send_pieces(one_by_one(each(stun_connect, tls_hello_of_522))) == turned_away
-  })
-}
-
-type TlsMinorVersion = u8 where it <= 4
-type StunClassAndMethod = u8 where it <= 3
-
-type Target = path(padding: u8) | url(padding: u8) | server | authority(padding: u8)
-
-fn Target.text(self) -> Text {
-  match self {
-    :path(padding) => "/{"a".repeat(padding)}"
-    :url(padding) => "http://drill/{"a".repeat(padding)}"
-    :server => "*"
-    :authority(padding) => "{"a".repeat(padding)}.drill:443"
-  }
-}
-
-// The fields that vary in each protocol's header. Over TCP, STUN may have its size in front.
-type Greeting =
-  | http(method: Verb?, target: Target, has_cr: Bool)
-  | tls(minor: TlsMinorVersion, size_high: u8, size_low: u8)
-  | stun(type_high: StunClassAndMethod, type_low: u8, size_low: u8)
-  | framed_stun(size_low: u8)
-
-fn Greeting.bytes(self) -> List<u8> {
-  match self {
-    :http(verb, target, has_cr) => {
-      named = verb.map(command => command.name.upper_ascii()) else "OPTIONS"
-      method = if target is :authority(_) { "CONNECT" } else { named }
-      end = if has_cr { "\r\n" } else { "\n" }
-      copy "{method} {target.text()} HTTP/1.1{end}".bytes
-    }
-    :tls(minor, high, low) => [0x16, 3, minor, high, low, 1, 0, high, low -% 4, 3, 3]
-    :stun(high, low, size) => [high, low, 0, size, 0x21, 0x12, 0xa4, 0x42]
-    :framed_stun(size) => [0, size +% 20, 0, 1, 0, size, 0x21, 0x12, 0xa4, 0x42]
-  }
-}
-
-test "any greeting is turned away, however it's cut, and no command after it is answered" (
-  greeting: Greeting,
-  offsets: List<u8>,
-  has_command: Bool,
-) with scenarios {
-  with_server(() => {
-    bytes = concat([greeting.bytes(), if has_command { "\nPUMPS 1\n" } else { "" }])
-    for pieces in [[bytes], cut_at(bytes, offsets), one_by_one(bytes)] {
-      expect send_pieces(pieces) == turned_away
-      close("a")
-    }
-  })
-}
-
-test "any other first line is answered, whole or in pieces" with scenarios {
-  with_server(() => {
-    refused = Heard.closed("ERR unknown_command\n")
-    too_long = Heard.closed("ERR line_too_long\n")
-    (line, heard) = each(
-      ("REDY\n", refused),
-      ("SSH-2.0-x\r\n", refused),
-      ("\u{16}\n", refused),
-      ("\u{0}\n", refused),
-      ("\u{0}\u{1}\u{2}\nPUMPS 1\n", refused),
-      ("\r\nGET / HTTP/1.1\r\n", refused),
-      ("GET /{"a".repeat(300)}\n", too_long),
-      ("PUMPS {"0".repeat(252)}", too_long),
-      ("STOP /\n", Heard.open("ERR usage STOP\n")),
-      ("PUMPS {"0".repeat(250)}\r\n", Heard.open("OK\n")),
-      ("PUMPS 1\n", Heard.open("OK\n")),
-    )
-    expect send_pieces(each([copy line.bytes], one_by_one(line))) == heard
-  })
-}
-
-test "after an OK, another protocol is just an unknown command" with scenarios {
-  with_server(() => {
-    expect send("a", "PUMPS 3\n") == :open("OK\n")
-    for line in [copy "GET / HTTP/1.1".bytes, tls_hello, stun_request] {
-      expect send("a", concat([line, "\n".bytes])) == :open("ERR unknown_command\n")
-    }
-
-    expect status("a").contains(" pumps=3 ")
-  })
-}
-
-test "what follows an OK isn't screened, even where a STUN header would have its cookie"
-    with scenarios {
-  with_server(() => {
-    bytes = concat(["STOP\r\n".bytes, stun_request[4..], "\n".bytes])
-    expect send_pieces(each([bytes], one_by_one(bytes))) == :open("OK\nERR unknown_command\n")
-  })
-}
-
-test "a client may pause for a minute in its first line too" with scenarios {
-  with_server(() => {
-    expect send("a", "PUM") == :open("")
-    (delay, heard) = each((55s, Heard.open("")), (65s, Heard.closed("")))
-    wait(delay)
-    expect send("a", "") == heard
-  })
-}
-
-test "a client may take an hour over its first command too" with scenarios {
-  with_server(() => {
-    expect send("a", "") == :open("")
-    (delay, heard) = each((59m, Heard.open("")), (61m, Heard.closed("")))
-    wait(delay)
-    expect send("a", "") == heard
   })
 }
 
@@ -274,13 +128,13 @@ test "once a line has got OK, no unknown command closes the connection or change
     // This session is only given the commands.
     var model = Session.new(), has_had_ok = false
     for index, line in lines {
+      heard = send("a", "{line.text}\n")
       if index == 0 and line is :request {
-        expect send_pieces([copy "{line.text}\n".bytes]) == turned_away
+        expect heard == :closed("")
         return
       }
 
       expected = model.answer(protocol.parse(line.text)) catch e { "ERR {e.reply()}" }
-      heard = send("a", "{line.text}\n")
       if expected == "ERR unknown_command" and not has_had_ok {
         expect heard == :closed("{expected}\n")
         return
@@ -299,24 +153,50 @@ test "once a line has got OK, no unknown command closes the connection or change
   })
 }
 
-test "an argument that isn't UTF-8 is just a bad argument" with scenarios {
+// **Timeouts.**
+
+test "a silent client keeps its drill for an hour, and no longer" with scenarios {
   with_server(() => {
     expect send("a", "PUMPS 3\n") == :open("OK\n")
+    for _ in 0..2 {  // Each command starts the hour again.
+      wait(59m)
+      expect status("a").contains(" pumps=3 ")
+    }
 
-    // This is a no-break space in Latin-1.
-    line = concat(["REEL 1".bytes, [u8(0xa0)], "000 20\n".bytes])
-    expect send("a", line) == :open("ERR usage REEL meters(-1..2800) mm/s(1..200)\n")
-    expect status("a").contains(" pumps=3 ")
+    wait(61m)
+    expect send("a", "") == :closed("")
   })
 }
 
-test "a line that's too long closes the connection" with scenarios {
+test "a client may take an hour over its first command, and no longer" with scenarios {
   with_server(() => {
-    expect send("a", "PUMPS {"0".repeat(250)}\n") == :open("OK\n")
-
-    expect send("a", "PUMPS {"0".repeat(each(251, 300))}\n") == :closed("ERR line_too_long\n")
+    expect send("a", "") == :open("")
+    (delay, heard) = each((59m, Heard.open("")), (61m, Heard.closed("")))
+    wait(delay)
+    expect send("a", "") == heard
   })
 }
+
+test "a client may pause for a minute in the middle of a line, and no longer" with scenarios {
+  with_server(() => {
+    expect send("a", "PUM") == :open("")
+    wait(55s)
+    expect send("a", "PS 3\nPUM") == :open("OK\n")
+    wait(65s)
+    expect send("a", "") == :closed("")
+  })
+}
+
+test "a client may pause for a minute in its first line, and no longer" with scenarios {
+  with_server(() => {
+    expect send("a", "PUM") == :open("")
+    (delay, heard) = each((55s, Heard.open("")), (65s, Heard.closed("")))
+    wait(delay)
+    expect send("a", "") == heard
+  })
+}
+
+// **Several clients.**
 
 test "clients that act at once each have their own drill" with scenarios {
   with_server(() => {
@@ -370,29 +250,6 @@ test "clients that send NEED at once each go by their own figures" with scenario
   })
 }
 
-test "a silent client keeps its drill for an hour, and no longer" with scenarios {
-  with_server(() => {
-    expect send("a", "PUMPS 3\n") == :open("OK\n")
-    for _ in 0..2 {  // Each command starts the hour again.
-      wait(59m)
-      expect status("a").contains(" pumps=3 ")
-    }
-
-    wait(61m)
-    expect send("a", "") == :closed("")
-  })
-}
-
-test "a client may pause for a minute in the middle of a line, and no longer" with scenarios {
-  with_server(() => {
-    expect send("a", "PUM") == :open("")
-    wait(55s)
-    expect send("a", "PS 3\nPUM") == :open("OK\n")
-    wait(65s)
-    expect send("a", "") == :closed("")
-  })
-}
-
 fn serve_two_clients() -> u8 {
   has_listened = listener.serve(
     "127.0.0.1",
@@ -415,6 +272,8 @@ test "a full server turns a newcomer away, and takes no idle client's drill" wit
   })
 }
 
+// **Starting and stopping.**
+
 test "a shutdown doesn't wait for an idle client" with scenarios {
   with_server(() => {
     expect send("a", "PUMPS 1\n") == :open("OK\n")
@@ -423,22 +282,5 @@ test "a shutdown doesn't wait for an idle client" with scenarios {
     expect since.exit_codes() == [0]
     elapsed_ms = checkpoint().at - since.at
     expect elapsed_ms < 1000
-  })
-}
-
-test "a NEED with bad arguments changes nothing, and HOLE sets the figures afresh" with scenarios {
-  with_server(() => {
-    start = "HOLE 200 450 24\n{switch_on(full_power)}\nAUTO\n"
-    started = "OK\nOK\nOK\nOK legs=4 parked=9138 deadline=15629 fuel=1391.0\n"
-    expect send("a", start) == :open(started)
-    expect send("a", "WAIT 86400\n") == :open("OK time=9138 depth=-1 halt=arrived\n")
-
-    for arguments in ["", " 450", " 200 450 24", " 0 24", " 2001 24", " 450 0", " 450 241"] {
-      expect send("a", "NEED{arguments}\n") == :open("ERR usage NEED mm(1..2000) hours(1..240)\n")
-    }
-
-    expect send("a", "READY\n") == :open("OK time=9138 deadline=15629 fuel=1391.0\n")
-    expect send("a", "NEED 2000 240\n") == :open("OK deadline=none\n")
-    expect send("a", start) == :open(started)
   })
 }
