@@ -1,7 +1,7 @@
 // These tests run the real main on a simulated network and clock. So do other_protocols.tests and
 // readme.tests, which use the helpers here.
 import tasks
-import server/scenarios { checkpoint, close, send_sigterm, wait, write_bytes }
+import server/scenarios { checkpoint, close, run_command, send_sigterm, wait, write_bytes }
 import ./fixtures { full_power }
 import ./protocol
 import ./session { Session, switch_on }
@@ -273,6 +273,19 @@ test "a full server turns a newcomer away, and takes no idle client's drill" wit
 }
 
 // **Starting and stopping.**
+
+test "a bad option is explained on standard error, and the exit code is 2" with scenarios {
+  scenarios.run(main, autostart: false, () => {
+    (options, reason) = each(
+      ("", "--listen is needed"),
+      ("--listen nonsense", "--listen has to be HOST:PORT"),
+      ("--bogus", "unknown option --bogus"),
+    )
+
+    ended = run_command(options)
+    expect ended.exit_code == 2 and ended.stdout == "" and ended.stderr.contains(reason)
+  })
+}
 
 test "a shutdown doesn't wait for an idle client" with scenarios {
   with_server(() => {

@@ -5,11 +5,11 @@ import ./protocol { Verb }
 
 const turned_away: Heard = :closed("")
 
-// Sends the pieces a tenth of a second apart on a new connection, and listens for a second more.
-fn send_pieces(pieces: [List<u8>]) -> Heard {
+// Sends the pieces on a new connection, with a pause after each, and listens for 900 ms more.
+fn send_pieces(pieces: [List<u8>], pause: Duration = 100ms) -> Heard {
   var earlier = ""
   for piece in pieces {
-    match send("a", piece, patience: 100ms) {
+    match send("a", piece, patience: pause) {
       :open(text) => earlier.add(text)
       :closed(text) => return :closed(earlier + text)
     }
@@ -70,6 +70,13 @@ test "TLS and STUN are turned away at once, whole or in pieces, with or without 
     bytes = each(tls_hello, stun_request, stun_connect, tls_hello_of_522, hello_and_newline)
     pieces = each([copy bytes], cut_in_two(bytes, 1), cut_in_two(bytes, 4), one_by_one(bytes))
     expect send_pieces(pieces) == turned_away
+  })
+}
+
+test "a STUN message that stalls after a newline's byte is taken for a line" with scenarios {
+  with_server(() => {
+    (pause, heard) = each((100ms, turned_away), (1s, Heard.closed("ERR unknown_command\n")))
+    expect send_pieces(cut_in_two(stun_connect[..8], 2), pause) == heard
   })
 }
 

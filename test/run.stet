@@ -109,6 +109,17 @@ fn send_longest_http_requests(port: net.Port) {
   }
 }
 
+// A scene can't shut just one side of a connection.
+fn send_lines_that_get_no_reply(port: net.Port) {
+  client = net.connect("127.0.0.1", port)
+  client.add(" \t\nPUMPS 1\nSTATUS".bytes)
+  Net.shutdown(client)
+
+  var received = List<u8>()
+  while client.next() is some(bytes) { received.extend(bytes) }
+  check(received.utf8_lossy(), "OK\n")
+}
+
 fn main() {
   program = Env.get("PROGRAM") else panic("PROGRAM isn't set")
   port = settings.port("PORT") else panic("PORT isn't set")
@@ -128,6 +139,7 @@ fn main() {
   heat_one_spot_all_season(port)
   break_down_all_season(port)
   send_longest_http_requests(port)
+  send_lines_that_get_no_reply(port)
 
   // On Windows, :term is a kill.
   stopped = exec.stop(server, :term, 10s)

@@ -80,7 +80,29 @@ test "without AUTO, only the reel's own breakdown stops it, and its repair doesn
   expect client.gauges("speed heaters pumps") == "0 34 3"
 }
 
+test "heaters with no pump burn nothing but still break down, and pumps burn fuel by themselves" {
+  var client = Client.new()
+  expect client.say("HOLE 10 450 24\nHEATERS 35\nBREAK heaters 5 100 200\nWAIT 3600")
+    == "OK time=100 depth=-1 halt=none alarm=breakdown"
+  expect client.gauges("heaters fuel") == "30 0.0"
+  expect client.say("HEATERS 0\nPUMPS 3\nWAIT 3600")
+    == "OK time=200 depth=-1 halt=none alarm=repair"
+  expect client.say("WAIT 3500").starts_with("OK")
+  expect client.gauges("time fuel") == "3700 36.0"
+}
+
 // **Alarms and refusals.**
+
+test "a reel that's broken twice over sounds every alarm, and only works after both repairs" {
+  var client = Client.new()
+  expect client.say("HOLE 10 450 24\nBREAK reel 1 10 40\nBREAK reel 1 20 30") == "OK"
+  expect client.say("WAIT 99") == "OK time=10 depth=-1 halt=none alarm=breakdown"
+  expect client.say("WAIT 99") == "OK time=20 depth=-1 halt=none alarm=breakdown"
+  expect client.say("WAIT 99") == "OK time=30 depth=-1 halt=none alarm=repair"
+  expect client.say("REEL 0 100") == "ERR broken working=0"
+  expect client.say("WAIT 99") == "OK time=40 depth=-1 halt=none alarm=repair"
+  expect client.say("REEL 0 100") == "OK"
+}
 
 // This leaves the clock at 25, with two breakdowns that have yet to end.
 fn after_coincidences() -> Client {

@@ -4,6 +4,23 @@ import ../plant { Plant }
 import ../session { field, outcome, started, switch_on }
 import ../units
 
+test "a weak plant has no plan for some holes that can be drilled by hand" {
+  (job, plant) = each(
+    (job_of(177, 389, 24), Plant { heaters: 2, pumps: 2 }),
+    (job_of(3, 1285, 171), Plant { heaters: 8, pumps: 3 }),
+    (job_of(1, 2000, 24), Plant { heaters: 1, pumps: 4 }),
+  )
+
+  var client = started(job, plant)
+  expect client.say("PLAN") == "ERR no_plan"
+}
+
+test "a twelfth heater can make a plan 18% longer" {
+  (heaters, parked) = each((11, "419300"), (12, "494641"))
+  var client = started(job_of(344, 1272, 60), Plant { heaters, pumps: 4 })
+  expect field(client.say("PLAN"), "parked") == parked
+}
+
 test "asking again partway can end 54% later" {
   var client = started(job_of(131, 1089, 24), Plant { heaters: 23, pumps: 1 })
   expect field(client.say("AUTO"), "parked") == "97570"
