@@ -1,6 +1,7 @@
 // Recommends the speeds that finish a hole from wherever the drill is, with the plant as it's set.
 // The forecast only proposes them. They're offered once a rehearsal has ended with a ready hole.
 import ./by_hand { after_leg, followed, stopped }
+import ./escape
 import ./forecast { Forecast, Goal }
 import ./hoist { Motion, Speed }
 import ./hole { section_at }
@@ -11,9 +12,13 @@ import ./units { Depth, Micrometers, SeasonTime, Seconds, millimeters_per_meter 
 // The speed changes at every 100 m.
 const leg_length = 100 * millimeters_per_meter
 
-// The most time that's spent on a margin, by going deeper or by not lifting the drill straight out.
-// It's enough to pay out the whole hose and reel it in again.
-const max_detour = 8 * 3600
+// How much later a new plan may park than a lift that would leave a ready hole. Users are promised
+// this figure, by rule 12 in NOTES.md.
+const max_delay_after_lift = 8 * 3600
+
+// The most that a trip is lengthened by going deeper for a margin. It's enough to pay out the whole
+// hose and reel it in again.
+const max_delay_for_deeper_trip = 8 * 3600
 
 // The figures are exactly what the drill will report once it has followed the legs.
 pub data Plan { legs: List<Leg>, parked: SeasonTime, deadline: Seconds, fuel_liters: F64 }
@@ -60,9 +65,9 @@ pub fn plan(drill: Rig) -> Plan? {
 
   // The forecast insists on a margin, which a finished hole may not have, and which a weak plant
   // may take weeks to make.
-  straight_up = Leg { wait: 0, motion: Motion { to: units.tower, speed: hoist.max_speed } }
-  lift = rehearse(copy drill, [straight_up]) else return plan_with_margin(drill)
-  if plan_with_margin(drill) is some(plan) and plan.parked - lift.parked <= max_detour {
+  lift =
+    rehearse(copy drill, [Leg { wait: 0, motion: escape.lift }]) else return plan_with_margin(drill)
+  if plan_with_margin(drill) is some(plan) and plan.parked - lift.parked <= max_delay_after_lift {
     return plan
   }
 
@@ -105,7 +110,7 @@ pub fn rehearse(take drill: Rig, take legs: List<Leg>) -> Plan? {
 fn propose(drill: Rig, descent: Descent) -> List<Leg>? {
   shortest = try settled_trip(drill, descent, 0)
   deeper = settled_trip(drill, descent, forecast.least_margin) else return shortest.legs
-  if deeper.now - shortest.now <= max_detour { deeper.legs } else { shortest.legs }
+  if deeper.now - shortest.now <= max_delay_for_deeper_trip { deeper.legs } else { shortest.legs }
 }
 
 // The hole has to be wider if the drill is parked later, and a wider hole takes longer. So allow
@@ -128,14 +133,16 @@ fn forecast_trip(
   spare: Micrometers,
   parked: SeasonTime,
 ) -> Forecast? {
-  escape = Goal { width: descent.width, time: parked }
+  way_back = Goal { width: descent.width, time: parked }
   deployment = Goal { width: drill.job.width, time: parked + drill.job.deployment }
 
   var trip = Forecast.new(drill)
   turn = turning_depth(drill, deployment, spare)
   while trip.head < turn {
     next = (trip.head.floor_div(leg_length) + 1) * leg_length
-    if not trip.add_leg(min(max(next, leg_length), turn), escape, descent.top_speed) { return none }
+    if not trip.add_leg(min(max(next, leg_length), turn), way_back, descent.top_speed) {
+      return none
+    }
   }
 
   while trip.head > units.tower {
