@@ -7,70 +7,70 @@ import ./plant { Plant }
 import ./rig { Rig }
 import ./units { season }
 
-pub fn stopped(drill: Rig) -> Rig {
-  var next = copy drill
+pub fn stopped(rig: Rig) -> Rig {
+  var next = copy rig
   next.stop_reel()
   next
 }
 
-pub fn with_plant(drill: Rig, plant: Plant) -> Rig {
-  var next = copy drill
+pub fn with_plant(rig: Rig, plant: Plant) -> Rig {
+  var next = copy rig
   next.plant = plant
   next
 }
 
 // It's none if the motion is refused.
-pub fn reeling(drill: Rig, motion: Motion) -> Rig? {
-  var next = copy drill
+pub fn reeling(rig: Rig, motion: Motion) -> Rig? {
+  var next = copy rig
   next.reel(motion) catch _ { return none }
   next
 }
 
 // It's none when the season is over.
-fn ticked(drill: Rig) -> (Rig, Halt?)? {
-  if drill.now == season { return none }
-  var next = copy drill
+fn ticked(rig: Rig) -> (Rig, Halt?)? {
+  if rig.now == season { return none }
+  var next = copy rig
   halt = next.tick()
   (next, halt)
 }
 
 // The drill after a wait, which ends early if the reel halts, and why it halted.
-pub spec fn waited(drill: Rig, seconds: Int) -> (Rig, Halt?)? {
+pub spec fn waited(rig: Rig, seconds: Int) -> (Rig, Halt?)? {
   claim if result is some((end, halt)) {
-    end.now >= drill.now and (halt is none or end.now > drill.now)
+    end.now >= rig.now and (halt is none or end.now > rig.now)
   }
 
-  if seconds <= 0 { return (drill, none) }
-  (earlier, halt) = try waited(drill, seconds - 1)
+  if seconds <= 0 { return (rig, none) }
+  (earlier, halt) = try waited(rig, seconds - 1)
   if halt is none { ticked(earlier) } else { (earlier, halt) }
 }
 
 // Waits, reels, and waits to arrive. It's none if anything is refused, or an interlock trips.
-pub spec fn after_leg(drill: Rig, leg: Leg) -> Rig? {
-  (paused, none) = try waited(drill, leg.wait) else return none
+pub spec fn after_leg(rig: Rig, leg: Leg) -> Rig? {
+  (paused, none) = try waited(rig, leg.wait) else return none
   started = try reeling(paused, leg.motion)
   (moved, halt) = try waited(started, season - started.now)
   if halt == :arrived { moved } else { none }
 }
 
 // The drill once it has made every leg without a stop, or none if it wouldn't.
-pub spec fn followed(drill: Rig, legs: [Leg]) -> Rig? {
-  claim if result is some(end) and not legs.is_empty() { end.now > drill.now }
+pub spec fn followed(rig: Rig, legs: [Leg]) -> Rig? {
+  claim if result is some(end) and not legs.is_empty() { end.now > rig.now }
 
-  leg = legs.first() else return drill
-  followed(try after_leg(drill, leg), legs[1..])
+  leg = legs.first() else return rig
+  followed(try after_leg(rig, leg), legs[1..])
 }
 
 // How the time is cut into waits makes no difference.
-pub proof fn waits_add_up(drill: Rig, first: Int, second: Int) {
+pub proof fn waits_add_up(rig: Rig, first: Int, second: Int) {
   require first >= 0, second >= 0
 
-  claim if waited(drill, first) is some((middle, halt)) {
+  claim if waited(rig, first) is some((middle, halt)) {
     identical(
-      waited(drill, first + second),
-      if halt is none { waited(middle, second) } else { waited(drill, first) },
+      waited(rig, first + second),
+      if halt is none { waited(middle, second) } else { waited(rig, first) },
     )
   }
 
-  if second > 0 { waits_add_up(drill, first, second - 1) }
+  if second > 0 { waits_add_up(rig, first, second - 1) }
 }

@@ -6,12 +6,12 @@ const round_trip: List<Leg> = [
 ]
 
 test "a pilot waits and reels through each leg, and halts after the last" {
-  var drill = running_rig(job_of(10))
-  var pilot = Pilot.take_over(edit drill, round_trip)
-  expect pilot.run(edit drill, 220) is none
-  expect drill.hoist.head == 4000 and pilot.legs_left() == 1
-  expect pilot.run(edit drill, 9999) == :arrived
-  expect drill.now == 7 + 200 + 30 + 50 and drill.hoist.is_parked()
+  var rig = running_rig(job_of(10))
+  var pilot = Pilot.take_over(edit rig, round_trip)
+  expect pilot.run(edit rig, 220) is none
+  expect rig.hoist.head == 4000 and pilot.legs_left() == 1
+  expect pilot.run(edit rig, 9999) == :arrived
+  expect rig.now == 7 + 200 + 30 + 50 and rig.hoist.is_parked()
 }
 
 test "how the time is cut into waits makes no difference" (step: u8) {
@@ -24,11 +24,11 @@ test "how the time is cut into waits makes no difference" (step: u8) {
 }
 
 test "an interlock ends the pilot's run" {
-  var drill = running_rig(job_of(10))
-  drill.plant.heaters = 0
+  var rig = running_rig(job_of(10))
+  rig.plant.heaters = 0
   for _ in 0..2 {  // The head is already resting the second time.
-    var pilot = Pilot.take_over(edit drill, round_trip)
-    expect pilot.run(edit drill, 9999) == :resting
-    expect pilot.legs_left() == 0 and drill.hoist.head == 0
+    var pilot = Pilot.take_over(edit rig, round_trip)
+    expect pilot.run(edit rig, 9999) == :resting
+    expect pilot.legs_left() == 0 and rig.hoist.head == 0
   }
 }

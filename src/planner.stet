@@ -25,8 +25,8 @@ pub data Plan { legs: List<Leg>, parked: SeasonTime, deadline: Seconds, fuel_lit
 
 // A client that stops the reel and makes the legs is never refused or halted, and ends with a ready
 // hole and the plan's figures.
-pub spec fn works(plan: Plan, drill: Rig) -> Bool {
-  followed(stopped(drill), plan.legs) is some(end)
+pub spec fn works(plan: Plan, rig: Rig) -> Bool {
+  followed(stopped(rig), plan.legs) is some(end)
     and is_ready(end)
     and end.now == plan.parked
     and end.deadline() == plan.deadline
@@ -34,17 +34,15 @@ pub spec fn works(plan: Plan, drill: Rig) -> Bool {
 }
 
 // The drill after `STOP`, `REEL -1 200` and a wait, unless it wouldn't get out.
-spec fn lifted(drill: Rig) -> Rig? {
-  after_leg(stopped(drill), Leg { wait: 0, motion: Motion { to: -1000, speed: 200 } })
+spec fn lifted(rig: Rig) -> Rig? {
+  after_leg(stopped(rig), Leg { wait: 0, motion: Motion { to: -1000, speed: 200 } })
 }
 
-pub spec fn is_ready_once_lifted(drill: Rig) -> Bool {
-  lifted(drill) is some(end) and is_ready(end)
-}
+pub spec fn is_ready_once_lifted(rig: Rig) -> Bool { lifted(rig) is some(end) and is_ready(end) }
 
 // If lifting the drill straight out would leave a ready hole, this is at most 8 hours after that.
-pub spec fn is_prompt(parked: Int, drill: Rig) -> Bool {
-  if lifted(drill) is some(end) and is_ready(end) { parked <= end.now + 8 * 3600 }
+pub spec fn is_prompt(parked: Int, rig: Rig) -> Bool {
+  if lifted(rig) is some(end) and is_ready(end) { parked <= end.now + 8 * 3600 }
 }
 
 // The way down leaves the hole at least `width` wide until the drill is parked.
@@ -53,37 +51,37 @@ data Descent { width: Micrometers, top_speed: Speed = hoist.max_speed }
 // A wide hole loses more heat, so the way down does best to keep just the way back open.
 const narrow_descent = Descent { width: hoist.head_width }
 
-pub fn plan(drill: Rig) -> Plan? {
+pub fn plan(rig: Rig) -> Plan? {
   // **Plans.** Whatever is recommended works.
-  claim if result is some(plan) { works(plan, drill) }
+  claim if result is some(plan) { works(plan, rig) }
 
   // A client is never told to give up on a hole that it could finish by pulling the drill out.
-  claim if is_ready_once_lifted(drill) { result is not none }
+  claim if is_ready_once_lifted(rig) { result is not none }
 
   // Nor is it told to spend much longer on one.
-  claim if result is some(plan) { is_prompt(plan.parked, drill) }
+  claim if result is some(plan) { is_prompt(plan.parked, rig) }
 
   // The forecast insists on a margin, which a finished hole may not have, and which a weak plant
   // may take weeks to make.
   lift =
-    rehearse(copy drill, [Leg { wait: 0, motion: escape.lift }]) else return plan_with_margin(drill)
-  if plan_with_margin(drill) is some(plan) and plan.parked - lift.parked <= max_delay_after_lift {
+    rehearse(copy rig, [Leg { wait: 0, motion: escape.lift }]) else return plan_with_margin(rig)
+  if plan_with_margin(rig) is some(plan) and plan.parked - lift.parked <= max_delay_after_lift {
     return plan
   }
 
   lift
 }
 
-fn plan_with_margin(drill: Rig) -> Plan? {
-  claim if result is some(plan) { works(plan, drill) }
+fn plan_with_margin(rig: Rig) -> Plan? {
+  claim if result is some(plan) { works(plan, rig) }
 
   // If the slowest reaming couldn't make up the rest, the way down makes the full width. Even that
   // can leave too much for the way up, so the slowest gives the way down all the heat it can.
-  wide_descent = Descent { width: max(drill.job.width, hoist.head_width) }
+  wide_descent = Descent { width: max(rig.job.width, hoist.head_width) }
   slowest_descent = Descent { ..narrow_descent, top_speed: 1 }
 
   for descent in [narrow_descent, wide_descent, slowest_descent] {
-    if propose(drill, descent) is some(legs) and rehearse(copy drill, legs) is some(plan) {
+    if propose(rig, descent) is some(legs) and rehearse(copy rig, legs) is some(plan) {
       return plan
     }
   }
@@ -92,52 +90,47 @@ fn plan_with_margin(drill: Rig) -> Plan? {
 }
 
 // Follows the legs on a copy of the drill, with its real interlocks.
-pub fn rehearse(take drill: Rig, take legs: List<Leg>) -> Plan? {
+pub fn rehearse(take rig: Rig, take legs: List<Leg>) -> Plan? {
   // It passes exactly the legs that would work.
   claim (result is not none)
-    == (followed(stopped(old drill), old legs) is some(end) and is_ready(end))
-  claim if result is some(plan) { plan.legs == old legs and works(plan, old drill) }
+    == (followed(stopped(old rig), old legs) is some(end) and is_ready(end))
+  claim if result is some(plan) { plan.legs == old legs and works(plan, old rig) }
 
-  var pilot = Pilot.take_over(edit drill, legs)
-  if not legs.is_empty() and pilot.run(edit drill, drill.seconds_left()) != :arrived { return none }
+  var pilot = Pilot.take_over(edit rig, legs)
+  if not legs.is_empty() and pilot.run(edit rig, rig.seconds_left()) != :arrived { return none }
 
-  deadline = drill.declare_ready() catch _ { return none }
-  Plan { legs, parked: drill.now, deadline, fuel_liters: drill.fuel_liters }
+  deadline = rig.declare_ready() catch _ { return none }
+  Plan { legs, parked: rig.now, deadline, fuel_liters: rig.fuel_liters }
 }
 
 // The shortest trip turns just above a section that will barely last, which can put the deadline
 // seconds after the drill is parked. So go deeper, unless the plant is too weak to do that in time.
-fn propose(drill: Rig, descent: Descent) -> List<Leg>? {
-  shortest = try settled_trip(drill, descent, 0)
-  deeper = settled_trip(drill, descent, forecast.least_margin) else return shortest.legs
+fn propose(rig: Rig, descent: Descent) -> List<Leg>? {
+  shortest = try settled_trip(rig, descent, 0)
+  deeper = settled_trip(rig, descent, forecast.least_margin) else return shortest.legs
   if deeper.now - shortest.now <= max_delay_for_deeper_trip { deeper.legs } else { shortest.legs }
 }
 
 // The hole has to be wider if the drill is parked later, and a wider hole takes longer. So allow
 // more and more time until the work fits in it. With too little heat it never does.
-fn settled_trip(drill: Rig, descent: Descent, spare: Micrometers) -> Forecast? {
-  var parked = drill.now
+fn settled_trip(rig: Rig, descent: Descent, spare: Micrometers) -> Forecast? {
+  var parked = rig.now
   loop {
-    trip = try forecast_trip(drill, descent, spare, parked)
+    trip = try forecast_trip(rig, descent, spare, parked)
     if trip.now <= parked { return trip }
 
     // Without a little extra, the guesses would creep up on the answer for a long time.
-    parked = try SeasonTime.of(trip.now + (trip.now - drill.now) / 100)
+    parked = try SeasonTime.of(trip.now + (trip.now - rig.now) / 100)
   }
 }
 
 // After the descent, the way up reams the hole to last through the deployment.
-fn forecast_trip(
-  drill: Rig,
-  descent: Descent,
-  spare: Micrometers,
-  parked: SeasonTime,
-) -> Forecast? {
+fn forecast_trip(rig: Rig, descent: Descent, spare: Micrometers, parked: SeasonTime) -> Forecast? {
   way_back = Goal { width: descent.width, time: parked }
-  deployment = Goal { width: drill.job.width, time: parked + drill.job.deployment }
+  deployment = Goal { width: rig.job.width, time: parked + rig.job.deployment }
 
-  var trip = Forecast.new(drill)
-  turn = turning_depth(drill, deployment, spare)
+  var trip = Forecast.new(rig)
+  turn = turning_depth(rig, deployment, spare)
   while trip.head < turn {
     next = (trip.head.floor_div(leg_length) + 1) * leg_length
     if not trip.add_leg(min(max(next, leg_length), turn), way_back, descent.top_speed) {
@@ -155,17 +148,17 @@ fn forecast_trip(
 
 // The drill only goes down for a section that would miss the goal, but then it goes on to any that
 // would have less than `spare` to spare.
-fn turning_depth(drill: Rig, goal: Goal, spare: Micrometers) -> Depth {
-  if depth_to_heat(drill, goal, 0) is none { return drill.hoist.head }
-  depth_to_heat(drill, goal, spare) else panic("a section that misses its goal has none to spare")
+fn turning_depth(rig: Rig, goal: Goal, spare: Micrometers) -> Depth {
+  if depth_to_heat(rig, goal, 0) is none { return rig.hoist.head }
+  depth_to_heat(rig, goal, spare) else panic("a section that misses its goal has none to spare")
 }
 
 // The bottom of the deepest section that needs more heat, unless the nozzle can reach it already.
-fn depth_to_heat(drill: Rig, goal: Goal, spare: Micrometers) -> Depth? {
-  deepest = try drill.hole.sections.find_last_where(section => {
+fn depth_to_heat(rig: Rig, goal: Goal, spare: Micrometers) -> Depth? {
+  deepest = try rig.hole.sections.find_last_where(section => {
     section.width(goal.time) < goal.width + spare
   })
 
-  if deepest <= section_at(drill.hoist.head) + 1 { return none }
+  if deepest <= section_at(rig.hoist.head) + 1 { return none }
   (deepest + 1) * millimeters_per_meter
 }

@@ -1,47 +1,47 @@
 import ./fixtures { full_power, hour, job_of, reel_to, running_rig }
 import ./hoist { Motion, Speed }
 import ./plant { Heaters, Plant, Pumps }
-import ./rig { Job }
+import ./rig { Job, default_job, run }
 
-fn some_plan(drill: Rig) -> Plan { plan(drill) else panic("there should be a plan") }
+fn some_plan(rig: Rig) -> Plan { plan(rig) else panic("there should be a plan") }
 
 // Follows a plan as a client would, without the pilot, and expects what it promised.
-fn expect_to_work(take drill: Rig, plan: Plan) {
-  drill.stop_reel()
+fn expect_to_work(take rig: Rig, plan: Plan) {
+  rig.stop_reel()
   for leg in plan.legs {
-    expect rig.run(edit drill, leg.wait) is none
-    expect reel_to(edit drill, leg.motion.to, leg.motion.speed) == :arrived
+    expect run(edit rig, leg.wait) is none
+    expect reel_to(edit rig, leg.motion.to, leg.motion.speed) == :arrived
   }
 
-  expect drill.declare_ready() == plan.deadline
-  expect drill.now == plan.parked and drill.fuel_liters == plan.fuel_liters
+  expect rig.declare_ready() == plan.deadline
+  expect rig.now == plan.parked and rig.fuel_liters == plan.fuel_liters
 }
 
 // The drill as a plan leaves it.
-fn finished(take drill: Rig) -> Rig {
-  var pilot = Pilot.take_over(edit drill, some_plan(drill).legs)
-  expect pilot.run(edit drill, drill.seconds_left()) == :arrived
-  drill
+fn finished(take rig: Rig) -> Rig {
+  var pilot = Pilot.take_over(edit rig, some_plan(rig).legs)
+  expect pilot.run(edit rig, rig.seconds_left()) == :arrived
+  rig
 }
 
 // A finished hole whose deadline passed this long ago.
-fn overdue(take drill: Rig, seconds: SeasonTime) -> Rig {
-  var late = finished(drill)
-  _ = rig.run(edit late, late.declare_ready() - late.now + seconds)
+fn overdue(take rig: Rig, seconds: SeasonTime) -> Rig {
+  var late = finished(rig)
+  _ = run(edit late, late.declare_ready() - late.now + seconds)
   late
 }
 
 test "a full-size hole takes about as long and as much fuel as a real one, with little to spare" {
-  drill = running_rig(rig.default_job)
-  plan = some_plan(drill)
-  expect_to_work(drill, plan)
+  rig = running_rig(default_job)
+  plan = some_plan(rig)
+  expect_to_work(rig, plan)
   expect 24 * hour < plan.parked < 40 * hour
   expect 13_000.0 < plan.fuel_liters < 22_000.0
   expect hour < plan.deadline - plan.parked < 3 * hour
 }
 
 test "the cold ice near the top is reamed more slowly than the warm ice at the bottom" {
-  legs = some_plan(running_rig(rig.default_job)).legs
+  legs = some_plan(running_rig(default_job)).legs
   expect legs.size == 50 and legs[24].motion.to == 2_450_000
   expect 2 * legs[49].motion.speed < legs[25].motion.speed
 }
@@ -52,23 +52,23 @@ test "there's no plan if the ice closes faster than the plant can melt it" {
     Plant { heaters: 35, pumps: 0 },
     Plant { heaters: 2, pumps: 1 },
   )
-  expect plan(running_rig(rig.default_job, plant)) is none
+  expect plan(running_rig(default_job, plant)) is none
 }
 
 test "a hole that's ready needs no legs, and one that has missed its deadline is reamed again" {
-  var drill = running_rig(job_of(120))
-  var pilot = Pilot.take_over(edit drill, some_plan(drill).legs)
-  _ = pilot.run(edit drill, 99 * hour)
-  expect some_plan(drill).legs.is_empty()
+  var rig = running_rig(job_of(120))
+  var pilot = Pilot.take_over(edit rig, some_plan(rig).legs)
+  _ = pilot.run(edit rig, 99 * hour)
+  expect some_plan(rig).legs.is_empty()
 
-  _ = rig.run(edit drill, 10 * hour)
-  expect drill.deadline() is none
-  expect_to_work(drill, some_plan(drill))
+  _ = run(edit rig, 10 * hour)
+  expect rig.deadline() is none
+  expect_to_work(rig, some_plan(rig))
 }
 
 test "a hole with no margin left needs no legs, even at the last second" {
-  drill = overdue(running_rig(job_of(120)), 0)
-  expect some_plan(drill).legs.is_empty()
+  rig = overdue(running_rig(job_of(120)), 0)
+  expect some_plan(rig).legs.is_empty()
 }
 
 test "a hole that's reamed again leaves time to begin lowering the sensors" {
@@ -80,64 +80,64 @@ test "a hole that's reamed again leaves time to begin lowering the sensors" {
 
 test "a weak plant makes a trip of an hour, when one with a margin would take days" {
   job = job_of(501, 597, 24)
-  var drill = overdue(running_rig(job, Plant { heaters: 21, pumps: 4 }), 1)
-  drill.plant = Plant { heaters: 4, pumps: 1 }
-  expect some_plan(drill).parked - drill.now < 2 * hour
+  var rig = overdue(running_rig(job, Plant { heaters: 21, pumps: 4 }), 1)
+  rig.plant = Plant { heaters: 4, pumps: 1 }
+  expect some_plan(rig).parked - rig.now < 2 * hour
 }
 
 test "a client that asks again and again finishes about as soon as one that asks once" {
-  var drill = running_rig(job_of(150))
-  first = some_plan(drill)
+  var rig = running_rig(job_of(150))
+  first = some_plan(rig)
   interval = each(7, 60, 1000)
   loop {
-    var pilot = Pilot.take_over(edit drill, some_plan(drill).legs)
-    if pilot.run(edit drill, interval) is not none { break }
-    expect drill.now < first.parked * 11 / 10
+    var pilot = Pilot.take_over(edit rig, some_plan(rig).legs)
+    if pilot.run(edit rig, interval) is not none { break }
+    expect rig.now < first.parked * 11 / 10
   }
 
-  _ = drill.declare_ready()
+  _ = rig.declare_ready()
 }
 
 test "a hole that's too wide to ream in one pass is widened on the way down too" {
-  drill = running_rig(job_of(122, 2000, 240))
-  expect propose(drill, narrow_descent) is none
-  expect_to_work(drill, some_plan(drill))
-  expect some_plan(drill).legs[0].motion.speed > 1
+  rig = running_rig(job_of(122, 2000, 240))
+  expect propose(rig, narrow_descent) is none
+  expect_to_work(rig, some_plan(rig))
+  expect some_plan(rig).legs[0].motion.speed > 1
 }
 
 test "a plan pauses for hours, where that's the only way to make the width" {
   job = job_of(1, 2000, 24)
-  drill = running_rig(job, Plant { heaters: 2, pumps: 4 })
-  plan = some_plan(drill)
+  rig = running_rig(job, Plant { heaters: 2, pumps: 4 })
+  plan = some_plan(rig)
   expect plan.legs.any(leg => leg.wait > 5 * hour)
-  expect_to_work(drill, plan)
+  expect_to_work(rig, plan)
 }
 
 test "a plan only goes as deep as more heat is needed" {
-  var drill = running_rig(job_of(40))
+  var rig = running_rig(job_of(40))
   for (to, speed) in [(20_000, 40), (40_000, 5), (20_000, 5), (units.tower, 200)] {
-    expect reel_to(edit drill, to, speed) == :arrived
+    expect reel_to(edit rig, to, speed) == :arrived
   }
 
-  plan = some_plan(drill)
+  plan = some_plan(rig)
   expect plan.legs.size == 2 and 15_000 < plan.legs[0].motion.to <= 20_000
-  expect_to_work(drill, plan)
+  expect_to_work(rig, plan)
 }
 
 // If the plant failed, the head could still be lifted out.
-fn has_way_back(drill: Rig) -> Bool {
-  passed = drill.hole.sections.first_items(max(section_at(drill.hoist.head), 0))
-  passed.all(section => section.width(drill.now) >= hoist.head_width)
+fn has_way_back(rig: Rig) -> Bool {
+  passed = rig.hole.sections.first_items(max(section_at(rig.hoist.head), 0))
+  passed.all(section => section.width(rig.now) >= hoist.head_width)
 }
 
 test "one heater either has no plan, or keeps the way back open all through it" {
   var offered = 0
   for meters in [10, 30, 50, 70, 90] {
-    var drill = running_rig(job_of(meters, 100, 1), Plant { heaters: 1, pumps: 4 })
-    legs = (plan(drill) else continue).legs
+    var rig = running_rig(job_of(meters, 100, 1), Plant { heaters: 1, pumps: 4 })
+    legs = (plan(rig) else continue).legs
     offered += 1
-    var pilot = Pilot.take_over(edit drill, legs)
-    while pilot.run(edit drill, 600) is none { expect has_way_back(drill) }
+    var pilot = Pilot.take_over(edit rig, legs)
+    while pilot.run(edit rig, 600) is none { expect has_way_back(rig) }
   }
 
   expect offered >= 2
@@ -152,14 +152,14 @@ test "any shallow hole has a plan at full power" (
   millimeters: Millimeters,
   hours: Hours,
 ) {
-  drill = running_rig(job_of(meters, millimeters, hours))
-  expect_to_work(drill, some_plan(drill))
+  rig = running_rig(job_of(meters, millimeters, hours))
+  expect_to_work(rig, some_plan(rig))
 }
 
 // The least that a plan aims for is 5 mm, and the simulation rounds widths down at every second.
-fn expect_width_to_spare(drill: Rig) {
-  end = drill.now + drill.job.deployment
-  expect drill.hole.first_narrow(drill.job.width + 4000, end) is none
+fn expect_width_to_spare(rig: Rig) {
+  end = rig.now + rig.job.deployment
+  expect rig.hole.first_narrow(rig.job.width + 4000, end) is none
 }
 
 test "a trip down leaves width to spare at every depth, even those that it doesn't reach" (
@@ -168,16 +168,16 @@ test "a trip down leaves width to spare at every depth, even those that it doesn
   hours: Hours,
   delay: u16,
 ) {
-  drill = running_rig(job_of(meters, millimeters, hours))
-  expect_width_to_spare(finished(drill))
-  for seconds in [1, 1 + Int(delay)] { expect_width_to_spare(finished(overdue(drill, seconds))) }
+  rig = running_rig(job_of(meters, millimeters, hours))
+  expect_width_to_spare(finished(rig))
+  for seconds in [1, 1 + Int(delay)] { expect_width_to_spare(finished(overdue(rig, seconds))) }
 }
 
 // With 18 or 19 heaters, the way down could go at 2 mm/s, which left too much for the way up.
 test "a hole that needs the slowest speed both ways has a plan" {
   job = job_of(124, 1866, 233)
-  drill = running_rig(job, Plant { heaters: each(17, 18, 19, 20), pumps: 3 })
-  expect_to_work(drill, some_plan(drill))
+  rig = running_rig(job, Plant { heaters: each(17, 18, 19, 20), pumps: 3 })
+  expect_to_work(rig, some_plan(rig))
 }
 
 type FewMeters = Int where 1 <= it <= 6
@@ -219,47 +219,47 @@ test "any plant has a plan for a hole that it could finish at 1 mm/s with 10 cm 
     crawler.hole.sections.map(section => section.width(end)).min() else panic("no sections")
   if narrowest <= 100_000 { return }
 
-  drill = running_rig(Job { ..job, width: narrowest - 100_000 }, plant)
-  expect_to_work(drill, some_plan(drill))
+  rig = running_rig(Job { ..job, width: narrowest - 100_000 }, plant)
+  expect_to_work(rig, some_plan(rig))
 }
 
 type RigChange = set(Heaters, Pumps) | reel(u16, Speed) | pass(u16) | pass_briefly(u8)
 
 test "whatever a client has done, full power can finish the hole" (changes: List<RigChange>) {
-  var drill = running_rig(job_of(20))
+  var rig = running_rig(job_of(20))
   for change in changes.first_items(20) {
     match change {
-      :set(heaters, pumps) => drill.plant = Plant { heaters, pumps }
-      :reel(to, speed) => drill.reel(Motion { to: Int(to) % 21_001 - 1000, speed }) catch _ {}
-      :pass(seconds) => _ = rig.run(edit drill, seconds)
-      :pass_briefly(seconds) => _ = rig.run(edit drill, seconds)
+      :set(heaters, pumps) => rig.plant = Plant { heaters, pumps }
+      :reel(to, speed) => rig.reel(Motion { to: Int(to) % 21_001 - 1000, speed }) catch _ {}
+      :pass(seconds) => _ = run(edit rig, seconds)
+      :pass_briefly(seconds) => _ = run(edit rig, seconds)
     }
   }
 
-  drill.plant = full_power
-  expect_to_work(drill, some_plan(drill))
+  rig.plant = full_power
+  expect_to_work(rig, some_plan(rig))
 }
 
 // The first second at which a meter will have frozen shut, if no more heat arrives.
-fn shuts_at(drill: Rig, index: Int) -> Int {
-  var open = drill.now, shut = units.season
+fn shuts_at(rig: Rig, index: Int) -> Int {
+  var open = rig.now, shut = units.season
   while shut - open > 1 {
     middle = (open + shut) / 2
-    if drill.hole.sections[index].width(middle) > 0 { open = middle } else { shut = middle }
+    if rig.hole.sections[index].width(middle) > 0 { open = middle } else { shut = middle }
   }
 
   shut
 }
 
 // How long full power would take to finish the hole, from each of the last seconds before `time`.
-fn durations_before(take drill: Rig, time: Int) -> List<Int> {
-  _ = rig.run(edit drill, time - 120 - drill.now)
+fn durations_before(take rig: Rig, time: Int) -> List<Int> {
+  _ = run(edit rig, time - 120 - rig.now)
   var durations = List<Int>()
-  while drill.now <= time {
-    drill.plant = full_power
-    durations.push(some_plan(drill).parked - drill.now)
-    drill.plant = Plant {}
-    _ = rig.run(edit drill, 1)
+  while rig.now <= time {
+    rig.plant = full_power
+    durations.push(some_plan(rig).parked - rig.now)
+    rig.plant = Plant {}
+    _ = run(edit rig, 1)
   }
 
   durations
@@ -269,12 +269,12 @@ fn durations_before(take drill: Rig, time: Int) -> List<Int> {
 fn expect_steady_plans_as_it_shuts(job: Job, index: Int) {
   ready = finished(running_rig(job))
   for head in [units.tower, job.meters * 500, job.meters * 1000] {
-    var drill = copy ready
-    drill.plant = Plant {}
-    drill.reel(Motion { to: head, speed: 200 })
-    expect rig.run(edit drill, 99) == :arrived
+    var rig = copy ready
+    rig.plant = Plant {}
+    rig.reel(Motion { to: head, speed: 200 })
+    expect run(edit rig, 99) == :arrived
 
-    durations = durations_before(drill, shuts_at(drill, index))
+    durations = durations_before(rig, shuts_at(rig, index))
     for second in 1..durations.size - 1 {
       earlier = durations[..second].min() else panic("there's an earlier second")
       later = durations[second + 1..].min() else panic("there's a later second")
@@ -303,13 +303,13 @@ test "plans are steady as the top meter freezes shut, on holes where they once w
 }
 
 test "the rehearsal passes whatever is proposed, with any plant" (plant: Plant, meters: Shallow) {
-  drill = running_rig(job_of(meters), plant)
-  if propose(drill, narrow_descent) is some(legs) { expect rehearse(drill, legs) is not none }
+  rig = running_rig(job_of(meters), plant)
+  if propose(rig, narrow_descent) is some(legs) { expect rehearse(rig, legs) is not none }
 }
 
 test "the rehearsal refuses legs that land on the ice, or leave the hole too narrow" {
-  drill = running_rig(job_of(20))
+  rig = running_rig(job_of(20))
   down = Leg { wait: 0, motion: Motion { to: 20_000, speed: each(200, 40) } }
   up = Leg { wait: 0, motion: Motion { to: units.tower, speed: 200 } }
-  expect rehearse(drill, [down, up]) is none
+  expect rehearse(rig, [down, up]) is none
 }

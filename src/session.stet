@@ -339,27 +339,27 @@ fn Session.wait(edit self, seconds: SeasonTime) -> Text {
 }
 
 // Stops whatever is running but broken. There's a halt if that ends AUTO or stops the reel.
-fn shut_down_broken(edit drill: Rig, edit pilot: Pilot, schedule: Schedule) -> Halt? {
+fn shut_down_broken(edit rig: Rig, edit pilot: Pilot, schedule: Schedule) -> Halt? {
   // Besides the plant, it changes nothing unless it halts, and then it does what STOP would.
   claim if result is none {
-    identical((drill, pilot), (by_hand.with_plant(old drill, drill.plant), old pilot))
+    identical((rig, pilot), (by_hand.with_plant(old rig, rig.plant), old pilot))
   } else {
-    identical(drill, by_hand.with_plant(by_hand.stopped(old drill), drill.plant))
+    identical(rig, by_hand.with_plant(by_hand.stopped(old rig), rig.plant))
   }
 
   // Idle units fail first.
   left = Plant {
-    heaters: min(drill.plant.heaters, schedule.working(:heaters, drill.now)),
-    pumps: min(drill.plant.pumps, schedule.working(:pumps, drill.now)),
+    heaters: min(rig.plant.heaters, schedule.working(:heaters, rig.now)),
+    pumps: min(rig.plant.pumps, schedule.working(:pumps, rig.now)),
   }
 
-  is_reel_broken = schedule.working(:reel, drill.now) == 0
-  ends_auto = pilot.legs_left() > 0 and (is_reel_broken or left != drill.plant)
-  jams = is_reel_broken and drill.hoist.motion is not none
-  drill.plant = left
+  is_reel_broken = schedule.working(:reel, rig.now) == 0
+  ends_auto = pilot.legs_left() > 0 and (is_reel_broken or left != rig.plant)
+  jams = is_reel_broken and rig.hoist.motion is not none
+  rig.plant = left
   if not (ends_auto or jams) { return none }
 
-  drill.stop_reel()
+  rig.stop_reel()
   pilot = Pilot.idle()
   :broken
 }
