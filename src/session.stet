@@ -227,7 +227,7 @@ pub fn Session.answer(edit self, command: Command) -> Text uses nothing {
     @rig.hoist == old @rig.hoist
   }
 
-  if needs(command) is some((part, count)) and count > @working(part) {
+  if parts_used_by(command) is some((part, count)) and count > @working(part) {
     return "ERR broken working={@working(part)}"
   }
 
@@ -286,7 +286,7 @@ spec fn Session.notice(self, before: Session) -> Str {
 }
 
 // The part that has to be working for a command, and how many of it.
-fn needs(command: Command) -> (Part, Size)? {
+fn parts_used_by(command: Command) -> (Part, Size)? {
   match command {
     :heaters(count) => (:heaters, count)
     :pumps(count) => (:pumps, count)
@@ -306,22 +306,26 @@ fn Session.stop(edit self) {
   @pilot = Pilot.idle()
 }
 
-// The pilot's speeds are only right for the plant that they were planned with. Returns true if
-// this ends AUTO.
+// The pilot's speeds are only right for the plant, the width and the deployment that they were
+// planned with, so a change to any of those ends AUTO. Returns true if this one does.
+fn Session.end_auto_if(edit self, is_changed: Bool) -> Bool {
+  ends_auto = is_changed and @pilot.legs_left() > 0
+  if ends_auto { @stop() }
+  ends_auto
+}
+
+// Sets the heaters and pumps, and returns true if that ends AUTO.
 fn Session.set_plant(edit self, plant: Plant) -> Bool {
   proved require plant.heaters <= @working(:heaters) and plant.pumps <= @working(:pumps)
 
-  ends_auto = plant != @rig.plant and @pilot.legs_left() > 0
-  if ends_auto { @stop() }
+  ends_auto = @end_auto_if(plant != @rig.plant)
   @rig.plant = plant
   ends_auto
 }
 
-// Nor are they right for any width or deployment but the ones that they were planned for.
+// Sets the width and the deployment, and returns true if that ends AUTO.
 fn Session.set_need(edit self, width: RequiredWidth, deployment: SeasonTime) -> Bool {
-  is_changed = width != @rig.job.width or deployment != @rig.job.deployment
-  ends_auto = is_changed and @pilot.legs_left() > 0
-  if ends_auto { @stop() }
+  ends_auto = @end_auto_if(width != @rig.job.width or deployment != @rig.job.deployment)
   @rig.set_need(width, deployment)
   ends_auto
 }
