@@ -36,6 +36,26 @@ pub fn Session.answer(edit self, command: Command) -> Text uses nothing {
   claim result.starts_with("OK") or result.starts_with("ERR ") and identical(self, old self)
   claim if command is :status | :profile(_) | :ready | :plan | :escape { identical(self, old self) }
 
+  // **The hole.** HOLE starts again, on the job that was asked for, and that's what READY goes by.
+  claim if command is :hole(job) {
+    @rig.job == job
+      and @rig.now == 0
+      and @rig.plant == Plant { heaters: 0, pumps: 0 }
+      and @rig.hoist.is_parked()
+      and @pilot.legs_left() == 0
+      and @schedule.breakdowns.is_empty()
+  }
+
+  // Only HOLE and NEED change what the hole is for.
+  claim if command is not :hole(_) | :need(_, _) { @rig.job == old @rig.job }
+
+  // The head, the ice and the clock stand still between waits.
+  claim if command is not :wait(_) | :hole(_) {
+    @rig.hoist.head == old @rig.hoist.head
+      and @rig.hole == old @rig.hole
+      and @rig.now == old @rig.now
+  }
+
   // **Ready.** READY is answered OK exactly when the hole is ready, and gives the true deadline.
   claim if command is :ready { result.starts_with("OK") == is_ready(@rig) }
   claim if command is :ready and is_ready(@rig) {
@@ -43,61 +63,46 @@ pub fn Session.answer(edit self, command: Command) -> Text uses nothing {
       and result.starts_with("OK time={@rig.now} deadline={deadline} ")
   }
 
-  // **Plans.** PLAN only gives a plan that works, and AUTO says where it will really end.
-  claim if command is :plan and result.starts_with("OK") {
-    @plan() is some(plan) and planner.works(plan, @rig) and result == report.plan(plan)
+  // **Deadline.** Short of starting a new hole, no command makes a deadline or an escape time
+  // untrue.
+  claim if command is not :hole(_) { rig.keeps_prediction(@rig, old @rig) }
+
+  // **Need.** NEED sets the two figures that READY goes by, and gives the true deadline for them.
+  // What it does to the reel is under AUTO.
+  claim if command is :need(width, deployment) {
+    @rig.job == rig.Job { meters: old @rig.job.meters, width, deployment }
+      and @rig.plant == old @rig.plant
+      and identical(@rig.fuel_liters, old @rig.fuel_liters)
+      and match @rig.deadline() {
+        some(deadline) => result == "OK deadline={deadline}{@notice(old self)}"
+        none => result == "OK deadline=none{@notice(old self)}"
+      }
   }
 
-  claim if command is :auto and result.starts_with("OK") {
-    @pilot.destination(@rig) is some(end)
-      and is_ready(end)
-      and end.deadline() is some(deadline)
-      and result.starts_with("OK legs={@pilot.legs_left()} parked={end.now} deadline={deadline} ")
-  }
-
-  claim if command is :plan | :auto and planner.is_ready_once_lifted(old @rig) {
-    result.starts_with("OK") == (@working(:reel) == 1)
-  }
-
-  // A new plan never parks over 8 hours after a lift that would leave a ready hole.
-  claim if command is :plan and result.starts_with("OK") and @pilot.legs_left() == 0 {
-    @plan() is some(plan) and planner.is_prompt(plan.parked, @rig)
-  }
-
-  claim if command is :auto and result.starts_with("OK") and old @pilot.legs_left() == 0 {
-    @pilot.destination(@rig) is some(end) and planner.is_prompt(end.now, old @rig)
-  }
-
-  // AUTO stays on its course until it gets there, unless the client takes over.
-  claim if old @pilot.legs_left() > 0 and @pilot.legs_left() > 0 {
-    identical(@pilot.destination(@rig), (old @pilot).destination(old @rig))
-  }
-
-  // Asking again isn't taking over, and is never refused.
-  claim if old @pilot.legs_left() > 0 and command is :plan | :auto {
-    result.starts_with("OK") and @pilot.legs_left() > 0
-  }
-
-  // Only a breakdown that takes the reel, or something that's running, ends it early.
-  claim if old @pilot.legs_left() > 0 and command is :wait(seconds) and result.starts_with("OK") {
-    if not @spares(old @rig.plant) {
-      @pilot.legs_left() == 0 and @rig.hoist.motion is none
-    } else if @pilot.legs_left() > 0 {
-      @rig.now == (old self).end_of_wait(seconds) and @reports(result, none, old @rig.now)
+  // **The plant.** The heaters and pumps are set as asked if enough are working, and that only
+  // stops the reel under AUTO.
+  claim if command is :heaters(count) {
+    if count <= @working(:heaters) {
+      @rig.plant == Plant { ..old @rig.plant, heaters: count } and result == "OK{@notice(old self)}"
     } else {
-      identical((old @pilot).destination(old @rig), @rig)
-        and @reports(result, :arrived, old @rig.now)
+      result == "ERR broken working={@working(:heaters)}"
     }
   }
 
-  // BREAK schedules what it's given, and does nothing yet.
-  claim if command is :break(breakdown) {
-    identical((@rig, @pilot), (old @rig, old @pilot))
-      and (result != "OK" or @schedule.breakdowns.has(breakdown))
+  claim if command is :pumps(count) {
+    if count <= @working(:pumps) {
+      @rig.plant == Plant { ..old @rig.plant, pumps: count } and result == "OK{@notice(old self)}"
+    } else {
+      result == "ERR broken working={@working(:pumps)}"
+    }
   }
 
-  // STOP, REEL and WAIT are the steps by which claims say that a plan is followed, and they're only
-  // refused when they have to be.
+  claim if command is :heaters(_) | :pumps(_) and old @pilot.legs_left() == 0 {
+    @rig.hoist == old @rig.hoist
+  }
+
+  // **By hand.** STOP, REEL and WAIT are the steps by which claims say that a plan is followed, and
+  // they're only refused when they have to be.
   claim if command is :stop {
     identical(@rig, by_hand.stopped(old @rig)) and @pilot.legs_left() == 0
   }
@@ -126,6 +131,82 @@ pub fn Session.answer(edit self, command: Command) -> Text uses nothing {
       }
   }
 
+  // **Plans.** PLAN only gives a plan that works.
+  claim if command is :plan and result.starts_with("OK") {
+    @plan() is some(plan) and planner.works(plan, @rig) and result == report.plan(plan)
+  }
+
+  // If lifting the drill straight out would leave a ready hole, there's a plan while the reel
+  // works.
+  claim if command is :plan | :auto and planner.is_ready_once_lifted(old @rig) {
+    result.starts_with("OK") == (@working(:reel) == 1)
+  }
+
+  // A new plan, from PLAN or from AUTO, never parks over 8 hours after that lift would.
+  claim if command is :plan and result.starts_with("OK") and @pilot.legs_left() == 0 {
+    @plan() is some(plan) and planner.is_prompt(plan.parked, @rig)
+  }
+
+  claim if command is :auto and result.starts_with("OK") and old @pilot.legs_left() == 0 {
+    @pilot.destination(@rig) is some(end) and planner.is_prompt(end.now, old @rig)
+  }
+
+  // **AUTO.** It says where it will really end. Session's own claims say that it's always on course
+  // for a ready hole.
+  claim if command is :auto and result.starts_with("OK") {
+    @pilot.destination(@rig) is some(end)
+      and is_ready(end)
+      and end.deadline() is some(deadline)
+      and result.starts_with("OK legs={@pilot.legs_left()} parked={end.now} deadline={deadline} ")
+  }
+
+  // It stays on its course until it gets there, unless the client takes over.
+  claim if old @pilot.legs_left() > 0 and @pilot.legs_left() > 0 {
+    identical(@pilot.destination(@rig), (old @pilot).destination(old @rig))
+  }
+
+  // Asking again isn't taking over, and is never refused.
+  claim if old @pilot.legs_left() > 0 and command is :plan | :auto {
+    result.starts_with("OK") and @pilot.legs_left() > 0
+  }
+
+  // New figures end it, as STOP would. Otherwise NEED leaves it and the reel alone.
+  claim if command is :need(_, _) {
+    if old @pilot.legs_left() > 0 and @rig.job != old @rig.job {
+      @pilot.legs_left() == 0 and @rig.hoist == by_hand.stopped(old @rig).hoist
+    } else {
+      @pilot == old @pilot and @rig.hoist == old @rig.hoist
+    }
+  }
+
+  // In a wait, only a breakdown that takes the reel, or something that's running, ends it early.
+  claim if old @pilot.legs_left() > 0 and command is :wait(seconds) and result.starts_with("OK") {
+    if not @spares(old @rig.plant) {
+      @pilot.legs_left() == 0 and @rig.hoist.motion is none
+    } else if @pilot.legs_left() > 0 {
+      @rig.now == (old self).end_of_wait(seconds) and @reports(result, none, old @rig.now)
+    } else {
+      identical((old @pilot).destination(old @rig), @rig)
+        and @reports(result, :arrived, old @rig.now)
+    }
+  }
+
+  // It never stops silently. It only ends if the client takes over, or in a wait, which gives its
+  // halt, or with a reply that says so.
+  claim if old @pilot.legs_left() > 0 and @pilot.legs_left() == 0 {
+    command is :stop | :reel(_) | :hole(_) | :wait(_) or result.ends_with(" auto=ended")
+  }
+
+  // **Breakdowns.** BREAK schedules what it's given, and does nothing yet. Session's own claims say
+  // that nothing broken ever runs, and `act_alike` that a breakdown comes as a surprise.
+  claim if command is :break(breakdown) {
+    identical((@rig, @pilot), (old @rig, old @pilot))
+      and (result != "OK" or @schedule.breakdowns.has(breakdown))
+  }
+
+  // Only BREAK and HOLE change what's going to break.
+  claim if command is not :break(_) | :hole(_) { identical(@schedule, old @schedule) }
+
   // A wait never runs past an alarm. Then idle units fail first, and repairs restart nothing.
   claim if command is :wait(seconds) and result.starts_with("OK") {
     @rig.now <= (old self).end_of_wait(seconds)
@@ -133,8 +214,10 @@ pub fn Session.answer(edit self, command: Command) -> Text uses nothing {
       and @rig.plant.pumps == min(old @rig.plant.pumps, @working(:pumps))
   }
 
-  // Only BREAK and HOLE change what's going to break.
-  claim if command is not :break(_) | :hole(_) { identical(@schedule, old @schedule) }
+  // No command starts a broken reel, or plans to.
+  claim if command is :reel(_) | :plan | :auto and @working(:reel) == 0 {
+    result == "ERR broken working=0"
+  }
 
   // **Escape.** ESCAPE gives the true time, and a lift that isn't late carries on through any wait.
   claim if command is :escape {
@@ -149,82 +232,6 @@ pub fn Session.answer(edit self, command: Command) -> Text uses nothing {
     if escape.is_escaping(old @rig) and not escape.is_sinking(old @rig) and @working(:reel) == 1 {
       escape.gets_out(old @rig, @rig, if @rig.hoist.motion is none { :arrived } else { none })
     }
-  }
-
-  // **Deadline.** Short of starting a new hole, no command makes a deadline or an escape time
-  // untrue.
-  claim if command is not :hole(_) { rig.keeps_prediction(@rig, old @rig) }
-
-  // Only HOLE and NEED change what the hole is for.
-  claim if command is not :hole(_) | :need(_, _) { @rig.job == old @rig.job }
-
-  // HOLE starts again, on the job that was asked for, and that's what READY goes by.
-  claim if command is :hole(job) {
-    @rig.job == job
-      and @rig.now == 0
-      and @rig.plant == Plant { heaters: 0, pumps: 0 }
-      and @rig.hoist.is_parked()
-      and @pilot.legs_left() == 0
-      and @schedule.breakdowns.is_empty()
-  }
-
-  // **Need.** NEED sets the two figures that READY goes by, and gives the true deadline for them.
-  claim if command is :need(width, deployment) {
-    @rig.job == rig.Job { meters: old @rig.job.meters, width, deployment }
-      and @rig.plant == old @rig.plant
-      and identical(@rig.fuel_liters, old @rig.fuel_liters)
-      and match @rig.deadline() {
-        some(deadline) => result == "OK deadline={deadline}{@notice(old self)}"
-        none => result == "OK deadline=none{@notice(old self)}"
-      }
-  }
-
-  // New figures end AUTO, as STOP would. Otherwise NEED leaves the reel alone.
-  claim if command is :need(_, _) {
-    if old @pilot.legs_left() > 0 and @rig.job != old @rig.job {
-      @pilot.legs_left() == 0 and @rig.hoist == by_hand.stopped(old @rig).hoist
-    } else {
-      @pilot == old @pilot and @rig.hoist == old @rig.hoist
-    }
-  }
-
-  // **No silent stop.** AUTO only ends if the client takes over, or in a wait, which gives its
-  // halt, or with a reply that says so.
-  claim if old @pilot.legs_left() > 0 and @pilot.legs_left() == 0 {
-    command is :stop | :reel(_) | :hole(_) | :wait(_) or result.ends_with(" auto=ended")
-  }
-
-  // The head, the ice and the clock stand still between waits.
-  claim if command is not :wait(_) | :hole(_) {
-    @rig.hoist.head == old @rig.hoist.head
-      and @rig.hole == old @rig.hole
-      and @rig.now == old @rig.now
-  }
-
-  // The heaters and pumps are set as asked if enough are working, and that only stops the reel
-  // under AUTO.
-  claim if command is :heaters(count) {
-    if count <= @working(:heaters) {
-      @rig.plant == Plant { ..old @rig.plant, heaters: count } and result == "OK{@notice(old self)}"
-    } else {
-      result == "ERR broken working={@working(:heaters)}"
-    }
-  }
-
-  claim if command is :pumps(count) {
-    if count <= @working(:pumps) {
-      @rig.plant == Plant { ..old @rig.plant, pumps: count } and result == "OK{@notice(old self)}"
-    } else {
-      result == "ERR broken working={@working(:pumps)}"
-    }
-  }
-
-  claim if command is :reel(_) | :plan | :auto and @working(:reel) == 0 {
-    result == "ERR broken working=0"
-  }
-
-  claim if command is :heaters(_) | :pumps(_) and old @pilot.legs_left() == 0 {
-    @rig.hoist == old @rig.hoist
   }
 
   if parts_used_by(command) is some((part, count)) and count > @working(part) {
