@@ -1,16 +1,51 @@
 # Polar hot water drill
 
-A TCP server that simulates a hot water drill, for control software to practice on. A client runs
-the heaters, the pumps and the hose reel. The server tracks the width of each meter of the hole as
-it melts and refreezes, recommends speeds, and reports the fuel used and the deadline for lowering
-the sensors. The equipment can be made to break down, to practice getting the drill out.
+Neutrino researchers melt deep holes in polar ice, and lower strings of sensors into them before they
+freeze shut. This program is a TCP server that simulates their drill, so that control software can
+practice on it.
+
+A client runs the heaters, the pumps and the hose reel. The server tracks the width of each meter of
+the hole as it melts and refreezes, recommends speeds, and reports the fuel used and the deadline for
+lowering the sensors. The equipment can be made to break down, to practice getting the drill out.
+
+## Drill a first hole
+Build the server and start it, from the top of this project. It runs until you press Ctrl-C.
 
     stet build
     tmp/main --listen 127.0.0.1:9000
 
-Each connection gets a drill of its own, with no sign-in. Time only passes when the client sends
-`WAIT`, so a hole that takes 34 hours is simulated in milliseconds. In this session, `>` marks what
-the client sends. It reels too fast, lands on the ice, and then takes the server's advice.
+Once it says that it's listening, run these lines in bash, in a second terminal. They connect to the
+server, send it six commands, and print the six replies.
+
+    exec 3<>/dev/tcp/127.0.0.1/9000
+    printf '%s\n' 'HOLE 200 450 24' 'PUMPS 4' 'HEATERS 35' 'AUTO' 'WAIT 86400' 'READY' >&3
+    head -n 6 <&3
+
+You should see this:
+
+    OK
+    OK
+    OK
+    OK legs=4 parked=9138 deadline=15629 fuel=1391.0
+    OK time=9138 depth=-1 halt=arrived
+    OK time=9138 deadline=15629 fuel=1391.0
+
+`HOLE` asks for a hole that's 200 m deep, and that stays 450 mm wide for the 24 hours that it takes to
+lower the sensors. `PUMPS` and `HEATERS` turn the plant up to full power, and `AUTO` lets the server
+choose the speeds and work the reel. `WAIT` lets up to a day pass, and ends when the drill is parked
+again, at second 9138. `READY` then declares the hole ready. It took 1391 liters of fuel, and the crew
+has to begin lowering the sensors by second 15629.
+
+Each connection gets a drill of its own, with no sign-in, and the drill is lost when the connection
+closes. Time only passes when the client sends `WAIT`, so a hole that takes 34 hours is simulated in
+milliseconds.
+
+## More examples
+Any client that sends lines of text over TCP will do. If you have netcat, `nc 127.0.0.1 9000` lets you
+type the commands. In these dialogs, `>` marks what the client sends, and isn't part of the command.
+
+### Landing on the ice
+This client reels too fast, lands on the ice, and then takes the server's advice.
 
     > HOLE 200 450 24
     OK
@@ -36,7 +71,7 @@ the client sends. It reels too fast, lands on the ice, and then takes the server
     > READY
     OK time=9139 deadline=15145 fuel=1391.2
 
-## A breakdown and a recovery
+### A breakdown and a recovery
 Here every heater dies with the head 134 m down, which ends `AUTO`. `ESCAPE` says that the head has
 to start up by second 26852, or be trapped in the narrow tip of the hole. Backing off 9 m buys over
 9 hours more. The repair comes in time, but restarts nothing, so the client lights the heaters again
@@ -77,7 +112,7 @@ and asks for a new plan.
 
 Had the repair not come by second 60125, the client would have sent `REEL -1 200` then.
 
-## A change to the deployment
+### A change to the deployment
 `NEED` changes the width and hours, and keeps the hole. Here the crew turns out to need 30 hours,
 which the finished hole wouldn't last, so the client reams it.
 
