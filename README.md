@@ -145,62 +145,115 @@ Depths are in meters, to the millimeter, and the head is parked at -1, in its to
 diameters in mm, speeds are in mm/s, and times are in seconds since the hole was begun. Fuel is in
 liters, flow in liters a minute, tension in newtons and temperatures in °C.
 
-| Command | What it does | Refusals |
-|-|-|-|
-| `HOLE depth width hours` | Starts again, with the plant off and no breakdowns, on a hole of 1 to 2800 m that has to stay `width` (1 to 2000) wide for a deployment of 1 to 240 hours. A connection begins with `HOLE 2450 450 24` | |
-| `NEED width hours` | Changes the present hole's width and hours, within `HOLE`'s limits, and replies with the `deadline` that `STATUS` would now give. The ice, the clock, the plant and the breakdowns are as they were, and a `REEL` carries on. If either figure changes while `AUTO` is on, even to an easier one, that ends it and stops its reel. A plan that's being followed by hand is still for the old figures, so ask for another | |
-| `HEATERS n` | Runs 0 to 35 heaters of 125 kW | `broken` |
-| `PUMPS n` | Runs 0 to 4 pumps of 190 liters a minute | `broken` |
-| `REEL depth speed` | Starts the reel toward a depth, at 1 to 200 mm/s | `broken`, `resting`, `below_bottom` |
-| `STOP` | Stops the reel | |
-| `WAIT seconds` | Passes time, and ends early if the reel halts, or a breakdown begins or ends. `halt` is `none`, `arrived`, `resting` (on ice), `narrow` (the head can't be lifted further) or `broken` | `season_over`, if it would pass day 100 |
-| `STATUS` | Reads the gauges, which are listed below | |
-| `PROFILE step` | Lists each `step` meters, with the narrowest `width` and the coldest `ice` | |
-| `PLAN` | Recommends the legs that finish the hole from here, with the plant as it's set. To follow them, `STOP`, and then for each `WAIT`, `REEL`, and `WAIT` until it arrives. If an alarm cuts a wait short, wait out the rest | `broken`, `no_plan` |
-| `AUTO` | Makes that plan, and follows it as time passes. Until it ends, `PLAN` and `AUTO` give the rest of the same plan | `broken`, `no_plan` |
-| `READY` | Declares the hole ready, with the `deadline`, which is the last second at which lowering can begin | `drill_not_parked`, or `too_narrow` with the first `depth` that wouldn't last and the `width` that it would end at |
-| `BREAK part count from until` | Schedules a breakdown of 1 to 35 `heaters`, 1 to 4 `pumps` or 1 `reel`. They fail as the clock reaches `from`, and are repaired as it reaches `until`, which is later, and 8640000 at most | `past`, if `from` isn't later than now, or `too_many`, if 100 have yet to end |
-| `ESCAPE` | Says how long the head can stay where it is, if the reel stops now and no more heat arrives. `by` is the last second at which `REEL -1 200` could begin and reach the tower, and `depth` is where the head would be stopped if it began a second later. At depth 0 or above, the reply is `OK by=any` | `trapped`, if even now is too late, with the `depth` where it would be stopped |
-
-`AUTO` ends when it parks the drill, or at `STOP`, `HOLE`, an accepted `REEL` or an interlock. A `NEED`,
-`HEATERS` or `PUMPS` that changes anything ends it too, and stops its reel. The reply then has a last
-field, `auto=ended`, and the drill stands still until it's sent `AUTO` or `REEL`.
-
-`READY` is judged afresh each time, so it's refused once the deadline has passed.
-
-`STATUS` has the `time`, the head's `depth`, the `hose` that's paid out (as a depth), the reel's
-`speed` (negative going up), the `tension`, the tension of a freely `hanging` head, the `heaters`,
-`pumps` and `flow`, the water's temperature at the `supply` and the `nozzle`, the `fuel` used, the
-`deadline` if no more heat arrived (or `none`), the `legs` that AUTO has left, and the
-`broken_heaters`, `broken_pumps` and `broken_reel` that are out now.
+| Command | What it does |
+|-|-|
+| `HOLE depth width hours` | Starts again on a new hole. |
+| `NEED width hours` | Changes how wide the present hole has to stay, and for how long. |
+| `HEATERS n` | Runs 0 to 35 heaters of 125 kW. |
+| `PUMPS n` | Runs 0 to 4 pumps of 190 liters a minute. |
+| `REEL depth speed` | Starts the reel toward a depth, at 1 to 200 mm/s. |
+| `STOP` | Stops the reel. |
+| `WAIT seconds` | Passes time. |
+| `STATUS` | Reads the gauges. |
+| `PROFILE step` | Lists the hole's width and the ice's temperature at each depth. |
+| `PLAN` | Recommends the speeds that finish the hole. |
+| `AUTO` | Makes that plan, and follows it as time passes. |
+| `READY` | Declares the hole ready for the sensors. |
+| `BREAK part count from until` | Schedules a breakdown. |
+| `ESCAPE` | Says how long the head can stay where it is. |
 
 Bad arguments get `ERR usage`, and an unknown command gets `ERR unknown_command`. Under overload, plans
 and long waits take turns, and one that the server drops, as it may when it shuts down, gets `ERR busy`.
 
-The server closes the connection after `ERR unknown_command` only if no command on it has yet got `OK`.
-It also closes it after `ERR line_too_long` (over 256 bytes), `ERR full` (too many clients), an hour
-of silence, a minute of silence in the middle of a line, or a minute in which it can't send because
-the client isn't reading. A last line with no newline is ignored.
+### Choosing the hole
+`HOLE` starts again, with the plant off and no breakdowns. The hole is 1 to 2800 m deep, and has to stay
+1 to 2000 mm wide for a deployment of 1 to 240 hours. A connection begins with `HOLE 2450 450 24`.
 
-A connection that begins with an HTTP request line, a TLS greeting or a STUN message is closed with no
-reply, whether those bytes come together or in pieces, and nothing on it is carried out. That's only for
-how a connection begins, so later on they're read like any other line.
+`NEED` changes the width and hours, within the same limits, and replies with the `deadline` that `STATUS`
+would now give. The ice, the clock, the plant and the breakdowns are as they were, and a `REEL` carries
+on. A plan that's being followed by hand is still for the old figures, so ask for another.
+
+### Reeling and waiting
+`REEL` gets `ERR below_bottom` if the depth is below the hole, and `ERR resting` if it would lower a head
+that's resting on ice.
+
+`WAIT` ends early if the reel halts, or if a breakdown begins or ends. It gets `ERR season_over` if it
+would pass day 100. Its reply has the `time`, the head's `depth`, and one of these as its `halt`:
+- `none` means that the reel didn't halt.
+- `arrived` means that it reached its depth.
+- `resting` means that an interlock stopped it, because the head is resting on ice.
+- `narrow` means that an interlock stopped it, because the head can't be lifted further.
+- `broken` means that a breakdown stopped it, or ended `AUTO`.
+
+### Reading the gauges
+`STATUS` gives these fields:
+- It has the `time`, the head's `depth`, the `hose` that's paid out (as a depth), and the reel's `speed`,
+  which is negative going up.
+- It has the `tension`, and the tension of a freely `hanging` head.
+- It has the `heaters`, `pumps` and `flow`, the water's temperature at the `supply` and the `nozzle`,
+  and the `fuel` used.
+- It has the `deadline` if no more heat arrived (or `none`), and the `legs` that `AUTO` has left.
+- It has the `broken_heaters`, `broken_pumps` and `broken_reel` that are out now.
+
+`PROFILE` gives a line for each `step` meters, with the narrowest `width` and the coldest `ice`.
+
+### Plans and AUTO
+`PLAN` lists the legs that finish the hole from here, with the plant as it's set. To follow them by hand,
+first send `STOP`. Then for each leg, `WAIT` for its `wait`, `REEL` to its depth at its speed, and `WAIT`
+until it arrives. If an alarm cuts a wait short, wait out the rest.
+
+`AUTO` follows the plan for you. Until it ends, `PLAN` and `AUTO` give the rest of the same plan. Both get
+`ERR no_plan` if no plan is found, which doesn't mean that the hole is impossible.
+
+`AUTO` ends in these ways:
+- It parks the drill, or an interlock stops the reel.
+- The client sends `STOP`, `HOLE`, or a `REEL` that's accepted.
+- A `NEED`, `HEATERS` or `PUMPS` changes anything, even to an easier figure. That stops the reel, and the
+  reply has a last field, `auto=ended`. The drill then stands still until it's sent `AUTO` or `REEL`.
+- A breakdown takes the reel, or a running heater or pump. That stops the reel too.
+
+### Declaring the hole ready
+`READY` replies with the `deadline`, which is the last second at which lowering can begin. It's judged
+afresh each time, so it's refused once the deadline has passed.
+
+It gets `ERR drill_not_parked` unless the drill is parked. If the hole wouldn't last, it gets
+`ERR too_narrow`, with the first `depth` that wouldn't and the `width` that it would end at.
 
 ### Breakdowns
+`BREAK` schedules a breakdown of 1 to 35 `heaters`, 1 to 4 `pumps` or 1 `reel`. They fail as the clock
+reaches `from`, and are repaired as it reaches `until`, which is later, and 8640000 at most. It gets
+`ERR past` if `from` isn't later than now, and `ERR too_many` if 100 breakdowns have yet to end.
+
 - Overlapping breakdowns add up, to at most all of that part. In one second, repairs come first.
 - Idle units fail first, so the number running only drops as far as the number still working. A
   broken reel stops. Repairs restart nothing.
 - `HEATERS` or `PUMPS` above the number working gets `ERR broken working=n`. While the reel is broken,
   `REEL`, `PLAN` and `AUTO` get `ERR broken working=0`, ahead of any refusal but usage.
-- A breakdown that takes the reel, or a running heater or pump, ends `AUTO` and stops its reel. Other
-  breakdowns, repairs, `BREAK` and `ESCAPE` leave it on course. Without `AUTO`, losing heaters or
-  pumps leaves the reel turning.
+- `AUTO` stays on course through the loss of idle heaters or pumps, and through repairs, `BREAK` and
+  `ESCAPE`. Without `AUTO`, losing heaters or pumps leaves the reel turning.
 - When a breakdown begins or ends, `WAIT`'s reply gains a last field: `alarm=breakdown` if any began,
   and otherwise `alarm=repair`. It says `halt=broken` if the breakdown ended `AUTO` or stopped the
   reel, unless that second would have given another halt anyway.
 - Breakdowns come as a surprise, and plans are made as if none were coming.
-- `ESCAPE` answers as if the reel worked, so it also says how long a repair of the reel may take.
-  Like the deadline, its time may be past the season's end.
+
+### Getting the drill out
+`ESCAPE` says how long the head can stay where it is, if the reel stops now and no more heat arrives.
+Its `by` is the last second at which `REEL -1 200` could begin and reach the tower. Its `depth` is where
+the head would be stopped if the lift began a second later. At depth 0 or above, the reply is `OK by=any`.
+If even now is too late, it gets `ERR trapped`, with the `depth` where the head would be stopped.
+
+It answers as if the reel worked, so it also says how long a repair of the reel may take. Like the
+deadline, its time may be past the season's end.
+
+### When the server closes a connection
+- It closes after `ERR unknown_command`, but only if no command on the connection has yet got `OK`.
+- It always closes after `ERR line_too_long`, which is the reply to any line of over 256 bytes, and after
+  `ERR full`, which means that there are too many clients.
+- It closes after an hour of silence, a minute of silence in the middle of a line, or a minute in which
+  it can't send because the client isn't reading. A last line with no newline is ignored.
+- It closes with no reply if the connection begins with an HTTP request line, a TLS greeting or a STUN
+  message, whether those bytes come together or in pieces, and it carries out nothing on it. "Known
+  limits" has the one exception. Later on in a connection, such bytes are read like any other line.
 
 ## The model
 - The water leaves the heaters at up to 88 °C, and cools along the hose, faster at a low flow.
