@@ -8,6 +8,10 @@ A client runs the heaters, the pumps and the hose reel. The server tracks the wi
 the hole as it melts and refreezes, recommends speeds, and reports the fuel used and the deadline for
 lowering the sensors. The equipment can be made to break down, to practice getting the drill out.
 
+The main safety rules are proved: the head is never pulled into a section that's too narrow for it, the
+reel stops when the head rests on ice, and a hole is only declared ready if it's predicted to last. The
+physics, the quality of the plans and the networking are only tested. The last section has the details.
+
 ## Drill a first hole
 Build the server and start it, from the top of this project. It runs until you press Ctrl-C.
 
@@ -295,44 +299,121 @@ and not for planning a real hole.
 - **Clients have no limit on their share of the processor.** While 100 connections each waited out a
   season, another's `PLAN` took 12 s on 4 cores, though its short commands weren't held up.
 
-## What's proved
-These hold for the simulated hole, whatever commands a client gives. The proofs take the simulation's
-own formula for a width as given. They begin once a command has been parsed, and they cover only the
-parts of a reply that are named here.
+## What's proved, and what's only tested
+The compiler proves the rules below for the simulated hole, whatever commands a client gives. The proofs
+take the simulation's own formula for a width as given. They begin once a command has been parsed, and
+they cover only the parts of a reply that are named here.
 
-| Rule | What's proved | What's only tested |
-|-|-|-|
-| Clearance | The head never moves, up or down, into or through a meter that's narrower than its 300 mm. Where the way is clear, it follows the reel at the speed that was asked for. | |
-| Resting | The reel is never paying out while the tension is 500 N or more below the hanging weight, which is when the hose is 50 mm or more slack. It's never as much as 250 mm slack. | The exact tension and hanging weight. |
-| Ready | `READY` is answered `OK` exactly when the drill is parked, and every meter is predicted to stay wide enough at every second of a deployment that begins now. That goes by the depth that `HOLE` gave, and the width and hours of the latest `HOLE` or `NEED`. The reply has the true time and deadline. | |
-| Deadline | The deadline is the last second at which such a deployment could begin. Every meter then does stay wide enough until it ends, through any commands but `HOLE`. That's for the width and hours that were set when the deadline was given. | |
-| Need | `NEED` sets the width and hours, and replies with the true deadline for them. It doesn't change the clock, the head, the hose, the ice, the fuel, the plant or the breakdowns. New figures end `AUTO` and stop its reel. Otherwise it leaves the reel and `AUTO` alone. | That the whole of `READY`'s reply is what it would be had `HOLE` given the figures. |
-| Plans | A client that follows a plan at once has no `REEL` refused and trips no interlock. It ends with a ready hole, at the plan's time, deadline and fuel. That's unless it changes the plant, the width or the hours, or a breakdown takes the reel or something that's running. While the reel works, there's always some plan if `STOP` and `REEL -1 200` would leave a ready hole, and a new one parks at most 8 hours after that lift would. | That there's a plan in any other case, when the plan is the lift itself, and that a plan is a good one (see below). |
-| AUTO | However the time is cut into waits, no interlock stops `AUTO`. It parks the drill at the time that it gave, with a ready hole and the deadline that it gave. That's unless the client ends it, or a breakdown takes the reel or something that's running. Meanwhile `PLAN` and `AUTO` never get `no_plan`, and don't change its course. `NEED`, `HEATERS` and `PUMPS` say `auto=ended` exactly when they end it, and besides those only `STOP`, `REEL`, `HOLE` and `WAIT` can end it. | That setting the plant to what it already is doesn't end it, and that no other command has that field. |
-| Refusals | A command that's refused, even by `ERR busy`, changes nothing, and nor do `STATUS`, `PROFILE`, `PLAN`, `READY` and `ESCAPE`. Apart from `ERR busy`, `REEL` and `WAIT` are only refused for the reasons listed. | That a line with bad arguments changes nothing. |
-| The plant | `HEATERS` and `PUMPS` set what they say if that many are working, and leave the reel alone unless `AUTO` is on. | |
-| Breakdowns | A `BREAK` that gets `OK` is put on the schedule. No more heaters or pumps run than the schedule leaves working, and a broken reel never turns. A `WAIT` never runs past the beginning or end of a scheduled breakdown. Idle units fail first, and repairs restart nothing. | That `BREAK` keeps the earlier breakdowns, and is only refused for the reasons listed. How overlaps add up, which alarm sounds, and the `halt` when a breakdown ends `AUTO`. |
-| Surprise | Apart from `WAIT` and `BREAK`, a reply depends only on what's broken now, and not on what will break or be repaired. | That those two give nothing else away. |
-| Escape | A `REEL -1 200` that begins by `ESCAPE`'s time comes up at full speed and reaches the tower, whatever the heaters and pumps do. That's unless the reel breaks, the season ends, or the hose or head has moved down since `ESCAPE`. A head with over 200 mm of slack can still sink in the lift's first second, which counts as moving down. If the lift began a second later, with no more heat, some meter would be under 300 mm before the head had left it. `trapped` means that this is so already. | |
-| Ice | Heat never narrows a meter, and one that's left alone never widens. Of two that are otherwise alike, the one in colder ice is never the wider. | Which meters melt, how much they melt and freeze, and that none melts with the plant off. |
+To check the proofs, run `stet prove --thorough`. To run the tests, run `stet test --thorough --scripts`.
 
-**Checked on every call:**
+### Clearance
+- The head never moves, up or down, into or through a meter that's narrower than its 300 mm.
+- Where the way is clear, it follows the reel at the speed that was asked for.
+
+### Resting
+- The reel is never paying out while the tension is 500 N or more below the hanging weight, which is
+  when the hose is 50 mm or more slack.
+- The hose is never as much as 250 mm slack.
+
+The exact tension and hanging weight are only tested.
+
+### Ready
+- `READY` is answered `OK` exactly when the drill is parked, and every meter is predicted to stay wide
+  enough at every second of a deployment that begins now.
+- That goes by the depth that `HOLE` gave, and the width and hours of the latest `HOLE` or `NEED`.
+- The reply has the true time and deadline.
+
+### Deadline
+- The deadline is the last second at which such a deployment could begin.
+- Every meter then does stay wide enough until the deployment ends, through any commands but `HOLE`.
+  That's for the width and hours that were set when the deadline was given.
+
+### Need
+- `NEED` sets the width and hours, and replies with the true deadline for them.
+- It doesn't change the clock, the head, the hose, the ice, the fuel, the plant or the breakdowns.
+- New figures end `AUTO` and stop its reel. Otherwise `NEED` leaves the reel and `AUTO` alone.
+
+It's only tested that the whole of `READY`'s reply is what it would be had `HOLE` given the figures.
+
+### Plans
+- A client that follows a plan at once has no `REEL` refused and trips no interlock. It ends with a ready
+  hole, at the plan's time, deadline and fuel. That's unless it changes the plant, the width or the
+  hours, or a breakdown takes the reel or something that's running.
+- If `STOP` and `REEL -1 200` would leave a ready hole, and the reel works, there's always some plan.
+  A new one then parks at most 8 hours after that lift would.
+
+It's only tested that there's a plan in any other case, and that the plan is the lift itself when it
+should be. It's also only tested that a plan leaves time before its deadline, isn't wasteful and keeps
+the way back open, and that neither another heater nor the second at which a meter freezes shut takes it
+away. A plan can be missed, or be far slower than it need be, and "Known limits" has examples.
+
+### AUTO
+- However the time is cut into waits, no interlock stops `AUTO`. It parks the drill at the time that it
+  gave, with a ready hole and the deadline that it gave. That's unless the client ends it, or a breakdown
+  takes the reel or something that's running.
+- Meanwhile `PLAN` and `AUTO` never get `no_plan`, and don't change its course.
+- `NEED`, `HEATERS` and `PUMPS` say `auto=ended` exactly when they end it. Besides those, only `STOP`,
+  `REEL`, `HOLE` and `WAIT` can end it.
+
+It's only tested that setting the plant to what it already is doesn't end `AUTO`, and that no other
+command has the field `auto`.
+
+### Refusals
+- A command that's refused, even by `ERR busy`, changes nothing. Nor do `STATUS`, `PROFILE`, `PLAN`,
+  `READY` and `ESCAPE`.
+- Apart from `ERR busy`, `REEL` and `WAIT` are only refused for the reasons under "The protocol".
+
+It's only tested that a line with bad arguments changes nothing.
+
+### The plant
+- `HEATERS` and `PUMPS` set what they say if that many are working.
+- They leave the reel alone unless `AUTO` is on.
+
+### Broken equipment
+- A `BREAK` that gets `OK` is put on the schedule.
+- No more heaters or pumps run than the schedule leaves working, and a broken reel never turns.
+- A `WAIT` never runs past the beginning or end of a scheduled breakdown.
+- Idle units fail first, and repairs restart nothing.
+
+It's only tested that `BREAK` keeps the earlier breakdowns, and that it's only refused for the reasons
+under "The protocol". How overlaps add up, which alarm sounds, and the `halt` when a breakdown ends `AUTO`
+are also only tested.
+
+### Surprise
+- Apart from `WAIT` and `BREAK`, a reply depends only on what's broken now, and not on what will break or
+  be repaired.
+
+It's only tested that those two commands give nothing else away.
+
+### Escape
+- A `REEL -1 200` that begins by `ESCAPE`'s time comes up at full speed and reaches the tower, whatever
+  the heaters and pumps do. That's unless the reel breaks, the season ends, or the hose or head has moved
+  down since `ESCAPE`. A head with over 200 mm of slack can still sink in the lift's first second, which
+  counts as moving down.
+- If the lift began a second later, with no more heat, some meter would be under 300 mm before the head
+  had left it. `ERR trapped` means that this is so already.
+
+### Ice
+- Heat never narrows a meter, and one that's left alone never widens.
+- Of two meters that are otherwise alike, the one in colder ice is never the wider.
+
+It's only tested which meters melt, how much they melt and freeze, and that none melts with the plant off.
+
+### Checked on every call
 - The search for speeds isn't proved, so a plan is only offered after it has been rehearsed on a copy
   of the drill. The proofs for plans and `AUTO` rest on that check. It's proved to pass exactly the
   legs that would work by hand, which src/by_hand.stet defines.
 - `ESCAPE` tries the late lift on a copy of the hoist, and checks that the interlock stops it.
 
-**Also only tested:**
-- The rest of each reply. That includes `WAIT`'s `time` and `depth`, `ESCAPE`'s `depth`, every `fuel`,
-  all that `STATUS`, `PROFILE` and `PLAN` print, and the reason after `ERR` unless it's `broken` or
-  `trapped`.
-- That a plan leaves time before its deadline, isn't wasteful and keeps the way back open, and that
-  neither another heater nor the second at which a meter freezes shut takes it away. A plan can be
-  missed, or be far slower than it need be. "Known limits" has examples.
-- That no command panics or runs too long, since the proofs only cover commands that finish. The tests
-  use generated commands, and the largest holes and waits.
-- The physical formulas and the fuel.
-- Reading and parsing lines, sending replies, the timeouts, and what a full server does. That includes
-  keeping the connection and the drill through an unknown command, and turning other protocols away.
-- That clients don't affect each other. The compiler does check that carrying out a command uses
-  nothing but that client's drill.
+### Everything else is only tested
+- The rest of each reply is only tested. That includes `WAIT`'s `time` and `depth`, `ESCAPE`'s `depth`,
+  every `fuel`, all that `STATUS`, `PROFILE` and `PLAN` print, and the reason after `ERR` unless it's
+  `broken` or `trapped`.
+- It's only tested that no command panics or runs too long, since the proofs only cover commands that
+  finish. The tests use generated commands, and the largest holes and waits.
+- The physical formulas and the fuel are only tested.
+- Reading and parsing lines, sending replies, the timeouts, and what a full server does are only tested.
+  That includes keeping the connection and the drill through an unknown command, and turning other
+  protocols away.
+- It's only tested that clients don't affect each other. The compiler does check that carrying out a
+  command uses nothing but that client's drill.
