@@ -9,8 +9,8 @@ the hole as it melts and refreezes, recommends speeds, and reports the fuel used
 lowering the sensors. The equipment can be made to break down, to practice getting the drill out.
 
 The main safety rules are proved: the head is never pulled into a section that's too narrow for it, the
-reel stops when the head rests on ice, and a hole is only declared ready if it's predicted to last. The
-physics, the quality of the plans and the networking are only tested. The last section has the details.
+reel stops when the head rests on ice, and a hole is only declared ready if it's predicted to last. Much
+else, such as the physical formulas and the networking, is only tested. The last section has the details.
 
 ## Drill a first hole
 Build the server and start it, from the top of this project. It runs until you press Ctrl-C.
